@@ -1,0 +1,78 @@
+// What a rule says, and how many presses a pile of rules asks for.
+import ./marcher { Color, Sighting, Sort, Trait }
+import ./spectator { Spectator }
+
+pub const most_presses = 4
+
+pub type Presses = Int where 0 <= it <= most_presses
+
+// The marchers that a rule is about. They have to fit every part that's filled in.
+pub data Subject {
+  color: Color? = none,
+  sort: Sort? = none,
+  in_hat: Bool = false,
+  after: Trait? = none,
+}
+
+pub type Effect = keep_still | once | twice | double
+
+pub data Rule { key owner: Spectator, subject: Subject, effect: Effect }
+
+pub fn Subject.covers(self, seen: Sighting) -> Bool {
+  if @color is some(color) and not seen.marcher.has(:color(color)) { return false }
+  if @sort is some(sort) and not seen.marcher.has(:sort(sort)) { return false }
+  if @in_hat and not seen.marcher.has(:hat) { return false }
+  wanted = @after else return true
+  seen.leader is some(leader) and leader.has(wanted)
+}
+
+// The number of presses that an effect names. Doubling names none of its own.
+pub table number_named(effect: Effect) -> Presses? {
+  :keep_still => 0
+  :once       => 1
+  :twice      => 2
+  :double     => none
+}
+
+fn Rule.decides(self, seen: Sighting) -> Bool { @effect != :double and @subject.covers(seen) }
+
+fn Rule.doubles(self, seen: Sighting) -> Bool { @effect == :double and @subject.covers(seen) }
+
+// The position of the newest rule that names a number for this marcher. Here and below, rules run
+// from the oldest to the newest.
+pub fn decider(rules: [Rule], seen: Sighting) -> Int? {
+  rules.find_last_where(rule => rule.decides(seen))
+}
+
+pub fn presses_for(rules: [Rule], seen: Sighting) -> Presses {
+  // A marcher that no rule names a number for is left alone.
+  claim if every rule in rules { not rule.decides(seen) } { result == 0 }
+
+  // Otherwise the newest rule to name one wins, and only a still newer rule can double that.
+  claim every at in 0..rules.size {
+    if rules[at].decides(seen)
+        and every later in at + 1..rules.size { not rules[later].decides(seen) } {
+      is_doubled = any later in at + 1..rules.size { rules[later].doubles(seen) }
+      number_named(rules[at].effect) is some(number)
+        and result == (if is_doubled { 2 * number } else { number })
+    }
+  }
+
+  at = decider(rules, seen) else return 0
+  number = number_named(rules[at].effect) else panic("a deciding rule names a number")
+  if rules[at + 1..].any(rule => rule.doubles(seen)) { 2 * number } else { number }
+}
+
+// A player can trust the newest placard without reading the others, and can skip it for a marcher
+// that it doesn't mention.
+pub proof fn newest_rule_can_be_trusted(rules: [Rule], seen: Sighting) {
+  require not rules.is_empty()
+
+  spec older = rules[..rules.size - 1]
+  spec newest = rules[rules.size - 1]
+  spec presses = presses_for(rules, seen)
+  claim if not newest.subject.covers(seen) { presses == presses_for(older, seen) }
+  claim if newest.subject.covers(seen) and newest.effect == :keep_still { presses == 0 }
+  claim if newest.subject.covers(seen) and newest.effect == :once { presses == 1 }
+  claim if newest.subject.covers(seen) and newest.effect == :twice { presses == 2 }
+}
