@@ -1,0 +1,134 @@
+// The marchers and the posted rules, and the only ways in which the rules can change. The crowd may
+// propose anything, and this file refuses whatever would be unfair or pointless.
+import ./marcher { Marcher, Sighting }
+import ./rules { Presses, Rule, presses_for }
+
+// "Coming soon" means among this many marchers behind the one at the line.
+pub const soon = 4
+
+// This counts the opening instruction.
+pub const most_placards = 7
+
+// What the crowd has called out during this beat. It takes effect as the next marcher steps up.
+pub type News = quiet | shout(Rule) | farewell(placard: Int)
+
+// The marcher that the latest shout was picked for, and the presses that it needed before.
+pub data Target { position: Int, old_presses: Presses }
+
+pub type Parade {
+  pub readonly marchers: List<Marcher>,
+  pub readonly position: Int,           // Which marcher is at the line.
+  pub readonly rules: List<Rule>,       // Those that bind the marcher at the line, oldest first.
+  pub readonly next_rules: List<Rule>,  // Those that bind the marchers behind it.
+  pub readonly news: News,
+  pub readonly target: Target?,
+}
+  claim @position >= 0 and @marchers.size == @position + soon + 1
+  claim 1 <= @rules.size <= most_placards and 1 <= @next_rules.size <= most_placards
+  // A rule comes only by a shout, as the newest, and goes only when its owner leaves. The opening
+  // instruction stays.
+  claim match @news {
+    :quiet => @next_rules == @rules
+    :shout(rule) => @next_rules == @rules + [rule]
+    :farewell(at) => 1 <= at < @rules.size and @next_rules == @rules[..at] + @rules[at + 1..]
+  }
+  // Nothing undoes a shout before the marcher that it was picked for has reached the line.
+  claim if @target is some(target) and target.position > @position {
+    target.position <= @position + soon
+      and presses_for(@next_rules, sighting(@marchers, target.position)) != target.old_presses
+  }
+
+fn sighting(marchers: [Marcher], position: Int) -> Sighting {
+  require 0 <= position < marchers.size
+  claim result.marcher == marchers[position]
+  claim if position == 0 { result.leader is none } else { result.leader == marchers[position - 1] }
+
+  Sighting { marcher: marchers[position], leader: marchers.get(position - 1) }
+}
+
+pub fn Parade.new(opening: Rule, marchers: List<Marcher>) -> Parade {
+  require marchers.size == soon + 1
+  claim result.position == 0 and result.rules == [opening] and result.news == :quiet
+
+  Parade {
+    marchers,
+    position: 0,
+    rules: [opening],
+    next_rules: [opening],
+    news: :quiet,
+    target: none,
+  }
+}
+
+// The marcher that's this many places behind the line.
+pub fn Parade.coming(self, places: Int) -> Sighting {
+  require 0 <= places <= soon
+
+  sighting(@marchers, @position + places)
+}
+
+pub fn Parade.at_line(self) -> Sighting { @coming(0) }
+
+pub fn Parade.presses_due(self) -> Presses { presses_for(@rules, @at_line()) }
+
+// The crowd says one thing at a time, and lets each shout have its effect first.
+pub fn Parade.is_open_to_news(self) -> Bool {
+  @news == :quiet and (@target?.position else 0) <= @position
+}
+
+// Posts the rule from the next marcher on, if it changes the answer for one that's coming soon.
+pub fn Parade.shout(edit self, rule: Rule) -> Bool {
+  claim @presses_due() == old @presses_due()
+  claim @position == old @position and @marchers == old @marchers and @rules == old @rules
+  claim if not result { identical(self, old self) }
+  claim if result {
+    @news == :shout(rule)
+      and @target is some(target)
+      and @position < target.position <= @position + soon
+      and target.old_presses == presses_for(@rules, sighting(@marchers, target.position))
+      and target.old_presses != presses_for(@next_rules, sighting(@marchers, target.position))
+  }
+
+  if not @is_open_to_news() or @rules.size == most_placards { return false }
+  amended = @rules + [rule]
+  for places in 1..=soon {
+    old_presses = presses_for(@rules, @coming(places))
+    if presses_for(amended, @coming(places)) != old_presses {
+      @next_rules = amended
+      @news = :shout(rule)
+      @target = Target { position: @position + places, old_presses }
+      return true
+    }
+  }
+
+  false
+}
+
+// The owner of this placard leaves with it, once the marcher at the line has been judged.
+pub fn Parade.send_home(edit self, placard: Int) -> Bool {
+  claim @presses_due() == old @presses_due()
+  claim @position == old @position and @marchers == old @marchers and @rules == old @rules
+  claim result == (old @is_open_to_news() and 1 <= placard < @rules.size)
+  claim if result { @news == :farewell(placard) } else { identical(self, old self) }
+
+  if not @is_open_to_news() or not (1 <= placard < @rules.size) { return false }
+  @next_rules = @rules[..placard] + @rules[placard + 1..]
+  @news = :farewell(placard)
+  true
+}
+
+// The next marcher steps up to the line, and a newcomer joins at the back.
+pub fn Parade.step(edit self, newcomer: Marcher) {
+  claim @position == old @position + 1 and @marchers == old @marchers + [newcomer]
+  claim @rules == old @next_rules and @news == :quiet and @target == old @target
+
+  // A player is never made to read a shout for nothing.
+  claim if @target is some(target) and target.position == @position {
+    @presses_due() != target.old_presses
+  }
+
+  @marchers.push(newcomer)
+  @position += 1
+  @rules = @next_rules
+  @news = :quiet
+}
