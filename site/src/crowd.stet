@@ -1,0 +1,124 @@
+// Everything that's left to chance: who marches, who shouts what, and who goes home.
+import random { Rng }
+
+import ./amendments { Style }
+import ./marcher { Color, Kind, Marcher, Trait }
+import ./parade { Parade, most_placards, soon }
+import ./rules { Rule, Subject }
+import ./spectator { Spectator }
+
+// The opening instruction has this many marchers to itself.
+const first_shout_at = 3
+
+pub type Crowd {
+  rng: Rng,
+  waiting: List<Spectator>,  // Those without a placard, in the order in which they'll shout.
+  next_news_at: Int = first_shout_at,
+}
+
+pub fn Crowd.new(seed: Int) -> Crowd {
+  var rng = random.new(seed)
+  var waiting = Spectator.all.filter(spectator => spectator != :mayor)
+  rng.shuffle(edit waiting)
+  Crowd { rng, waiting }
+}
+
+pub fn Crowd.line_up(edit self, opening: Rule) -> Parade {
+  var marchers = List<Marcher>()
+  for _ in 0..=soon { marchers.push(@newcomer([opening], marchers.last())) }
+  Parade(opening, marchers)
+}
+
+// A narrow rule would hardly ever meet a random marcher, so many are dressed to suit a placard.
+pub fn Crowd.newcomer(edit self, rules: [Rule], leader: Marcher?) -> Marcher {
+  marcher = Marcher { kind: @pick(Kind.all), color: @pick(Color.all), has_hat: @rng.chance(0.25) }
+  cued = rules.filter(
+    rule => rule.subject.after is some(wanted) and leader is some(ahead) and ahead.has(wanted)
+  )
+  if not cued.is_empty() and @rng.chance(0.6) { return @dress_for(marcher, @pick(cued).subject) }
+  if @rng.chance(if rules.size == 1 { 0.65 } else { 0.4 }) { return marcher }
+
+  subject = if @rng.chance(0.4) { rules[rules.size - 1].subject } else { @pick(rules).subject }
+  if subject.after is some(wanted) { @dress(marcher, wanted) } else { @dress_for(marcher, subject) }
+}
+
+fn Crowd.dress_for(edit self, marcher: Marcher, subject: Subject) -> Marcher {
+  sorted = if subject.sort is some(sort) { @dress(marcher, :sort(sort)) } else { marcher }
+  Marcher {
+    kind: sorted.kind,
+    color: subject.color else marcher.color,
+    has_hat: subject.in_hat or marcher.has_hat,
+  }
+}
+
+fn Crowd.dress(edit self, marcher: Marcher, wanted: Trait) -> Marcher {
+  match wanted {
+    :color(color) => Marcher { ..marcher, color }
+    :hat => Marcher { ..marcher, has_hat: true }
+    :sort(_) =>
+      @pick(Kind.all.map(kind => Marcher { ..marcher, kind }).filter(it => it.has(wanted)))
+  }
+}
+
+fn Crowd.pick<T: Copy>(edit self, choices: [T]) -> T {
+  @rng.choice(choices) else panic("there's nothing to pick from")
+}
+
+pub fn Crowd.has_something_to_say(self, parade: Parade) -> Bool {
+  parade.position >= @next_news_at and parade.is_open_to_news()
+}
+
+// The pile is allowed to grow as the parade goes on.
+fn placards_allowed(position: Int) -> Int { min(4 + position / 14, most_placards) }
+
+// Somebody shouts or goes home, if it's time.
+pub fn Crowd.speak(edit self, edit parade: Parade) {
+  claim parade.presses_due() == old parade.presses_due()
+  claim parade.position == old parade.position
+
+  if not @has_something_to_say(parade) { return }
+  if parade.rules.size >= placards_allowed(parade.position) {
+    @go_home(edit parade)
+  } else {
+    @shout(edit parade)
+  }
+}
+
+fn Crowd.go_home(edit self, edit parade: Parade) {
+  // Those who have stood the longest tire first.
+  placard = @rng.between(1, parade.rules.size / 2)
+  if parade.send_home(placard) {
+    @waiting.push(parade.rules[placard].owner)
+    @next_news_at = parade.position + 2
+  }
+}
+
+fn Crowd.shout(edit self, edit parade: Parade) {
+  owner = @waiting.first() else panic("there are more spectators than placards")
+  for rule in @ideas_in_order(parade, owner) {
+    invariant identical(parade, old parade)
+
+    if parade.shout(rule) {
+      _ = @waiting.remove(0)
+      @next_news_at = parade.position + @rng.between(4, 5)
+      return
+    }
+  }
+}
+
+// A chain of exceptions is the most fun, so that's usually tried first.
+fn Crowd.ideas_in_order(edit self, parade: Parade, owner: Spectator) -> List<Rule> {
+  var styles = Style.all.list()
+  @rng.shuffle(edit styles)
+  if @rng.chance(0.5) { styles.sort_by(style => style != :exception_to_newest) }
+
+  var ideas = List<Rule>()
+  for style in styles {
+    var batch = amendments.ideas(style, parade, owner)
+    @rng.shuffle(edit batch)
+    if style == :doubling { batch.sort_by(rule => not rule.subject.in_hat) }
+    ideas.append(batch)
+  }
+
+  ideas
+}
