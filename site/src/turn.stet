@@ -1,0 +1,109 @@
+// One player's turn, which lasts until their third mistake.
+import ./crowd { Crowd }
+import ./parade { Parade }
+import ./rules { Rule, presses_for }
+
+pub const mistakes_allowed = 3
+
+// A rule that's been taken home, and where it stood in the pile.
+pub data Departure { rule: Rule, placard: Int }
+
+// All that the judge needs to explain a mistake.
+pub data Mistake { parade: Parade, presses: Int, last_departure: Departure? = none }
+  where presses != parade.presses_due()
+
+pub type Turn {
+  crowd: Crowd,
+  pub readonly parade: Parade,
+  pub readonly presses: Int = 0,  // For the marcher at the line.
+  pub readonly score: Int = 0,
+  pub readonly mistakes: List<Mistake> = [],
+  pub readonly is_halted: Bool = false,  // The parade stops for each ruling.
+  last_departure: Departure? = none,
+}
+  // Each marcher is judged once, as a point or as a mistake.
+  claim @score + @mistakes.size == @parade.position + (if @is_halted { 1 } else { 0 })
+  claim @mistakes.size <= mistakes_allowed and (@is_halted or @mistakes.size < mistakes_allowed)
+
+pub fn Turn.new(opening: Rule, seed: Int) -> Turn {
+  var crowd = Crowd(seed)
+  parade = crowd.line_up(opening)
+  Turn { crowd, parade }
+}
+
+pub fn Turn.is_over(self) -> Bool { @mistakes.size == mistakes_allowed }
+
+// The mistake that the parade has stopped for.
+pub fn Turn.under_review(self) -> Mistake? {
+  if @is_halted { @mistakes.last() } else { none }
+}
+
+pub fn Turn.press(edit self) {
+  claim identical(self, Turn { ..old self, presses: @presses })
+  claim @presses == old @presses + (if @is_halted { 0 } else { 1 })
+
+  if not @is_halted { @presses += 1 }
+}
+
+// Whether this beat has a shout or a farewell in it, or is about to.
+pub fn Turn.has_news(self) -> Bool {
+  @parade.news != :quiet or @crowd.has_something_to_say(@parade)
+}
+
+pub fn Turn.hear_crowd(edit self) {
+  // Whatever the crowd does, presses that were right a moment ago are still right.
+  claim @parade.presses_due() == old @parade.presses_due() and @presses == old @presses
+  claim @score == old @score and @mistakes == old @mistakes
+
+  if not @is_halted { @crowd.speak(edit @parade) }
+}
+
+// Judges the marcher at the line. Only the exact number of presses lets the parade go on.
+pub fn Turn.end_beat(edit self) {
+  spec is_right = old @presses == presses_for(old @parade.rules, old @parade.at_line())
+  claim if old @is_halted { identical(self, old self) }
+  claim if not old @is_halted and is_right {
+    @score == old @score + 1 and @mistakes == old @mistakes and not @is_halted and @presses == 0
+  }
+
+  claim if not old @is_halted and not is_right {
+    @score == old @score
+      and @under_review() is some(mistake)
+      and mistake.parade == old @parade
+      and mistake.presses == old @presses
+  }
+
+  if @is_halted { return }
+  if @presses == @parade.presses_due() {
+    @move_on()
+  } else {
+    @mistakes.push(Mistake { parade: @parade, presses: @presses, last_departure: @last_departure })
+    @is_halted = true
+  }
+}
+
+// Goes on after a ruling, unless that was the last.
+pub fn Turn.carry_on(edit self) {
+  claim @score == old @score and @mistakes == old @mistakes
+  claim if old @is_halted and not @is_over() {
+    not @is_halted and @presses == 0
+  } else {
+    identical(self, old self)
+  }
+
+  if @is_halted and not @is_over() { @move_on() }
+}
+
+// The marcher at the line leaves it, and earns a point unless it has just had a ruling.
+fn Turn.move_on(edit self) {
+  require not @is_over()
+
+  if @parade.news is :farewell(placard) {
+    @last_departure = Departure { rule: @parade.rules[placard], placard }
+  }
+
+  @parade.step(@crowd.newcomer(@parade.next_rules, @parade.marchers.last()))
+  if not @is_halted { @score += 1 }
+  @presses = 0
+  @is_halted = false
+}
