@@ -1,7 +1,7 @@
 // The people who own the rules. The Mayor has the opening instruction, and never goes home.
 
 pub table Spectator | title: Str        | excuse: Str {
-  mayor             | "The Mayor"       | ""
+  mayor             | "the Mayor"       | ""
   pomfret           | "Mrs. Pomfret"    | "I've left a pie in the oven!"
   bluster           | "Colonel Bluster" | "Time for my nap."
   tibbs             | "Little Tibbs"    | "Mum says it's bath time."

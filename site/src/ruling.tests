@@ -1,0 +1,86 @@
+import ./helpers { a, except_after_a_duck, hats_double, press_for_red, twice_for_cats }
+import ./marcher { Marcher }
+import ./parade { Parade }
+import ./turn { Departure }
+
+const boot = a(:green, :boot)
+
+// The last of these marchers is at the line, and each of the shouts was picked for it or one
+// before.
+fn parade_with(shouts: List<Rule>, marchers: List<Marcher>) -> Parade {
+  var parade = Parade(press_for_red, List.filled_by(5, at => marchers.get(at) else boot))
+  var pending = copy shouts
+  for _ in 1..marchers.size {
+    if pending.first() is some(rule) and parade.shout(rule) { _ = pending.remove(0) }
+    parade.step(marchers[marchers.size - 1])
+  }
+
+  expect pending.is_empty()
+  parade
+}
+
+fn spoken(mistake: Mistake) -> Text {
+  ruling = ruling_on(mistake)
+  "{ruling.finding} {ruling.grounds}"
+}
+
+test "a missed press is traced to the instruction" {
+  parade = parade_with([], [a(:red, :cat)])
+  expect spoken(Mistake { parade, presses: 0 })
+    == "A red cat is owed precisely one press. You did not stir. The Mayor said “press once for anything red”."
+}
+
+test "a press for nothing has no placard to blame" {
+  mistake = Mistake { parade: parade_with([], [boot]), presses: 3 }
+  expect spoken(mistake)
+    == "A green boot is owed no press whatsoever. You pressed 3 times. No placard so much as mentions it."
+  expect ruling_on(mistake).upheld.is_empty()
+}
+
+test "an exception is said to overrule the instruction, and the marcher ahead is named" {
+  parade = parade_with([except_after_a_duck], [a(:blue, :duck), a(:red, :pig)])
+  ruling = ruling_on(Mistake { parade, presses: 1 })
+  expect ruling.finding
+    == "A red pig, coming after a blue duck, is owed no press whatsoever. You pressed once."
+  expect ruling.grounds
+    == "Mrs. Pomfret said “keep still for anything red after a duck”, which overrules the Mayor."
+  expect ruling.upheld == [:pomfret] and ruling.overruled == [:mayor]
+}
+
+test "a doubling is cited with the rule that it doubles" {
+  parade = parade_with(
+    [twice_for_cats, hats_double],
+    [boot, a(:blue, :cat), a(:blue, :cat, has_hat: true)],
+  )
+  ruling = ruling_on(Mistake { parade, presses: 2 })
+  expect ruling.finding == "A blue cat in a hat is owed precisely 4 presses. You pressed twice."
+  expect ruling.grounds == "Colonel Bluster said “press twice for cats”. Little Tibbs doubles it."
+  expect ruling.upheld == [:bluster, :tibbs]
+}
+
+test "twice nothing is nothing" {
+  parade =
+    parade_with([hats_double], [boot, a(:red, :pig, has_hat: true), a(:blue, :pig, has_hat: true)])
+  expect ruling_on(Mistake { parade, presses: 2 }).grounds
+    == "Little Tibbs said “hats count double”, but twice nothing is nothing."
+}
+
+test "obeying a shout too soon is pointed out, and any other mistake on that beat isn't" {
+  var parade = Parade(press_for_red, [a(:red, :cat), a(:red, :cat), boot, boot, boot])
+  expect parade.shout(twice_for_cats)
+  expect spoken(Mistake { parade, presses: 2 })
+    .ends_with(" Colonel Bluster shouted too late for this one.")
+  expect not spoken(Mistake { parade, presses: 0 }).contains("Bluster")
+}
+
+test "dropping a rule too soon is pointed out, and so is keeping it too long" {
+  var parade = parade_with([twice_for_cats], [boot, a(:blue, :cat), a(:blue, :cat)])
+  expect parade.send_home(1)
+  expect spoken(Mistake { parade, presses: 0 }).ends_with(" Colonel Bluster had not yet left.")
+
+  for _ in 0..3 { parade.step(boot) }
+  last_departure = Departure { rule: twice_for_cats, placard: 1 }
+  expect spoken(Mistake { parade, presses: 2, last_departure })
+    .ends_with(" The rule that Colonel Bluster took home is void.")
+  expect not spoken(Mistake { parade, presses: 1, last_departure }).contains("Bluster")
+}

@@ -1,0 +1,93 @@
+// Marchers and rules, put into words.
+import ./amendments { Detail, details_of, narrowed }
+import ./marcher { Marcher, Sort, Trait }
+import ./rules { Effect, Rule, Subject }
+
+pub fn capitalized(phrase: Str) -> Text { phrase[..1].upper_ascii() + phrase[1..] }
+
+// Such as "red duck in a hat".
+pub fn marcher_name(marcher: Marcher) -> Text {
+  "{marcher.color.name} {marcher.kind.name}{if marcher.has_hat { " in a hat" } else { "" }}"
+}
+
+fn plural(sort: Sort) -> Str {
+  match sort {
+    :animal => "animals"
+    :object => "objects"
+    :only(kind) => kind.plural
+  }
+}
+
+fn singular(sort: Sort) -> Text {
+  match sort {
+    :animal => "an animal"
+    :object => "an object"
+    :only(kind) => "a {kind.name}"
+  }
+}
+
+fn after(wanted: Trait) -> Text {
+  match wanted {
+    :color(color) => "after anything {color.name}"
+    :sort(sort) => "after {singular(sort)}"
+    :hat => "after a hat"
+  }
+}
+
+// Such as "anything red after a duck", or "blue cats in hats".
+pub fn subject_phrase(subject: Subject) -> Text {
+  var words = List<Text>()
+  if subject.sort is none { words.push("anything") }
+  if subject.color is some(color) { words.push(color.name) }
+  if subject.sort is some(sort) { words.push(plural(sort)) }
+  if subject.in_hat {
+    words.push(if subject.sort is none { "in a hat" } else { "in hats" })
+  }
+
+  if subject.after is some(wanted) { words.push(after(wanted)) }
+  words.join(" ")
+}
+
+pub table effect_phrase(effect: Effect) -> Str {
+  :keep_still => "keep still"
+  :once       => "press once"
+  :twice      => "press twice"
+  :double     => "count double"
+}
+
+// The rule as a command that stands by itself, such as "press once for anything red".
+pub fn command(rule: Rule) -> Text {
+  subject = subject_phrase(rule.subject)
+  if rule.effect != :double { return "{effect_phrase(rule.effect)} for {subject}" }
+  if rule.subject == (Subject { in_hat: true }) { return "hats count double" }
+  "{subject} {if rule.subject.sort is none { "counts" } else { "count" }} double"
+}
+
+// What a spectator shouts. It's only cut down to "except" or "unless" when it amends the placard
+// just before it, since otherwise nobody would know which one was meant.
+pub fn cry(rule: Rule, previous: Rule) -> Text {
+  added = details_of(rule.subject)
+    .first_where(detail => narrowed(previous.subject, detail) == rule.subject)
+  match (added, previous.effect, rule.effect) {
+    (some(detail), :once | :twice, :keep_still) => "Except {exception(detail)}!"
+    (some(detail), :keep_still, :once) => "Unless it's {description(detail)}!"
+    else => "{capitalized(command(rule))}!"
+  }
+}
+
+fn exception(detail: Detail) -> Text {
+  match detail {
+    :own(:color(color)) => "the {color.name} ones"
+    :own(:sort(sort)) => plural(sort)
+    else => description(detail)
+  }
+}
+
+fn description(detail: Detail) -> Text {
+  match detail {
+    :own(:color(color)) => color.name
+    :own(:sort(sort)) => singular(sort)
+    :own(:hat) => "in a hat"
+    :after(wanted) => after(wanted)
+  }
+}
