@@ -18,4 +18,4 @@
 
 body { background: var(--paper); color: var(--ink); }
 
-main { display: grid; grid-template-rows: 15rem auto; }
+main { display: grid; grid-template: auto 13rem / minmax(0, 1fr); overflow-x: clip; }

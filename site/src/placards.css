@@ -1,0 +1,168 @@
+.stands {
+  position: relative;
+  display: grid;
+  grid-template: minmax(4.2rem, 1fr) minmax(11.5rem, auto) auto / minmax(0, 1fr);
+  background: linear-gradient(#bfe3f2, #eef8f6);
+}
+
+p { margin: 0; }
+
+.calls { position: relative; z-index: 2; display: grid; place-items: center; padding-inline: 0.5rem; }
+
+.bubble {
+  position: absolute;
+  display: flex;
+  align-items: center;
+  gap: 0.6rem;
+  max-width: calc(100% - 1rem);
+  padding: 0.15rem 1.4rem 0.15rem 0.8rem;
+  border: 3px solid var(--ink);
+  border-radius: 1.2rem;
+  background: var(--paper);
+  box-shadow: 4px 4px 0 var(--ink);
+  font: 700 1.15rem / 1.1 var(--font-heading);
+}
+
+.bubble small { display: block; font: 600 0.85rem / 1.4 var(--font-sans); }
+.shout { background: var(--gold); font-size: clamp(1.1rem, 2.6vw, 2.1rem); rotate: -1.5deg; }
+.face { flex: none; width: 2.6rem; }
+
+.placards {
+  position: relative;
+  display: flex;
+  justify-content: center;
+  align-items: end;
+  margin: 0;
+  padding: 0 0.5rem;
+  list-style: none;
+}
+
+.placard { position: relative; flex: 0 1 13rem; min-width: 0; margin: 0; padding-inline: 0.3rem; }
+
+/* This is the stick that the board is nailed to. */
+.placard::before {
+  content: "";
+  position: absolute;
+  inset: 2rem auto 0 calc(50% + 1.5rem);
+  width: 9px;
+  border: 2px solid var(--ink);
+  background: #c99a66;
+}
+
+.board {
+  position: relative;
+  display: grid;
+  grid-template-rows: 1fr auto;
+  gap: 0.3rem;
+  min-height: 6.4rem;
+  padding: 0.55rem 0.4rem 0.4rem;
+  border: 3px solid var(--ink);
+  border-radius: 0.5rem;
+  background: white;
+  text-align: center;
+  rotate: -1deg;
+}
+
+.placard:nth-child(even) .board { rotate: 1.2deg; }
+
+.subject { align-self: center; font: 700 clamp(0.85rem, 1.4vw, 1.2rem) / 1.2 var(--font-heading); }
+
+mark { padding-inline: 0.2em; border-radius: 0.25em; background: color-mix(in oklab, var(--coat) 85%, black); color: white; }
+mark.coat-yellow { background: var(--coat); color: var(--ink); }
+mark.coat-green { background: #1b8040; }
+
+.effect {
+  padding: 0.15rem 0.3rem;
+  border: 2px solid var(--ink);
+  border-radius: 0.3rem;
+  font-size: clamp(0.68rem, 1.1vw, 0.95rem);
+  font-weight: 800;
+  text-transform: uppercase;
+  white-space: nowrap;
+}
+
+.effect-keep_still { border-style: dashed; }
+.effect-once, .effect-twice { background: var(--ink); color: white; }
+.effect-twice { background: var(--velvet); }
+.effect-double { background: #dccdf7; }
+.effect-once::before { content: "● " / ""; }
+.effect-twice::before { content: "●● " / ""; }
+.effect-double::before { content: "×2 " / ""; }
+
+.note {
+  position: absolute;
+  top: -0.85rem;
+  left: 50%;
+  padding: 0 0.5rem;
+  translate: -50% 0;
+  border: 2px solid var(--ink);
+  border-radius: 1rem;
+  background: var(--paper);
+  font-size: 0.75rem;
+  font-weight: 800;
+  line-height: 1.35;
+  white-space: nowrap;
+}
+
+.is-arriving .board, .is-upheld .board { box-shadow: 0 0 0 5px var(--gold); }
+.is-arriving .note, .is-upheld .note { background: var(--gold); }
+.is-leaving .board { border-style: dashed; background: #ece8e2; }
+.is-overruled .subject, .is-overruled .effect { text-decoration: line-through 2px; opacity: 0.6; }
+
+.holder { position: relative; width: 3.7rem; margin: 0 auto; }
+
+.owner {
+  position: absolute;
+  z-index: 1;
+  inset: 100% 0 auto;
+  color: white;
+  font-size: 0.75rem;
+  font-weight: 700;
+  line-height: 1.5rem;
+  text-align: center;
+  white-space: nowrap;
+}
+
+/* The barrier that the crowd stands behind. The owners' names hang on its top rail. */
+.banner {
+  position: relative;
+  display: flex;
+  justify-content: space-between;
+  padding: 1.5rem 0.8rem 0;
+  border-bottom: 3px solid var(--ink);
+  background: linear-gradient(var(--velvet) 1.5rem, var(--paper) 0);
+  font-size: 0.7rem;
+  font-weight: 800;
+  letter-spacing: 0.08em;
+  line-height: 1.2rem;
+  text-transform: uppercase;
+}
+
+.banner span:first-child::before { content: "← " / ""; }
+.banner span:last-child::after { content: " →" / ""; }
+
+/* On a phone the placards are a list, with the newest nearest to the road. */
+@media (max-width: 760px) {
+  .stands { grid-template-rows: minmax(3.6rem, 1fr) auto auto; }
+  .placards { flex-direction: column; justify-content: end; align-items: stretch; gap: 3px; min-height: calc(7 * 2.3rem); padding-bottom: 0.3rem; }
+  .placard { display: flex; flex: none; flex-direction: row-reverse; align-items: center; gap: 0.3rem; padding: 0; }
+  .placard::before { display: none; }
+  .board, .placard:nth-child(even) .board { flex: 1; grid-template: auto / 1fr auto; align-items: center; min-height: 2.1rem; padding: 0.1rem 0.25rem 0.1rem 0.5rem; border-width: 2px; rotate: none; text-align: left; }
+  .is-arriving .board, .is-upheld .board { box-shadow: 0 0 0 3px var(--gold); }
+  .holder { width: 1.7rem; margin: 0; }
+  .owner { inset: auto; width: 1px; height: 1px; overflow: hidden; clip-path: inset(50%); }
+  .note { z-index: 1; top: -0.65rem; right: 0.6rem; left: auto; translate: none; border-width: 1px; font-size: 0.65rem; }
+  .banner { justify-content: center; padding-top: 0; background: var(--velvet); color: white; }
+  .banner span:first-child { display: none; }
+  .banner span:last-child::after { content: " ↓" / ""; }
+}
+
+@media (prefers-reduced-motion: no-preference) {
+  .bubble { animation: burst 260ms cubic-bezier(0.2, 1.6, 0.5, 1); }
+  .is-arriving { animation: raise 320ms ease-out; }
+  .is-leaving .holder { animation: wave 300ms ease-in-out infinite alternate; transform-origin: bottom; }
+}
+
+@keyframes burst { from { scale: 0.4; } }
+@keyframes raise { from { max-width: 0; translate: 0 3rem; opacity: 0; } to { max-width: 100%; } }
+@keyframes wave { from { rotate: -7deg; } to { rotate: 7deg; } }

@@ -1,0 +1,88 @@
+// The spectators with their placards, and whatever one of them is calling out.
+import ./parade { Parade }
+import ./portraits { Portrait }
+import ./rules { Effect, Rule, Subject }
+import ./ruling { Ruling }
+import ./spectator { Spectator }
+import ./town { Town }
+import ./wording { capitalized, cry, effect_phrase, subject_phrase }
+
+// What's special about a placard just now.
+table Standing | note: Str {
+  posted       | ""
+  arriving     | "From the next one"
+  leaving      | "After this, gone"
+  upheld       | "Upheld"
+  overruled    | "Overruled"
+}
+
+fn standing_of(owner: Spectator, parade: Parade, ruling: Ruling?) -> Standing {
+  if ruling is some(found) and found.upheld.has(owner) { return :upheld }
+  if ruling is some(found) and found.overruled.has(owner) { return :overruled }
+  match parade.news {
+    :shout(rule) if rule.owner == owner => :arriving
+    :farewell(placard) if parade.rules[placard].owner == owner => :leaving
+    else => :posted
+  }
+}
+
+// A shout's placard goes up at once, and a leaver's stays up for as long as it binds anyone.
+fn on_show(parade: Parade) -> List<Rule> {
+  if parade.news is :shout(_) { parade.next_rules } else { parade.rules }
+}
+
+pub view Stands(parade: Parade, ruling: Ruling?) {
+  <div class="stands">
+    <Town/>
+    <div class="calls" role="status"><Call parade={parade}/></div>
+    <ol class="placards" aria-label="The rules, oldest first">
+      for rule in on_show(parade) {
+        <Placard rule={rule} standing={standing_of(rule.owner, parade, ruling)}/>
+      }
+    </ol>
+    <p class="banner"><span>"Older"</span><span>"Newer rules win"</span></p>
+  </div>
+}
+
+view Call(parade: Parade) {
+  match parade.news {
+    :quiet => {}
+    :shout(rule) => <p class="bubble shout">
+      <span class="face"><Portrait who={rule.owner} is_shouting={true}/></span>
+      {cry(rule, parade.rules[parade.rules.size - 1])}
+    </p>
+    :farewell(placard) => {
+      owner = parade.rules[placard].owner
+      <p class="bubble farewell">
+        <span class="face"><Portrait who={owner}/></span>
+        <span><q>{owner.excuse}</q><small>"{owner.title} is going home."</small></span>
+      </p>
+    }
+  }
+}
+
+view Placard(rule: Rule, standing: Standing) {
+  <li class="placard is-{standing.name}">
+    <div class="board">
+      <p class="subject"><SubjectWords subject={rule.subject}/></p>
+      <p class="effect effect-{rule.effect.name}">{effect_phrase(rule.effect)}</p>
+      if standing != :posted { <p class="note">{standing.note}</p> }
+    </div>
+    <div class="holder"><Portrait who={rule.owner} is_shouting={standing == :arriving}/></div>
+    <p class="owner">{capitalized(rule.owner.title)}</p>
+  </li>
+}
+
+// The word for a color is painted in it, so that it can be found at a glance.
+view SubjectWords(subject: Subject) {
+  phrase = capitalized(subject_phrase(subject))
+
+  if subject.color is some(color) and phrase.lower_ascii().find_bytes(color.name) is some(from) {
+    to = from + color.name.size
+    {phrase[..from]}
+    <mark class="coat-{color.name}">{phrase[from..to]}</mark>
+    {phrase[to..]}
+  } else {
+    {phrase}
+  }
+}
