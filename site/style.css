@@ -16,6 +16,23 @@
 .coat-yellow { --coat: #ffd21f; }
 .coat-green { --coat: #35b261; }
 
-body { background: var(--paper); color: var(--ink); }
+body { background: var(--paper); }
 
-main { display: grid; grid-template: auto 13rem / minmax(0, 1fr); overflow-x: clip; }
+main { overflow-x: clip; color: var(--ink); }
+
+button.chunky {
+  min-height: 2.8rem;
+  padding: 0.4rem 1.5rem;
+  border: 3px solid var(--ink);
+  border-radius: 0.9rem;
+  background: var(--gold);
+  box-shadow: 0 5px 0 var(--ink);
+  color: var(--ink);
+  font: 700 1.15rem var(--font-heading);
+  outline-offset: 6px;
+  touch-action: manipulation;
+}
+
+button.chunky:hover { background: #ffda7a; }
+button.chunky:active { box-shadow: 0 1px 0 var(--ink); translate: 0 4px; }
+button.chunky:disabled { opacity: 0.4; }

@@ -18,3 +18,9 @@
 .khaki { fill: #bfb287; }
 .straw { fill: #ead299; }
 .plum { fill: #b583ad; }
+
+@media (prefers-reduced-motion: no-preference) {
+  .gavel { transform-origin: 52px 48px; animation: bang 220ms ease-in 3; }
+}
+
+@keyframes bang { 40% { rotate: -22deg; } 90% { rotate: 10deg; } }

@@ -108,3 +108,23 @@ view Spectacles() {
   <circle cx="-10" cy="-2" r="8"/>
   <circle cx="10" cy="-2" r="8"/>
 }
+
+pub view Judge() {
+  <svg class="portrait" viewBox="-56 -50 124 106" aria-hidden="true">
+    <path class="dark" d="M -50 58 C -50 12 50 12 50 58"/>
+    <path class="white" d="M -3 24 L -12 50 H -1 Z M 3 24 L 12 50 H 1 Z"/>
+    <circle fill={fair} r="27"/>
+    for y in [30, 14, -2, -17] {
+      <circle class="white" cx="-32" cy={y} r="11"/>
+      <circle class="white" cx="32" cy={y} r="11"/>
+    }
+    <path class="white" d="M -30 -20 C -28 -50 28 -50 30 -20 Q 0 -28 -30 -20 Z"/>
+    <path class="eyes" d="M -9 -3 v 1 M 9 -3 v 1"/>
+    <path d="M -16 -14 L -4 -9 M 17 -12 q -6 -7 -13 -3 M -1 -1 q -8 11 3 10 M -8 19 q 8 -7 16 0"/>
+    <g class="gavel">
+      <path class="auburn" d="M 49 48 V 8 H 55 V 48 Z"/>
+      <rect class="auburn" x="38" y="-6" width="28" height="16" rx="4"/>
+      <circle fill={fair} cx="52" cy="44" r="8"/>
+    </g>
+  </svg>
+}

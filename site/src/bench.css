@@ -1,0 +1,46 @@
+.bench {
+  display: grid;
+  place-content: center;
+  justify-items: center;
+  gap: 0.7rem;
+  min-height: 9.5rem;
+  padding: 0.6rem 1rem;
+  border-top: 3px solid var(--ink);
+  background: var(--paper);
+}
+
+h2, p { margin: 0; }
+
+.notice { display: flex; align-items: center; gap: 1.5rem; max-width: 66rem; }
+.words { display: grid; gap: 0.2rem; min-width: 0; font-size: 1.1rem; line-height: 1.35; }
+.words h2 { color: var(--velvet); font-size: 1.55rem; overflow-wrap: anywhere; }
+.notice button { flex: none; }
+
+.judge { flex: none; width: 8rem; border-bottom: 8px solid #a8623c; }
+.finding { font-weight: 700; }
+.grounds { font-family: var(--font-heading); font-size: 0.95em; font-style: italic; }
+
+.press {
+  width: min(30rem, 100vw - 2rem);
+  height: 5.2rem;
+  border-radius: 2.6rem;
+  font-size: 2.2rem;
+  letter-spacing: 0.12em;
+  text-transform: uppercase;
+  touch-action: none;
+  user-select: none;
+}
+
+.hint { font-size: 0.9rem; }
+
+@media (hover: none) { .hint { display: none; } }
+
+@media (max-width: 760px) {
+  .bench { min-height: 12rem; padding: 0.5rem 0.8rem 0.8rem; }
+  .notice { flex-wrap: wrap; gap: 0.5rem 0.7rem; }
+  .notice button { width: 100%; }
+  .words { flex: 1; font-size: 0.92rem; line-height: 1.25; }
+  .words h2 { font-size: 1.1rem; }
+  .judge { width: 3.8rem; border-bottom-width: 4px; }
+  .press { height: 8rem; }
+}

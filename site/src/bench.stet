@@ -1,0 +1,63 @@
+// The strip below the road, which has the player's button, or the judge.
+import ./game
+import ./portraits { Judge }
+import ./ruling { Ruling }
+import ./wording { capitalized, command }
+
+pub view Bench(ruling: Ruling?) {
+  <div class="bench">
+    if game.stage == :ready {
+      <Briefing/>
+    } else if ruling is some(found) {
+      <Court ruling={found}/>
+    } else {
+      <PressButton/>
+    }
+  </div>
+}
+
+view Briefing() {
+  <section class="notice">
+    <div class="words">
+      <h2>"You’re up"</h2>
+      <p>
+        <strong>"{capitalized(command(game.turn.parade.rules[0]))}"</strong>
+        " while it stands in the spotlight, and keep still for the rest. Unless somebody shouts."
+      </p>
+    </div>
+    <button class="chunky" autofocus on.click={game.start_parade()}>"Start the parade"</button>
+  </section>
+}
+
+view Court(ruling: Ruling) {
+  <section class="notice court">
+    <div class="judge"><Judge/></div>
+    <div class="words" role="alert">
+      <h2>{ruling.outburst}</h2>
+      <p class="finding">{ruling.finding}</p>
+      <p class="grounds">{ruling.grounds}</p>
+    </div>
+    <button
+      class="chunky"
+      disabled={not game.may_leave_ruling}
+      autofocus={game.may_leave_ruling}
+      on.click={game.leave_ruling()}
+    >
+      if game.turn.is_over() { "Hear the verdict" } else { "Carry on" }
+    </button>
+  </section>
+}
+
+// A press counts as the finger lands, since a click would come too late for a quick beat. A click
+// with no count comes from Enter or from a screen reader.
+view PressButton() {
+  <button
+    class="chunky press"
+    autofocus
+    on.pointerdown={if event.button == 0 { game.press() }}
+    on.click={if event.click_count == 0 { game.press() }}
+  >
+    "Press"
+  </button>
+  <p class="hint">"or use " <kbd>"Space"</kbd></p>
+}

@@ -1,0 +1,42 @@
+.play {
+  display: grid;
+  grid-template: auto 1fr clamp(9.5rem, 27dvh, 22rem) auto / minmax(0, 1fr);
+  min-height: 100dvh;
+}
+
+header {
+  display: flex;
+  align-items: center;
+  gap: 1.2rem;
+  min-height: 3rem;
+  padding: 0 1rem;
+  background: var(--ink);
+  color: var(--paper);
+  white-space: nowrap;
+}
+
+h1, p { margin: 0; }
+
+h1 { margin-inline-end: auto; color: var(--gold); font-size: 1.15rem; }
+
+.score strong { display: inline-block; min-width: 2ch; font: 700 1.6rem var(--font-heading); vertical-align: -0.15em; }
+
+.gavels { display: flex; gap: 0.3rem; }
+
+.gavels span {
+  display: grid;
+  place-items: center;
+  width: 1.8rem;
+  height: 1.8rem;
+  border: 2px dashed currentColor;
+  border-radius: 50%;
+  opacity: 0.45;
+}
+
+.gavels .used { border: none; background: var(--gold); color: var(--ink); opacity: 1; }
+
+@media (max-width: 760px) {
+  .play { grid-template-rows: auto 1fr clamp(8.5rem, 20dvh, 16rem) auto; }
+  header { gap: 0.5rem; padding-inline: 0.6rem; }
+  h1 { position: absolute; width: 1px; overflow: hidden; clip-path: inset(50%); }
+}

@@ -1,0 +1,32 @@
+// The screen on which a turn is played.
+import icons { Icon }
+
+import ./bench { Bench }
+import ./game
+import ./placards { Stands }
+import ./road { Road }
+import ./ruling { ruling_on }
+import ./turn { mistakes_allowed }
+
+pub view Play() {
+  live ruling = game.turn.under_review().map(mistake => ruling_on(mistake))
+
+  <div class="play">
+    <header>
+      <h1>"Unless Somebody Shouts"</h1>
+      <p class="score">"Score " <strong>{game.turn.score}</strong></p>
+      <Gavels used={game.turn.mistakes.size}/>
+    </header>
+    <Stands parade={game.turn.parade} ruling={@ruling}/>
+    <Road turn={game.turn} time_at_line={if game.is_marching { game.time_at_line } else { none }}/>
+    <Bench ruling={@ruling}/>
+  </div>
+}
+
+view Gavels(used: Int) {
+  <p class="gavels" role="img" aria-label="{used} of {mistakes_allowed} mistakes">
+    for at in 0..mistakes_allowed {
+      <span class.used={at < used}><Icon name={icons.gavel}/></span>
+    }
+  </p>
+}

@@ -1,0 +1,116 @@
+import test_tabs { BrowserTab, becomes_true, css, open_tab, role, wait }
+
+import ./player { answer, blunder, is_in_court, play_well, presses_owed, score }
+
+with test_tabs
+
+fn started() -> BrowserTab {
+  tab = open_tab("/")
+  tab.click("Start the parade")
+  tab
+}
+
+fn names(tab: BrowserTab) -> List<Text> { tab.texts(css(".walker .name")) }
+
+test "the parade waits for the player, under the Mayor's one instruction" {
+  tab = open_tab("/")
+  lined_up = names(tab)
+  wait(1m)
+  expect names(tab) == lined_up and lined_up.size == 5 and score(tab) == 0
+  expect tab.texts(css(".placard")) == ["Anything red press once The Mayor"]
+}
+
+test "someone who obeys the placards is never ruled against" {
+  set_time_limit(120s)
+  tab = started()
+  play_well(tab, 90)
+  expect score(tab) == 90 and tab.count(css(".placard")) >= 6
+  expect tab.count(css(".mark")) == 3 and tab.count(css(".mark.wrong")) == 0
+}
+
+test "the mouse, a finger, Space and Enter each press once" {
+  tab = started()
+  tab.click("Press")
+  expect tab.texts(css(".tally")) == ["×1"]
+  tab.tap("Press")
+  expect tab.texts(css(".tally")) == ["×2"]
+  tab.press("space")
+  expect tab.texts(css(".tally")) == ["×3"]
+  tab.press("enter")
+  expect tab.texts(css(".tally")) == ["×4"]
+}
+
+test "the Space that starts the parade isn't a press, and holding it down is only one" {
+  tab = open_tab("/")
+  tab.press("space")
+  expect tab.is_visible("Press") and tab.count(css(".tally")) == 0
+  tab.key_down("space")
+  for _ in 0..3 { tab.key_repeat("space") }
+  tab.key_up("space")
+  expect tab.texts(css(".tally")) == ["×1"]
+}
+
+test "a marcher is judged when its ring runs out, and not before" {
+  tab = started()
+  expect tab.attribute(css(".timer"), "style") is some(style) and style.contains("3500ms")
+  for _ in 0..5 { tab.press("space") }
+  wait(3400ms)
+  expect not is_in_court(tab)
+  wait(200ms)
+  expect is_in_court(tab)
+}
+
+test "a mistake stops the parade for a ruling, which a late press doesn't skip" {
+  tab = started()
+  name = names(tab)[0]
+  owed = if name.starts_with("red") { "precisely one press" } else { "no press whatsoever" }
+  answer(tab, 3)
+  tab.press("space")
+  wait(1m)
+  expect tab.texts(css(".finding")) == ["A {name} is owed {owed}. You pressed 3 times."]
+  expect tab.is_visible(role(:img, "1 of 3 mistakes")) and tab.count(css(".mark.wrong")) == 1
+
+  tab.press("space")
+  expect not is_in_court(tab) and tab.count(css(".tally")) == 0
+  play_well(tab, 1)
+  expect score(tab) == 1
+}
+
+test "a shout goes up on a placard at once, but leaves the marcher at the line alone" {
+  tab = started()
+  play_well(tab, 3)
+  owed = presses_owed(tab)
+  wait(500ms)
+  expect tab.count(css(".shout")) == 1
+    and tab.texts(css(".placard:last-child .note")) == ["From the next one"]
+  answer(tab, owed)
+  expect score(tab) == 4
+    and tab.count(css(".placard")) == 2
+    and tab.count(css(".note, .shout")) == 0
+}
+
+test "a placard comes down when its owner goes home" {
+  tab = started()
+  while tab.count(css(".farewell")) == 0 {
+    play_well(tab, 1)
+    wait(500ms)
+  }
+
+  owner = tab.texts(css(".is-leaving .owner"))[0]
+  owners = tab.texts(css(".owner"))
+  expect tab.is_visible("{owner} is going home.")
+  play_well(tab, 1)
+  expect tab.texts(css(".owner")) == owners.filter(other => other != owner)
+}
+
+test "a ruling marks the placard that decided, and the one that it overruled" {
+  tab = started()
+  while presses_owed(tab) == 1
+      or not tab.texts(css("[aria-current=true] .name"))[0].starts_with("red") {
+    play_well(tab, 1)
+  }
+
+  blunder(tab)
+  expect tab.texts(css(".is-overruled .owner")).has("The Mayor")
+  expect tab.texts(css(".grounds"))[0].starts_with("{tab.texts(css(".is-upheld .owner"))[0]} said")
+}

@@ -1,0 +1,75 @@
+// A player who knows only what's on the screen. It reads the placards and the name tags as English,
+// and shares no code with the rules, so it can tell whether the page judges by what it shows.
+import test_tabs { BrowserTab, becomes_true, css }
+
+const animals: List<Text> = ["duck", "cat", "pig", "snail"]
+
+fn word_fits(word: Str, name: Str) -> Bool {
+  words = name.words().list()
+  is_animal = animals.has(words[1])
+  match word.strip_suffix("s") else word {
+    "anything" | "in" | "a" | "an" => true
+    "animal" => is_animal
+    "object" => not is_animal
+    singular => words.has(singular)
+  }
+}
+
+fn phrase_fits(phrase: Str, name: Str) -> Bool {
+  phrase.words().list().all(word => word_fits(word, name))
+}
+
+fn subject_fits(subject: Str, name: Str, ahead: Text?) -> Bool {
+  (own, leader) = subject.cut_text(" after ")
+  if leader is some(phrase) and not (ahead is some(other) and phrase_fits(phrase, other)) {
+    return false
+  }
+
+  phrase_fits(own, name)
+}
+
+pub fn presses_owed(tab: BrowserTab) -> Int {
+  name = tab.texts(css(".walker[aria-current=true] .name"))[0]
+  ahead = tab.texts(css(".walker.passed .name")).last()
+  effects = tab.texts(css(".placard:not(.is-arriving) .effect"))
+  var owed = 0
+  for at, subject in tab.texts(css(".placard:not(.is-arriving) .subject")) {
+    if not subject_fits(subject.lower_ascii(), name, ahead) { continue }
+    owed = match effects[at].lower_ascii() {
+      "keep still" => 0
+      "press once" => 1
+      "press twice" => 2
+      "count double" => owed * 2
+      else => panic("a placard says {effects[at]}")
+    }
+  }
+
+  owed
+}
+
+pub fn score(tab: BrowserTab) -> Int {
+  tab.texts(css(".score strong"))[0].to_int() else panic("no score shows")
+}
+
+pub fn is_in_court(tab: BrowserTab) -> Bool { tab.count(css(".court")) == 1 }
+
+// Presses this often for the marcher at the line, and waits until it's been judged.
+pub fn answer(tab: BrowserTab, presses: Int) {
+  before = score(tab)
+  for _ in 0..presses { tab.press("space") }
+  expect becomes_true(10s, () => score(tab) > before or is_in_court(tab))
+}
+
+pub fn play_well(tab: BrowserTab, marchers: Int) {
+  for _ in 0..marchers {
+    answer(tab, presses_owed(tab))
+    expect not is_in_court(tab)
+  }
+}
+
+// Makes a mistake, and waits until the ruling can be dismissed.
+pub fn blunder(tab: BrowserTab) {
+  answer(tab, presses_owed(tab) + 1)
+  expect is_in_court(tab)
+  test_tabs.wait(1s)
+}
