@@ -20,6 +20,8 @@ body { background: var(--paper); }
 
 main { overflow-x: clip; color: var(--ink); }
 
+h1, h2, h3 { font-family: var(--font-heading); font-weight: 700; }
+
 button.chunky {
   min-height: 2.8rem;
   padding: 0.4rem 1.5rem;

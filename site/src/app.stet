@@ -1,9 +1,17 @@
 // Unless Somebody Shouts: a party game of pressing or keeping still, under a growing pile of rules.
+import widgets/dialog
+
 import ./game
 import ./play { Play }
+import ./verdict { Verdict }
+import ./welcome { Welcome }
 
-// Space does whatever the big button does, wherever the focus is. Holding a key down is one press.
+fn is_on_parade() -> Bool { game.stage is :ready | :playing }
+
+// On parade, Space does whatever the big button does, wherever the focus is. Holding a key down is
+// one press.
 fn key_down(event: KeyEvent) {
+  if not is_on_parade() { return }
   if event.repeat and event.key is " " | "Enter" { return event.prevent_default() }
   if event.key != " " { return }
   event.prevent_default()
@@ -16,7 +24,18 @@ fn key_down(event: KeyEvent) {
   }
 }
 
+// Some browsers click the focused button as Space comes up, which would count it twice.
+fn key_up(event: KeyEvent) {
+  if is_on_parade() and event.key == " " { event.prevent_default() }
+}
+
 view Page() {
-  // Some browsers click the focused button as Space comes up, which would count it twice.
-  <main class="light" on.keydown={key_down(event)} on.keyup.space.prevent={}><Play/></main>
+  <main class="light" on.keydown={key_down(event)} on.keyup={key_up(event)}>
+    match game.stage {
+      :welcome => <Welcome/>
+      :ready | :playing => <Play/>
+      :verdict => <Verdict/>
+    }
+    <dialog.ConfirmDialog/>
+  </main>
 }

@@ -19,7 +19,13 @@ pub view Bench(ruling: Ruling?) {
 view Briefing() {
   <section class="notice">
     <div class="words">
-      <h2>"You’re up"</h2>
+      <h2>
+        if game.party.names.size == 1 {
+          "Ready when you are"
+        } else {
+          "Your turn, {game.player_name}"
+        }
+      </h2>
       <p>
         <strong>"{capitalized(command(game.turn.parade.rules[0]))}"</strong>
         " while it stands in the spotlight, and keep still for the rest. Unless somebody shouts."
@@ -39,8 +45,8 @@ view Court(ruling: Ruling) {
     </div>
     <button
       class="chunky"
-      disabled={not game.may_leave_ruling}
-      autofocus={game.may_leave_ruling}
+      disabled={not game.may_move_on}
+      autofocus={game.may_move_on}
       on.click={game.leave_ruling()}
     >
       if game.turn.is_over() { "Hear the verdict" } else { "Carry on" }

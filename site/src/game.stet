@@ -1,25 +1,36 @@
 // The state of the game, and the clock that drives it.
-import ./rules { Rule, Subject }
-import ./tempo { news_delay }
+import ./party { Party, guest_list }
+import ./saved { Record }
+import ./tempo { Pace, news_delay }
 import ./turn { Turn }
 
-// A ruling can't be dismissed this soon, or a press that came a moment late would skip it.
-const time_to_notice_a_ruling = 900ms
+// A ruling or a verdict can't be dismissed this soon, or a press that came late would skip it.
+const time_to_notice = 900ms
 
-pub type Stage = ready | playing
+pub type Stage = welcome | ready | playing | verdict
 
-pub var stage = Stage.ready
-pub var turn = new_turn()
+pub var stage = Stage.welcome
+pub var party = Party([])
+pub var pace = Pace.march
+pub var player = 0  // Whose turn is on the screen.
+pub var turn = Turn(@party.opening(), 0)
+pub var is_new_record = false
 
+pub live player_name = @party.names[@player]
 pub live is_marching = @stage == :playing and not @turn.is_halted
-pub live time_at_line = tempo.time_at_line(@turn, :march)
-pub live may_leave_ruling = @turn.is_halted and not bang_gavel.running
+pub live time_at_line = tempo.time_at_line(@turn, @pace)
+pub live may_move_on = not hold_attention.running
 
-fn new_turn() -> Turn {
-  Turn(
-    Rule { owner: :mayor, subject: Subject { color: :red }, effect: :once },
-    Random.below(1 << 48),
-  )
+pub fn start_party() {
+  @party = Party(guest_list(saved.settings.names))
+  @pace = saved.settings.pace
+  line_up()
+}
+
+fn line_up() {
+  @player = @party.player_up()
+  @turn = Turn(@party.opening(), Random.below(1 << 48))
+  @stage = :ready
 }
 
 pub fn start_parade() {
@@ -31,14 +42,24 @@ pub fn press() {
 }
 
 pub fn leave_ruling() {
-  if not @may_leave_ruling { return }
-  if @turn.is_over() {
-    @turn = new_turn()
-    @stage = :ready
-  } else {
-    @turn.carry_on()
-  }
+  if not @may_move_on { return }
+  if @turn.is_over() { finish_turn() } else { @turn.carry_on() }
 }
+
+fn finish_turn() {
+  if @stage != :playing { return }
+  @party.finish_turn(@turn.score)
+  @is_new_record =
+    saved.offer_record(Record { pace: @pace, name: @player_name, score: @turn.score })
+  @stage = :verdict
+  hold_attention()
+}
+
+pub fn next_turn() {
+  if @stage == :verdict and @may_move_on { line_up() }
+}
+
+pub fn end_party() { @stage = :welcome }
 
 task keep_time {
   run while @is_marching
@@ -49,12 +70,12 @@ task keep_time {
     @turn.hear_crowd()
     await sleep(Duration.from_ms(time - news_delay))
     @turn.end_beat()
-    if @turn.is_halted { bang_gavel() }
+    if @turn.is_halted { hold_attention() }
   }
 }
 
-action bang_gavel() {
+action hold_attention() {
   restart if running
 
-  await sleep(time_to_notice_a_ruling)
+  await sleep(time_to_notice)
 }

@@ -6,6 +6,7 @@ with test_tabs
 
 fn started() -> BrowserTab {
   tab = open_tab("/")
+  tab.click("Let’s play")
   tab.click("Start the parade")
   tab
 }
@@ -14,6 +15,7 @@ fn names(tab: BrowserTab) -> List<Text> { tab.texts(css(".walker .name")) }
 
 test "the parade waits for the player, under the Mayor's one instruction" {
   tab = open_tab("/")
+  tab.click("Let’s play")
   lined_up = names(tab)
   wait(1m)
   expect names(tab) == lined_up and lined_up.size == 5 and score(tab) == 0
@@ -31,23 +33,24 @@ test "someone who obeys the placards is never ruled against" {
 test "the mouse, a finger, Space and Enter each press once" {
   tab = started()
   tab.click("Press")
-  expect tab.texts(css(".tally")) == ["×1"]
+  expect tab.texts(css(".tally")) == ["1"]
   tab.tap("Press")
-  expect tab.texts(css(".tally")) == ["×2"]
+  expect tab.texts(css(".tally")) == ["2"]
   tab.press("space")
-  expect tab.texts(css(".tally")) == ["×3"]
+  expect tab.texts(css(".tally")) == ["3"]
   tab.press("enter")
-  expect tab.texts(css(".tally")) == ["×4"]
+  expect tab.texts(css(".tally")) == ["4"]
 }
 
 test "the Space that starts the parade isn't a press, and holding it down is only one" {
   tab = open_tab("/")
+  tab.click("Let’s play")
   tab.press("space")
   expect tab.is_visible("Press") and tab.count(css(".tally")) == 0
   tab.key_down("space")
   for _ in 0..3 { tab.key_repeat("space") }
   tab.key_up("space")
-  expect tab.texts(css(".tally")) == ["×1"]
+  expect tab.texts(css(".tally")) == ["1"]
 }
 
 test "a marcher is judged when its ring runs out, and not before" {

@@ -73,3 +73,15 @@ pub fn blunder(tab: BrowserTab) {
   expect is_in_court(tab)
   test_tabs.wait(1s)
 }
+
+// Plays a whole turn, from its briefing to its verdict.
+pub fn take_turn(tab: BrowserTab, points: Int) {
+  tab.click("Start the parade")
+  play_well(tab, points)
+  for _ in 0..3 {
+    blunder(tab)
+    tab.press("space")
+  }
+
+  test_tabs.wait(1s)
+}

@@ -53,5 +53,5 @@ view Walker(marcher: Marcher, place: Int, was_missed: Bool) {
 }
 
 view Tally(presses: Int) {
-  if presses > 0 { <span class="tally" key={presses}>"×{presses}"</span> }
+  if presses > 0 { <span class="tally" key={presses}>"{presses}"</span> }
 }

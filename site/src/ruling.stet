@@ -110,3 +110,14 @@ fn misunderstanding(mistake: Mistake) -> Text? {
 fn who(rule: Rule) -> Text { capitalized(rule.owner.title) }
 
 fn whom(rule: Rule) -> Str { rule.owner.title }
+
+// What the judge makes of a finished turn.
+pub table honor(score: Int) -> Str {
+  ..=7    => "a Public Nuisance"
+  8..=14  => "an Innocent Bystander"
+  15..=24 => "a Junior Clerk of the Parade"
+  25..=39 => "a Deputy Inspector of Hats"
+  40..=59 => "Keeper of the Exceptions"
+  60..=99 => "Grand Marshal of the Ducks"
+  else    => "Lord High Pedant of the Realm"
+}

@@ -1,4 +1,6 @@
 // How long each marcher stands at the line. Times are in milliseconds.
+import json { Json }
+
 import ./turn { Turn }
 
 pub table Pace | label: Str | percent: Int {
@@ -6,6 +8,8 @@ pub table Pace | label: Str | percent: Int {
   march        | "March"    | 100
   gallop       | "Gallop"   | 70
 }
+
+pub Pace is Json
 
 // The crowd waits this long into a beat, so that the marcher is plainly at the line when it speaks.
 pub const news_delay = 400

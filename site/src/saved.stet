@@ -1,0 +1,38 @@
+// What the browser remembers between visits.
+import json { Json }
+import storage
+
+import ./tempo { Pace }
+
+pub data Settings { names: List<Text> = [], pace: Pace = :march }
+Settings is Json
+
+pub data Record { pace: Pace, name: Text, score: Int }
+Record is Json
+
+live settings_slot = storage.slot("settings", Settings {})
+live records_slot = storage.slot("records", List<Record>())
+
+pub live settings = @settings_slot.value
+
+pub fn set_names(names: List<Text>) { @settings_slot.change(it => it.names = copy names) }
+
+pub fn set_pace(pace: Pace) { @settings_slot.change(it => it.pace = pace) }
+
+pub fn record_at(pace: Pace) -> Record? {
+  @records_slot.value.first_where(record => record.pace == pace)
+}
+
+// Keeps the turn if it's the best yet at its pace, and says whether it was.
+pub fn offer_record(offered: Record) -> Bool {
+  if offered.score == 0 { return false }
+  @records_slot.change(records => {
+    is_best = records.all(held => held.pace != offered.pace or held.score < offered.score)
+    if is_best {
+      records.retain(held => held.pace != offered.pace)
+      records.push(offered)
+    }
+
+    is_best
+  })
+}

@@ -1,0 +1,58 @@
+.verdict {
+  display: grid;
+  grid-template-columns: minmax(0, 38rem) minmax(0, 27rem);
+  place-content: center;
+  align-items: center;
+  gap: 1.5rem;
+  min-height: 100dvh;
+  padding: 1.5rem;
+  background: repeating-conic-gradient(from 0deg at 40% 30%, var(--velvet) 0 7.5deg, #6c1b40 0 15deg);
+}
+
+h1, h2, p { margin: 0; }
+h1, h2 { overflow-wrap: anywhere; text-align: center; }
+h1 { font-size: clamp(1.5rem, 3vw, 2.2rem); }
+h1 strong { padding: 0 0.3em; border-radius: 0.3em; background: var(--gold); }
+h2 { font-size: 1.35rem; }
+
+.scroll {
+  display: grid;
+  grid-template-columns: minmax(0, 1fr);
+  gap: 0.7rem;
+  padding: 1.5rem;
+  border: 3px solid var(--ink);
+  border-radius: 1rem;
+  background: var(--paper);
+  box-shadow: 8px 8px 0 var(--ink);
+}
+
+.judge { width: 8rem; margin-inline: auto; border-bottom: 8px solid #a8623c; }
+
+.honor { text-align: center; }
+.honor em { display: block; color: var(--velvet); font: italic 700 1.5rem / 1.3 var(--font-heading); }
+
+.rosette {
+  justify-self: center;
+  padding: 0.15rem 1rem;
+  border: 2px solid var(--ink);
+  border-radius: 1rem;
+  background: var(--gold);
+  font-weight: 800;
+  rotate: -2deg;
+}
+
+ol { margin: 0; padding: 0; list-style: none; }
+li { display: flex; align-items: center; gap: 1rem; margin: 0; padding: 0.4rem 0; border-top: 2px dotted #d5c094; font-size: 0.95rem; line-height: 1.35; }
+.accused { flex: none; width: 3.6rem; }
+
+.standings { gap: 1.1rem; }
+.standings :global(table) { font-size: 1rem; }
+.standings :global(td) { white-space: normal; overflow-wrap: anywhere; }
+.chunky { height: auto; overflow-wrap: anywhere; white-space: normal; }
+.link { justify-self: center; }
+
+@media (max-width: 900px) {
+  .verdict { grid-template-columns: minmax(0, 34rem); padding: 0.8rem 1.1rem 1.3rem 0.8rem; }
+  .scroll { padding: 1rem; }
+  .judge { width: 5.5rem; }
+}

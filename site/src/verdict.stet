@@ -1,0 +1,106 @@
+// The screen after a turn, with the judge's verdict and how everyone stands.
+import fields
+import extra/data_table
+import widgets/dialog
+
+import ./figures { Figure }
+import ./game
+import ./party { Party }
+import ./portraits { Judge }
+import ./ruling { honor, ruling_on }
+import ./turn { Mistake }
+
+pub view Verdict() {
+  <div class="verdict">
+    <section class="scroll">
+      <div class="judge"><Judge/></div>
+      <h1>"{game.player_name} scored " <strong>{game.turn.score}</strong></h1>
+      <p class="honor">"and shall henceforth be styled " <em>{honor(game.turn.score)}</em></p>
+      if game.is_new_record {
+        <p class="rosette">"A new record for the {game.pace.name}!"</p>
+      }
+      <ol aria-label="The offenses">
+        for at, mistake in game.turn.mistakes key at { <Offense mistake={mistake}/> }
+      </ol>
+    </section>
+    <section class="scroll standings">
+      <h2>{headline(game.party)}</h2>
+      <Standings party={game.party}/>
+      <button
+        class="chunky"
+        disabled={not game.may_move_on}
+        autofocus={game.may_move_on}
+        on.click={game.next_turn()}
+      >
+        {next_step(game.party)}
+      </button>
+      <button class="link" on.click={ask_to_end_party()}>"Change players or pace"</button>
+    </section>
+  </div>
+}
+
+view Offense(mistake: Mistake) {
+  live ruling = ruling_on(mistake)
+
+  <li>
+    <div class="accused"><Figure marcher={mistake.parade.at_line().marcher}/></div>
+    <p><strong>{@ruling.finding}</strong> " {@ruling.grounds}"</p>
+  </li>
+}
+
+fn headline(party: Party) -> Text {
+  if party.player_up() != 0 { return "Round {party.round()} so far" }
+  round = party.round() - 1
+  if party.names.size == 1 { return "After {round.with_noun("turn", "turns")}" }
+  leaders = party.standings().filter(row => row.place == 1).map(row => party.names[row.player])
+  "{leaders.join(" and ")} {if leaders.size == 1 { "leads" } else { "tie" }} after round {round}"
+}
+
+fn next_step(party: Party) -> Text {
+  if party.names.size == 1 { return "Play again" }
+  if party.player_up() == 0 {
+    "Play round {party.round()}"
+  } else {
+    "Pass to {party.names[party.player_up()]}"
+  }
+}
+
+data Row { place: Text, name: Text, latest: Text, best: Text }
+Row is fields.Fields
+
+fn figure(score: Int?) -> Text {
+  if score is some(number) { "{number}" } else { "–" }
+}
+
+view Standings(party: Party) {
+  live rows = party.standings().map(standing => Row {
+    place: figure(standing.best.map(_ => standing.place)),
+    name: party.names[standing.player],
+    latest: figure(standing.latest),
+    best: figure(standing.best),
+  })
+
+  live columns = [
+    data_table.column("place", "Place", sortable: false),
+    data_table.column("name", "Player", sortable: false),
+    data_table.column("latest", "Latest", sortable: false, numeric: true),
+    data_table.column("best", "Best", sortable: false, numeric: true),
+  ]
+  live table = data_table.table(@rows, row => row.name, @columns, is_paged: false)
+
+  <data_table.Table table={@table} label="Standings" cards={false}/>
+}
+
+pub action ask_to_end_party() {
+  skip if running
+
+  has_standings = game.party.names.size > 1 and not game.party.scores.is_empty()
+  if not has_standings
+      or await dialog.confirm(
+        "End this party?",
+        detail: "The standings will be wiped. Records are kept.",
+        accept: "End the party",
+      ) {
+    game.end_party()
+  }
+}

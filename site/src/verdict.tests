@@ -1,0 +1,92 @@
+import test_tabs { BrowserTab, css, open_tab, wait }
+
+import ./player { blunder, take_turn }
+
+with test_tabs
+
+fn party_of(names: [Text]) -> BrowserTab {
+  tab = open_tab("/")
+  for name in names {
+    tab.type("Who’s playing?", name)
+    tab.press("enter")
+  }
+
+  tab.click("Let’s play")
+  tab
+}
+
+fn standings(tab: BrowserTab) -> List<Text> {
+  tab.texts(css("tbody td")).chunks(4).map(cells => cells.join(" "))
+}
+
+test "friends take turns, and are ranked by their best" {
+  tab = party_of(["Ada", "Bo"])
+  expect tab.is_visible("Your turn, Ada")
+  take_turn(tab, 2)
+  expect tab.texts(css("h1, h2")) == ["Ada scored 2", "Round 1 so far"]
+  expect standings(tab) == ["1 Ada 2 2", "– Bo – –"]
+
+  tab.click("Pass to Bo")
+  expect tab.is_visible("Your turn, Bo") and tab.texts(css(".subject")) == ["Anything red"]
+  take_turn(tab, 8)
+  expect tab.texts(css("h1, h2")) == ["Bo scored 8", "Bo leads after round 1"]
+  expect tab.is_visible("an Innocent Bystander")
+
+  tab.click("Play round 2")
+  expect tab.is_visible("Your turn, Ada") and tab.texts(css(".subject")) == ["Animals"]
+  take_turn(tab, 8)
+  tab.click("Pass to Bo")
+  take_turn(tab, 1)
+  expect tab.texts(css("h2")) == ["Ada and Bo tie after round 2"]
+  expect standings(tab) == ["1 Ada 8 8", "1 Bo 1 8"]
+}
+
+test "the verdict repeats the three rulings, and hammering Space doesn't skip it or count it twice" {
+  tab = party_of([])
+  tab.click("Start the parade")
+  var rulings = List<Text>()
+  for _ in 0..3 {
+    blunder(tab)
+    rulings.push(tab.texts(css(".finding, .grounds")).join(" "))
+    tab.press("space")
+  }
+
+  for _ in 0..3 { tab.press("space") }
+  expect tab.texts(css("li")) == rulings
+    and tab.texts(css("h1, h2")) == ["You scored 0", "After 1 turn"]
+  wait(1s)
+  tab.press("space")
+  expect tab.is_visible("Start the parade")
+}
+
+test "a record has to be beaten, is kept for its pace, and outlasts a reload" {
+  tab = party_of(["Ada"])
+  for (points, is_record) in [(0, false), (2, true), (2, false), (3, true), (1, false)] {
+    take_turn(tab, points)
+    expect tab.is_visible("A new record for the march!") == is_record
+    tab.click("Play again")
+  }
+
+  tab.reload()
+  expect tab.is_visible("Record: 3 (Ada)")
+  tab.click("Gallop")
+  expect tab.is_visible("No record yet")
+  tab.click("Let’s play")
+  take_turn(tab, 1)
+  tab.click("Change players or pace")
+  expect tab.is_visible("Record: 1 (Ada)")
+  tab.click("March")
+  expect tab.is_visible("Record: 3 (Ada)")
+}
+
+test "standings are wiped only once someone has agreed to it" {
+  tab = party_of(["Ada", "Bo"])
+  take_turn(tab, 1)
+  tab.click("Change players or pace")
+  tab.press("escape")
+  expect tab.is_visible("Pass to Bo")
+  tab.click("Change players or pace")
+  tab.click("End the party")
+  tab.click("Let’s play")
+  expect tab.is_visible("Your turn, Ada")
+}

@@ -1,0 +1,45 @@
+.welcome {
+  display: grid;
+  grid-template: auto 1fr clamp(9.5rem, 24dvh, 20rem) auto / minmax(0, 1fr);
+  min-height: 100dvh;
+}
+
+header { padding: 0.9rem 1rem 0.7rem; background: var(--ink); color: var(--paper); text-align: center; }
+header p { margin: 0.3rem 0 0; font-size: 1.1rem; }
+
+h1 { margin: 0; font-size: clamp(1.7rem, 4.2vw, 3.4rem); line-height: 1.25; }
+
+h1 span {
+  display: inline-block;
+  padding: 0 0.3em;
+  border-radius: 0.35em 0.35em 0.35em 0;
+  background: var(--gold);
+  color: var(--ink);
+  rotate: -3deg;
+}
+
+.sign-up {
+  display: flex;
+  flex-wrap: wrap;
+  justify-content: center;
+  align-items: center;
+  gap: 0.7rem 2rem;
+  padding: 0.9rem 1rem;
+  border-top: 3px solid var(--ink);
+  background: var(--paper);
+}
+
+.players, .pace { display: grid; gap: 0.25rem; align-self: start; min-width: 0; }
+.players { flex: 0 1 27rem; grid-template-columns: minmax(0, 1fr); }
+.pace { justify-items: start; }
+label, #pace-label { font: 700 1rem / 1.4 var(--font-heading); }
+small { color: var(--muted-foreground); font-size: 0.8rem; }
+.record { max-width: 13rem; overflow: hidden; text-overflow: ellipsis; white-space: nowrap; }
+.segmented button[aria-pressed="true"] { background: var(--ink); color: white; }
+
+@media (max-width: 760px) {
+  .welcome { grid-template-rows: auto auto 1fr 8.5rem; }
+  header p { font-size: 0.95rem; }
+  .sign-up { grid-row: 2; justify-content: space-between; column-gap: 0.5rem; border-top: none; border-bottom: 3px solid var(--ink); }
+  .players { flex-basis: 100%; }
+}

@@ -1,0 +1,56 @@
+// The first screen, where the players sign up.
+import widgets/combobox { MultiSelect, Option }
+
+import ./game
+import ./party { guest_list }
+import ./saved
+import ./tempo { Pace }
+
+pub view Welcome() {
+  <div class="welcome">
+    <header>
+      <h1>"Unless Somebody " <span>"Shouts!"</span></h1>
+      <p>"Press for anything red. Except after a duck. Unless it’s in a hat."</p>
+    </header>
+    <section class="sign-up">
+      <Players/>
+      <PacePicker/>
+      <button class="chunky" on.click={game.start_party()}>"Let’s play"</button>
+    </section>
+  </div>
+}
+
+view Players() {
+  <div class="players">
+    <label for="names">"Who’s playing?"</label>
+    <MultiSelect
+      id="names"
+      placeholder="Add a name"
+      allows_custom={true}
+      options={[]}
+      chosen={saved.settings.names.map(name => Option { value: name, label: name })}
+      on.change={saved.set_names(guest_list(value.map(option => option.label)))}
+    />
+    <small>"Press Enter after each name, or leave it empty to play alone."</small>
+  </div>
+}
+
+view PacePicker() {
+  <div class="pace">
+    <span id="pace-label">"Pace"</span>
+    <div class="segmented" role="group" aria-labelledby="pace-label">
+      for pace in Pace.all {
+        <button aria-pressed={pace == saved.settings.pace} on.click={saved.set_pace(pace)}>
+          {pace.label}
+        </button>
+      }
+    </div>
+    <small class="record">
+      if saved.record_at(saved.settings.pace) is some(record) {
+        "Record: {record.score} ({record.name})"
+      } else {
+        "No record yet"
+      }
+    </small>
+  </div>
+}

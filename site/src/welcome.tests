@@ -1,0 +1,42 @@
+import test_tabs { css, open_tab, wait }
+
+import ./player { is_in_court }
+
+with test_tabs
+
+test "a name that's typed but not entered still plays, and a repeated one plays once" {
+  tab = open_tab("/")
+  tab.paste("Who’s playing?", "Mary Ann, mary ann,")
+  tab.type("Who’s playing?", "Bo")
+  tab.click("Let’s play")
+  expect tab.is_visible("Your turn, Mary Ann")
+  tab.reload()
+  expect saved_names(tab) == ["Mary Ann", "Bo"]
+}
+
+fn saved_names(tab: test_tabs.BrowserTab) -> List<Text> {
+  tab.texts(css(".chip")).map(chip => Text(chip.replace("×", "").trim()))
+}
+
+test "the chosen pace sets the length of the beat" {
+  for (pace, first_beat) in [("Stroll", 5250ms), ("March", 3500ms), ("Gallop", 2450ms)] {
+    tab = open_tab("/")
+    tab.click(pace)
+    tab.click("Let’s play")
+    for _ in 0..4 { tab.press("space") }
+    wait(first_beat - 50ms)
+    expect not is_in_court(tab)
+    wait(100ms)
+    expect is_in_court(tab)
+    tab.close()
+  }
+}
+
+test "saved settings that can't be read leave a game that can be played" {
+  tab = open_tab("/")
+  tab.store(:local, "settings", `{"pace": "sprint"}`)
+  tab.store(:local, "records", "[1")
+  tab.reload()
+  tab.click("Let’s play")
+  expect tab.is_visible("Ready when you are")
+}
