@@ -7,10 +7,11 @@
 
 p { margin: 0; }
 
-.calls { position: relative; z-index: 2; display: grid; place-items: center; padding-inline: 0.5rem; }
+.calls { position: relative; z-index: 2; display: grid; place-items: center; }
 
 .bubble {
   position: absolute;
+  bottom: min(1rem, 50% - 1.9rem);
   display: flex;
   align-items: center;
   gap: 0.6rem;

@@ -1,6 +1,7 @@
 svg { position: absolute; left: 0; width: 100%; }
 
 .houses { bottom: 0; height: 240px; }
+.onlookers { bottom: 0; height: 100px; fill: #a79bbd; }
 .bunting { top: 0; height: 60px; }
 
 .roof { fill: #bfaec4; }

@@ -1,4 +1,4 @@
-// The houses and the bunting behind the crowd.
+// The houses, the onlookers and the bunting behind the placards.
 
 table Facade | color: Literal | height: Int | has_gable: Bool {
   bakery     | "#f3cdbb"      | 150         | true
@@ -11,7 +11,7 @@ table Facade | color: Literal | height: Int | has_gable: Bool {
 
 const house_width = 120
 
-// Both are patterns, so they fill a window of any width.
+// These are patterns, so they fill a window of any width.
 pub view Town() {
   <svg class="houses" aria-hidden="true">
     <pattern
@@ -23,6 +23,15 @@ pub view Town() {
       for facade in Facade.all { <House facade={facade}/> }
     </pattern>
     <rect width="100%" height="100%" fill="url(#terrace)"/>
+  </svg>
+  <svg class="onlookers" aria-hidden="true">
+    <pattern id="heads" width="230" height="100" patternUnits="userSpaceOnUse">
+      for (x, y) in [(22, 26), (68, 16), (114, 30), (162, 20), (207, 28)] key x {
+        <circle cx={x} cy={y} r="13"/>
+        <ellipse cx={x} cy={y + 46} rx="23" ry="36"/>
+      }
+    </pattern>
+    <rect width="100%" height="100%" fill="url(#heads)"/>
   </svg>
   <svg class="bunting" aria-hidden="true">
     <pattern id="flags" width="240" height="60" patternUnits="userSpaceOnUse">

@@ -1,6 +1,7 @@
 // The first screen, where the players sign up.
 import widgets/combobox { MultiSelect, Option }
 
+import ./demo { Demo }
 import ./game
 import ./party { guest_list }
 import ./saved
@@ -12,6 +13,7 @@ pub view Welcome() {
       <h1>"Unless Somebody " <span>"Shouts!"</span></h1>
       <p>"Press for anything red. Except after a duck. Unless it’s in a hat."</p>
     </header>
+    <Demo/>
     <section class="sign-up">
       <Players/>
       <PacePicker/>

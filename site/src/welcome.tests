@@ -1,4 +1,4 @@
-import test_tabs { css, open_tab, wait }
+import test_tabs { BrowserTab, becomes_true, css, open_tab, wait }
 
 import ./player { is_in_court }
 
@@ -14,7 +14,7 @@ test "a name that's typed but not entered still plays, and a repeated one plays 
   expect saved_names(tab) == ["Mary Ann", "Bo"]
 }
 
-fn saved_names(tab: test_tabs.BrowserTab) -> List<Text> {
+fn saved_names(tab: BrowserTab) -> List<Text> {
   tab.texts(css(".chip")).map(chip => Text(chip.replace("×", "").trim()))
 }
 
@@ -39,4 +39,18 @@ test "saved settings that can't be read leave a game that can be played" {
   tab.reload()
   tab.click("Let’s play")
   expect tab.is_visible("Ready when you are")
+}
+
+test "the demonstration shouts what the heading promises, never errs, and sets no record" {
+  tab = open_tab("/")
+  for cry in [
+    "Except after a duck!",
+    "Unless it’s in a hat!",
+    "Hats count double!",
+    "Except after a duck!",
+  ] {
+    expect becomes_true(90s, () => tab.texts(css(".shout")) == [cry])
+  }
+
+  expect tab.count(css(".mark.wrong")) == 0 and tab.is_visible("No record yet")
 }

@@ -70,7 +70,7 @@ pub fn cry(rule: Rule, previous: Rule) -> Text {
     .first_where(detail => narrowed(previous.subject, detail) == rule.subject)
   match (added, previous.effect, rule.effect) {
     (some(detail), :once | :twice, :keep_still) => "Except {exception(detail)}!"
-    (some(detail), :keep_still, :once) => "Unless it's {description(detail)}!"
+    (some(detail), :keep_still, :once) => "Unless it’s {description(detail)}!"
     else => "{capitalized(command(rule))}!"
   }
 }

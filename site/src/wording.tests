@@ -21,7 +21,7 @@ test "an exception to the placard just before is shouted short" {
     effect: :once,
   }
 
-  expect cry(in_a_hat, except_after_a_duck) == "Unless it's in a hat!"
+  expect cry(in_a_hat, except_after_a_duck) == "Unless it’s in a hat!"
   blue_cats = Rule {
     owner: :zelda,
     subject: Subject { color: :blue, sort: :only(:cat) },
