@@ -1,7 +1,7 @@
 // Everything that's left to chance: who marches, who shouts what, and who goes home.
 import random { Rng }
 
-import ./amendments { Style }
+import ./amendments { Style, details_of }
 import ./marcher { Color, Kind, Marcher, Trait }
 import ./parade { Parade, most_placards, soon }
 import ./rules { Rule, Subject }
@@ -106,19 +106,29 @@ fn Crowd.shout(edit self, edit parade: Parade) {
   }
 }
 
-// A chain of exceptions is the most fun, so that's usually tried first.
+// A chain of exceptions is the most fun, so that's usually tried first. Within a style, the least
+// familiar subjects come first, or the placards and the marchers dressed for them would soon all be
+// red.
 fn Crowd.ideas_in_order(edit self, parade: Parade, owner: Spectator) -> List<Rule> {
   var styles = Style.all.list()
   @rng.shuffle(edit styles)
-  if @rng.chance(0.5) { styles.sort_by(style => style != :exception_to_newest) }
+  if @rng.chance(0.6) { styles.sort_by(style => style == :exception_to_older) }
+  if @rng.chance(0.4) { styles.sort_by(style => style != :exception_to_newest) }
 
   var ideas = List<Rule>()
   for style in styles {
     var batch = amendments.ideas(style, parade, owner)
     @rng.shuffle(edit batch)
-    if style == :doubling { batch.sort_by(rule => not rule.subject.in_hat) }
+    batch.sort_by(rule => familiarity(rule.subject, parade.rules))
+    if style == :doubling and @rng.chance(0.7) { batch.sort_by(rule => not rule.subject.in_hat) }
     ideas.append(batch)
   }
 
   ideas
+}
+
+// How often the subject's details already appear on the placards.
+fn familiarity(subject: Subject, rules: [Rule]) -> Int {
+  details = details_of(subject)
+  rules.sum(rule => details_of(rule.subject).count(detail => details.has(detail)))
 }

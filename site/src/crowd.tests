@@ -49,3 +49,9 @@ test "neither keeping still nor pressing once gets a player far" {
   expect 25 <= answers.count(it => it == 1) * 100 / answers.size <= 55
   expect 8 <= answers.count(it => it >= 2) * 100 / answers.size <= 30
 }
+
+test "the placards don't all drift toward the opening's color" {
+  piles = List.filled_by(40, seed => watch(seed, 60)[59].rules[1..].list())
+  shouted = piles.flat_map(pile => pile)
+  expect shouted.count(rule => rule.subject.color == :red) * 100 / shouted.size <= 20
+}

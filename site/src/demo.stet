@@ -6,7 +6,7 @@ import ./tempo { news_delay }
 import ./turn { Turn }
 
 // With this seed, the crowd shouts the amendments that the page's heading promises.
-const seed = 185
+const seed = 1975
 const last_position = 26
 
 fn press_correctly(edit turn: Turn) {
