@@ -1,17 +1,30 @@
 // Unless Somebody Shouts: a party game of pressing or keeping still, under a growing pile of rules.
-import widgets/dialog
+import widgets/shortcuts
+import widgets/tooltips { Tooltips }
 
+import ./dialogs { Dialogs, commands }
 import ./game
 import ./play { Play }
 import ./verdict { Verdict }
 import ./welcome { Welcome }
 
-fn is_on_parade() -> Bool { game.stage is :ready | :playing }
+var listener = shortcuts.Listener()
+
+fn is_on_parade() -> Bool {
+  game.stage is :ready | :playing and game.interruption is none
+}
+
+fn key_down(event: KeyEvent) {
+  match @listener.press(event, commands) {
+    some(:pause) => if is_on_parade() { game.interrupt(:pause) }
+    some(:help) => game.interrupt(:help)
+    none => if is_on_parade() { work_big_button(event) }
+  }
+}
 
 // On parade, Space does whatever the big button does, wherever the focus is. Holding a key down is
 // one press.
-fn key_down(event: KeyEvent) {
-  if not is_on_parade() { return }
+fn work_big_button(event: KeyEvent) {
   if event.repeat and event.key is " " | "Enter" { return event.prevent_default() }
   if event.key != " " { return }
   event.prevent_default()
@@ -36,6 +49,7 @@ view Page() {
       :ready | :playing => <Play/>
       :verdict => <Verdict/>
     }
-    <dialog.ConfirmDialog/>
+    <Dialogs/>
+    <Tooltips/>
   </main>
 }

@@ -8,8 +8,10 @@ import ./turn { Turn }
 const time_to_notice = 900ms
 
 pub type Stage = welcome | ready | playing | verdict
+pub type Interruption = pause | help
 
 pub var stage = Stage.welcome
+pub var interruption: Interruption? = none
 pub var party = Party([])
 pub var pace = Pace.march
 pub var player = 0  // Whose turn is on the screen.
@@ -17,7 +19,7 @@ pub var turn = Turn(@party.opening(), 0)
 pub var is_new_record = false
 
 pub live player_name = @party.names[@player]
-pub live is_marching = @stage == :playing and not @turn.is_halted
+pub live is_marching = @stage == :playing and not @turn.is_halted and @interruption is none
 pub live time_at_line = tempo.time_at_line(@turn, @pace)
 pub live may_move_on = not hold_attention.running
 
@@ -46,8 +48,9 @@ pub fn leave_ruling() {
   if @turn.is_over() { finish_turn() } else { @turn.carry_on() }
 }
 
-fn finish_turn() {
+pub fn finish_turn() {
   if @stage != :playing { return }
+  @interruption = none
   @party.finish_turn(@turn.score)
   @is_new_record =
     saved.offer_record(Record { pace: @pace, name: @player_name, score: @turn.score })
@@ -59,7 +62,22 @@ pub fn next_turn() {
   if @stage == :verdict and @may_move_on { line_up() }
 }
 
-pub fn end_party() { @stage = :welcome }
+pub fn end_party() {
+  @interruption = none
+  @stage = :welcome
+}
+
+pub fn interrupt(reason: Interruption) { @interruption = reason }
+
+pub fn resume() { @interruption = none }
+
+// Nobody should be ruled against while they're looking at another window.
+task pause_when_away {
+  run while @is_marching
+
+  await Window.wait_for(["blur", "visibilitychange"])
+  interrupt(:pause)
+}
 
 task keep_time {
   run while @is_marching

@@ -23,6 +23,8 @@ h1 { margin-inline-end: auto; color: var(--gold); font-size: 1.15rem; }
 
 .score strong { display: inline-block; min-width: 2ch; font: 700 1.6rem var(--font-heading); vertical-align: -0.15em; }
 
+.tools { display: flex; margin-inline-start: auto; }
+
 .gavels { display: flex; gap: 0.3rem; }
 
 .gavels span {

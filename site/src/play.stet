@@ -6,6 +6,7 @@ import ./game
 import ./placards { Stands }
 import ./road { Road }
 import ./ruling { ruling_on }
+import ./tools { HelpButton, PauseButton }
 import ./turn { mistakes_allowed }
 
 pub view Play() {
@@ -17,6 +18,10 @@ pub view Play() {
       if game.party.names.size > 1 { <p class="player">{game.player_name}</p> }
       <p class="score">"Score " <strong>{game.turn.score}</strong></p>
       <Gavels used={game.turn.mistakes.size}/>
+      <div class="tools">
+        <HelpButton/>
+        <PauseButton/>
+      </div>
     </header>
     <Stands parade={game.turn.parade} ruling={@ruling}/>
     <Road turn={game.turn} time_at_line={if game.is_marching { game.time_at_line } else { none }}/>

@@ -1,8 +1,8 @@
 // The screen after a turn, with the judge's verdict and how everyone stands.
 import fields
 import extra/data_table
-import widgets/dialog
 
+import ./dialogs
 import ./figures { Figure }
 import ./game
 import ./party { Party }
@@ -34,7 +34,7 @@ pub view Verdict() {
       >
         {next_step(game.party)}
       </button>
-      <button class="link" on.click={ask_to_end_party()}>"Change players or pace"</button>
+      <button class="link" on.click={dialogs.ask_to_end_party()}>"Change players or pace"</button>
     </section>
   </div>
 }
@@ -89,18 +89,4 @@ view Standings(party: Party) {
   live table = data_table.table(@rows, row => row.name, @columns, is_paged: false)
 
   <data_table.Table table={@table} label="Standings" cards={false}/>
-}
-
-pub action ask_to_end_party() {
-  skip if running
-
-  has_standings = game.party.names.size > 1 and not game.party.scores.is_empty()
-  if not has_standings
-      or await dialog.confirm(
-        "End this party?",
-        detail: "The standings will be wiped. Records are kept.",
-        accept: "End the party",
-      ) {
-    game.end_party()
-  }
 }

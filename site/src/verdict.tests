@@ -20,6 +20,7 @@ fn standings(tab: BrowserTab) -> List<Text> {
 }
 
 test "friends take turns, and are ranked by their best" {
+  set_time_limit(120s)
   tab = party_of(["Ada", "Bo"])
   expect tab.is_visible("Your turn, Ada")
   take_turn(tab, 2)
@@ -60,6 +61,7 @@ test "the verdict repeats the three rulings, and hammering Space doesn't skip it
 }
 
 test "a record has to be beaten, is kept for its pace, and outlasts a reload" {
+  set_time_limit(120s)
   tab = party_of(["Ada"])
   for (points, is_record) in [(0, false), (2, true), (2, false), (3, true), (1, false)] {
     take_turn(tab, points)

@@ -4,8 +4,10 @@
   min-height: 100dvh;
 }
 
-header { padding: 0.9rem 1rem 0.7rem; background: var(--ink); color: var(--paper); text-align: center; }
+header { position: relative; padding: 0.9rem 1rem 0.7rem; background: var(--ink); color: var(--paper); text-align: center; }
 header p { margin: 0.3rem 0 0; font-size: 1.1rem; }
+
+.tools { position: absolute; top: 0.4rem; right: 0.4rem; display: flex; }
 
 h1 { margin: 0; font-size: clamp(1.7rem, 4.2vw, 3.4rem); line-height: 1.25; }
 

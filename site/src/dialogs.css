@@ -1,0 +1,17 @@
+.interval {
+  display: grid;
+  gap: 0.8rem;
+  width: min(24rem, 100vw - 1.5rem);
+  border: 3px solid var(--ink);
+  background: var(--paper);
+  color: var(--ink);
+}
+
+/* The street is blurred, so that a pause isn't free time to read the placards. */
+.interval::backdrop { background: rgb(43 33 64 / 0.6); backdrop-filter: blur(14px); }
+
+.help { width: min(38rem, 100vw - 1.5rem); max-width: none; }
+
+h2, p, ol, button { margin: 0; }
+h2 { color: var(--velvet); font-size: 1.5rem; outline: none; }
+ol { display: grid; gap: 0.5rem; padding-inline-start: 1.4rem; }

@@ -1,0 +1,78 @@
+// The dialogs that stop the parade, and the keys that open them.
+import widgets/dialog { Dialog }
+import widgets/shortcuts { Command }
+
+import ./game
+
+pub type Shortcut = pause | help
+
+pub const commands: List<Command<Shortcut>> = [
+  Command { id: :pause, label: "Pause", keys: "p" },
+  Command { id: :help, label: "How to play", keys: "?" },
+]
+
+pub view Dialogs() {
+  match game.interruption {
+    none => {}
+    some(:pause) => <Pause/>
+    some(:help) => <Help/>
+  }
+  <dialog.ConfirmDialog/>
+}
+
+view Pause() {
+  <Dialog class="interval" aria-label="Paused" on.close={game.resume()}>
+    <h2>"The Court is in recess"</h2>
+    <p>"The marcher at the line will start its beat again. Your presses so far still count."</p>
+    <button class="chunky" autofocus on.click={game.resume()}>"Resume"</button>
+    if game.stage == :playing {
+      <button on.click={game.finish_turn()}>"End my turn here"</button>
+    }
+    <button on.click={ask_to_end_party()}>"Change players or pace"</button>
+  </Dialog>
+}
+
+view Help() {
+  <Dialog class="interval help" aria-label="How to play" on.close={game.resume()}>
+    <h2 tabindex="-1" autofocus>"How to play"</h2>
+    <ol>
+      <li>
+        <strong>"Press exactly as often as the placards say"</strong>
+        " for the marcher in the spotlight, before its ring runs out. If they say nothing, keep still."
+      </li>
+      <li>
+        <strong>"Newer placards win."</strong>
+        " Read back from the newest until one gives a number. If you passed a “count double” that fits, double it."
+      </li>
+      <li>
+        <strong>"A shout starts with the next marcher,"</strong>
+        " never the one at the line. Its rule stands until its owner goes home."
+      </li>
+      <li>
+        <strong>"Three mistakes end your turn."</strong>
+        " Each marcher you get right is a point, and the best turn wins."
+      </li>
+    </ol>
+    <p>
+      "Ducks, cats, pigs and snails are animals, and the rest are objects. “After a duck” means that a duck is the one just ahead."
+    </p>
+    <shortcuts.Sheet
+      commands={
+        [Command { id: Shortcut.pause, label: "Press, start or carry on", keys: "space" }]
+          + commands
+      }
+    />
+    <button class="chunky" on.click={game.resume()}>"Understood"</button>
+  </Dialog>
+}
+
+pub action ask_to_end_party() {
+  skip if running
+
+  has_standings = game.party.names.size > 1 and not game.party.scores.is_empty()
+  detail = "The standings will be wiped. Records are kept."
+  if not has_standings
+      or await dialog.confirm("End this party?", detail: detail, accept: "End the party") {
+    game.end_party()
+  }
+}

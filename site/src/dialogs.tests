@@ -1,0 +1,89 @@
+import test_tabs { BrowserTab, css, open_tab, wait }
+
+import ./player { answer, blunder, is_in_court, play_well, presses_owed, score }
+
+with test_tabs
+
+fn started() -> BrowserTab {
+  tab = open_tab("/")
+  tab.click("Let’s play")
+  tab.click("Start the parade")
+  tab
+}
+
+test "a pause stops the clock and keeps the presses, and the Space that resumes isn't one" {
+  tab = started()
+  for _ in 0..2 { tab.press("space") }
+  wait(3s)
+  tab.press("p")
+  wait(1m)
+  tab.press("space")
+  expect tab.count(css("dialog")) == 0 and tab.texts(css(".tally")) == ["2"]
+  wait(3400ms)
+  expect not is_in_court(tab)
+  wait(200ms)
+  expect is_in_court(tab)
+}
+
+test "pausing during a shout doesn't bring a second one, or bind the marcher at the line" {
+  tab = started()
+  play_well(tab, 3)
+  owed = presses_owed(tab)
+  for _ in 0..3 {
+    wait(1s)
+    tab.click("Pause")
+    tab.click("Resume")
+  }
+
+  expect tab.count(css(".placard")) == 2 and tab.count(css(".is-arriving")) == 1
+  answer(tab, owed)
+  expect score(tab) == 4 and tab.count(css("dialog")) == 0
+}
+
+test "leaving the tab pauses the parade" {
+  tab = started()
+  tab.hide()
+  wait(1m)
+  tab.show()
+  tab.click("Resume")
+  expect score(tab) == 0 and not is_in_court(tab)
+}
+
+test "the instructions stop the parade until they're closed" {
+  tab = started()
+  tab.click("How to play")
+  wait(1m)
+  tab.press("escape")
+  expect score(tab) == 0 and not is_in_court(tab)
+  play_well(tab, 2)
+}
+
+test "a question mark opens the instructions, unless it's part of a name" {
+  tab = open_tab("/")
+  tab.press_in("Who’s playing?", "?")
+  expect not tab.is_visible("Understood")
+  tab.press_in("Let’s play", "?")
+  expect tab.is_visible("Understood")
+}
+
+test "a turn that's ended early keeps its score" {
+  tab = started()
+  play_well(tab, 2)
+  blunder(tab)
+  tab.click("Pause")
+  tab.click("End my turn here")
+  wait(1m)
+  expect tab.texts(css("h1")) == ["You scored 2"] and tab.count(css("dialog")) == 0
+  tab.click("Play again")
+  expect score(tab) == 0 and tab.is_visible("Start the parade")
+}
+
+test "a party that's left in the middle of a turn starts afresh" {
+  tab = started()
+  play_well(tab, 2)
+  tab.click("Pause")
+  tab.click("Change players or pace")
+  tab.click("Let’s play")
+  wait(1m)
+  expect score(tab) == 0 and tab.is_visible("Start the parade")
+}

@@ -1,0 +1,28 @@
+// The small buttons in the corner of the screen.
+import icons { Icon }
+
+import ./game
+
+pub view HelpButton() {
+  <button
+    class="ghost icon"
+    aria-label="How to play"
+    data-tip="How to play"
+    data-tip-keys="?"
+    on.click={game.interrupt(:help)}
+  >
+    <Icon name={icons.circle_question_mark}/>
+  </button>
+}
+
+pub view PauseButton() {
+  <button
+    class="ghost icon"
+    aria-label="Pause"
+    data-tip="Pause"
+    data-tip-keys="P"
+    on.click={game.interrupt(:pause)}
+  >
+    <Icon name={icons.pause}/>
+  </button>
+}
