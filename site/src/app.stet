@@ -5,8 +5,12 @@ import widgets/tooltips { Tooltips }
 import ./dialogs { Dialogs, commands }
 import ./game
 import ./play { Play }
+import ./sound
+import ./speakers { BrowserSpeakers, Speakers }
 import ./verdict { Verdict }
 import ./welcome { Welcome }
+
+with Speakers = BrowserSpeakers {}
 
 var listener = shortcuts.Listener()
 
@@ -17,6 +21,7 @@ fn is_on_parade() -> Bool {
 fn key_down(event: KeyEvent) {
   match @listener.press(event, commands) {
     some(:pause) => if is_on_parade() { game.interrupt(:pause) }
+    some(:sound) => sound.toggle()
     some(:help) => game.interrupt(:help)
     none => if is_on_parade() { work_big_button(event) }
   }

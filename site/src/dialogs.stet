@@ -4,10 +4,11 @@ import widgets/shortcuts { Command }
 
 import ./game
 
-pub type Shortcut = pause | help
+pub type Shortcut = pause | help | sound
 
 pub const commands: List<Command<Shortcut>> = [
   Command { id: :pause, label: "Pause", keys: "p" },
+  Command { id: :sound, label: "Sound on or off", keys: "m" },
   Command { id: :help, label: "How to play", keys: "?" },
 ]
 

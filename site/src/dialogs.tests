@@ -1,8 +1,9 @@
 import test_tabs { BrowserTab, css, open_tab, wait }
 
-import ./player { answer, blunder, is_in_court, play_well, presses_owed, score }
+import ./player { Silence, answer, blunder, is_in_court, play_well, presses_owed, score }
+import ./speakers { Speakers }
 
-with test_tabs
+with test_tabs, Speakers = Silence {}
 
 fn started() -> BrowserTab {
   tab = open_tab("/")

@@ -1,6 +1,9 @@
 // The state of the game, and the clock that drives it.
+import ./band
 import ./party { Party, guest_list }
+import ./ruling { ruling_on }
 import ./saved { Record }
+import ./sound
 import ./tempo { Pace, news_delay }
 import ./turn { Turn }
 
@@ -40,7 +43,9 @@ pub fn start_parade() {
 }
 
 pub fn press() {
-  if @is_marching { @turn.press() }
+  if not @is_marching { return }
+  @turn.press()
+  sound.play(band.knock(@turn.presses))
 }
 
 pub fn leave_ruling() {
@@ -55,6 +60,7 @@ pub fn finish_turn() {
   @is_new_record =
     saved.offer_record(Record { pace: @pace, name: @player_name, score: @turn.score })
   @stage = :verdict
+  sound.play(band.fanfare)
   hold_attention()
 }
 
@@ -67,7 +73,10 @@ pub fn end_party() {
   @stage = :welcome
 }
 
-pub fn interrupt(reason: Interruption) { @interruption = reason }
+pub fn interrupt(reason: Interruption) {
+  @interruption = reason
+  sound.hush()
+}
 
 pub fn resume() { @interruption = none }
 
@@ -84,11 +93,27 @@ task keep_time {
 
   loop {
     time = copy @time_at_line
+    if not @turn.has_news() {
+      sound.play(band.bar(@turn.parade.position, F64(time) / 1000.0))
+    }
+
     await sleep(Duration.from_ms(news_delay))
-    @turn.hear_crowd()
+    hear_crowd()
     await sleep(Duration.from_ms(time - news_delay))
-    @turn.end_beat()
-    if @turn.is_halted { hold_attention() }
+    end_beat()
+  }
+}
+
+fn hear_crowd() {
+  @turn.hear_crowd()
+  sound.announce_news(@turn.parade)
+}
+
+fn end_beat() {
+  @turn.end_beat()
+  if @turn.under_review() is some(mistake) {
+    sound.call_to_order(ruling_on(mistake).outburst)
+    hold_attention()
   }
 }
 

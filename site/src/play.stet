@@ -6,7 +6,7 @@ import ./game
 import ./placards { Stands }
 import ./road { Road }
 import ./ruling { ruling_on }
-import ./tools { HelpButton, PauseButton }
+import ./tools { HelpButton, PauseButton, SoundButton }
 import ./turn { mistakes_allowed }
 
 pub view Play() {
@@ -19,6 +19,7 @@ pub view Play() {
       <p class="score">"Score " <strong>{game.turn.score}</strong></p>
       <Gavels used={game.turn.mistakes.size}/>
       <div class="tools">
+        <SoundButton/>
         <HelpButton/>
         <PauseButton/>
       </div>

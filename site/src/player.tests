@@ -2,6 +2,18 @@
 // and shares no code with the rules, so it can tell whether the page judges by what it shows.
 import test_tabs { BrowserTab, becomes_true, css }
 
+import ./band { Note }
+import ./speakers { Speakers }
+
+// Real sound would move every test to Chromium.
+pub data Silence {}
+
+pub Silence is Speakers {
+  fn play(self, _notes: [Note]) {}
+  fn say(self, _words: Str, _pitch: F64) {}
+  fn hush(self) {}
+}
+
 const animals: List<Text> = ["duck", "cat", "pig", "snail"]
 
 fn word_fits(word: Str, name: Str) -> Bool {

@@ -4,7 +4,7 @@ import storage
 
 import ./tempo { Pace }
 
-pub data Settings { names: List<Text> = [], pace: Pace = :march }
+pub data Settings { names: List<Text> = [], pace: Pace = :march, has_sound: Bool = true }
 Settings is Json
 
 pub data Record { pace: Pace, name: Text, score: Int }
@@ -18,6 +18,8 @@ pub live settings = @settings_slot.value
 pub fn set_names(names: List<Text>) { @settings_slot.change(it => it.names = copy names) }
 
 pub fn set_pace(pace: Pace) { @settings_slot.change(it => it.pace = pace) }
+
+pub fn set_sound(is_on: Bool) { @settings_slot.change(it => it.has_sound = is_on) }
 
 pub fn record_at(pace: Pace) -> Record? {
   @records_slot.value.first_where(record => record.pace == pace)

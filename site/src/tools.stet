@@ -2,6 +2,21 @@
 import icons { Icon }
 
 import ./game
+import ./saved
+import ./sound
+
+pub view SoundButton() {
+  <button
+    class="ghost icon"
+    aria-label="Sound"
+    aria-pressed={saved.settings.has_sound}
+    data-tip="Sound"
+    data-tip-keys="M"
+    on.click={sound.toggle()}
+  >
+    <Icon name={if saved.settings.has_sound { icons.volume_2 } else { icons.volume_x }}/>
+  </button>
+}
 
 pub view HelpButton() {
   <button

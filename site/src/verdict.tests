@@ -1,8 +1,9 @@
 import test_tabs { BrowserTab, css, open_tab, wait }
 
-import ./player { blunder, take_turn }
+import ./player { Silence, blunder, take_turn }
+import ./speakers { Speakers }
 
-with test_tabs
+with test_tabs, Speakers = Silence {}
 
 fn party_of(names: [Text]) -> BrowserTab {
   tab = open_tab("/")

@@ -6,14 +6,14 @@ import ./game
 import ./party { guest_list }
 import ./saved
 import ./tempo { Pace }
-import ./tools { HelpButton }
+import ./tools { HelpButton, SoundButton }
 
 pub view Welcome() {
   <div class="welcome">
     <header>
       <h1>"Unless Somebody " <span>"Shouts!"</span></h1>
       <p>"Press for anything red. Except after a duck. Unless it’s in a hat."</p>
-      <div class="tools"><HelpButton/></div>
+      <div class="tools"><SoundButton/><HelpButton/></div>
     </header>
     <Demo/>
     <section class="sign-up">

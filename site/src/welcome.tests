@@ -1,8 +1,9 @@
 import test_tabs { BrowserTab, becomes_true, css, open_tab, wait }
 
-import ./player { is_in_court }
+import ./player { Silence, is_in_court }
+import ./speakers { Speakers }
 
-with test_tabs
+with test_tabs, Speakers = Silence {}
 
 test "a name that's typed but not entered still plays, and a repeated one plays once" {
   tab = open_tab("/")

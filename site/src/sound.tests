@@ -1,0 +1,42 @@
+import test_tabs { css, open_tab, wait }
+
+import ./player { Silence, blunder, play_well }
+
+with test_tabs, Speakers = Silence {}
+
+test "shouts and outbursts are spoken as they're shown" {
+  tab = open_tab("/")
+  wait(10s)
+  expect Speakers.play.calls.is_empty()
+  tab.click("Let’s play")
+  tab.click("Start the parade")
+  play_well(tab, 3)
+  wait(1s)
+  shout = tab.texts(css(".shout"))
+  blunder(tab)
+  expect Speakers.say.calls.map(call => Text(call.args.words))
+    == shout + tab.texts(css(".court h2"))
+}
+
+test "the sound stays off after a reload, until M brings it back" {
+  tab = open_tab("/")
+  tab.click("Sound")
+  tab.reload()
+  tab.click("Let’s play")
+  tab.click("Start the parade")
+  play_well(tab, 5)
+  blunder(tab)
+  expect Speakers.play.calls.is_empty() and Speakers.say.calls.is_empty()
+  tab.press("m")
+  tab.click("Carry on")
+  expect Speakers.play.calls.size == 1
+}
+
+test "a pause cuts the band off" {
+  tab = open_tab("/")
+  tab.click("Let’s play")
+  tab.click("Start the parade")
+  tab.click("Pause")
+  wait(1m)
+  expect Speakers.hush.calls.size == 1 and Speakers.play.calls.size == 1
+}
