@@ -7,8 +7,16 @@
   --paper: #fffaf0;
   --velvet: #7a2048;
   --gold: #ffcf56;
+  --font-size: 1rem;
   --radius: 10px;
   --font-heading: Rockwell, "Roboto Slab", Georgia, "DejaVu Serif", serif;
+}
+
+/* There's no time to scroll during a parade, so the whole street is scaled to fit the window. */
+html { font-size: max(13px, min(1.4vw, 2.15vh)); }
+
+@media (orientation: portrait) {
+  html { font-size: max(13px, min(4.1vw, 2.15vh)); }
 }
 
 .coat-red { --coat: #e5383b; }

@@ -20,7 +20,7 @@ h2, p { margin: 0; }
 .finding { font-weight: 700; }
 .grounds { font-family: var(--font-heading); font-size: 0.95em; font-style: italic; }
 
-.press {
+.bench .press {
   width: min(30rem, 100vw - 2rem);
   height: 5.2rem;
   border-radius: 2.6rem;
@@ -35,12 +35,21 @@ h2, p { margin: 0; }
 
 @media (hover: none) { .hint { display: none; } }
 
-@media (max-width: 760px) {
+@media (orientation: portrait) {
   .bench { min-height: 12rem; padding: 0.5rem 0.8rem 0.8rem; }
   .notice { flex-wrap: wrap; gap: 0.5rem 0.7rem; }
   .notice button { width: 100%; }
   .words { flex: 1; font-size: 0.92rem; line-height: 1.25; }
   .words h2 { font-size: 1.1rem; }
   .judge { width: 3.8rem; border-bottom-width: 4px; }
-  .press { height: 8rem; }
+  .bench .press { height: 8rem; }
+}
+
+@media (max-height: 520px) and (orientation: landscape) {
+  .bench { min-height: 6rem; padding-block: 0.3rem; }
+  .bench .press { height: 4.2rem; }
+  .words { font-size: 0.9rem; line-height: 1.2; }
+  .words h2 { font-size: 1.1rem; }
+  .judge { width: 5rem; border-bottom-width: 4px; }
+  .hint { display: none; }
 }

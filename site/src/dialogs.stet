@@ -39,7 +39,7 @@ view Help() {
     <ol>
       <li>
         <strong>"Press exactly as often as the placards say"</strong>
-        " for the marcher in the spotlight, before its ring runs out. If they say nothing, keep still."
+        " for the marcher in the spotlight, before its ring runs out. Use Space or the big button. If they say nothing, keep still."
       </li>
       <li>
         <strong>"Newer placards win."</strong>
@@ -57,12 +57,7 @@ view Help() {
     <p>
       "Ducks, cats, pigs and snails are animals, and the rest are objects. “After a duck” means that a duck is the one just ahead."
     </p>
-    <shortcuts.Sheet
-      commands={
-        [Command { id: Shortcut.pause, label: "Press, start or carry on", keys: "space" }]
-          + commands
-      }
-    />
+    <shortcuts.Sheet commands={commands}/>
     <button class="chunky" on.click={game.resume()}>"Understood"</button>
   </Dialog>
 }

@@ -25,7 +25,7 @@ p { margin: 0; }
 }
 
 .bubble small { display: block; font: 600 0.85rem / 1.4 var(--font-sans); }
-.shout { background: var(--gold); font-size: clamp(1.1rem, 2.6vw, 2.1rem); rotate: -1.5deg; }
+.shout { background: var(--gold); font-size: clamp(1.1rem, 2.6vw, 2rem); rotate: -1.5deg; }
 .face { flex: none; width: 2.6rem; }
 
 .placards {
@@ -53,7 +53,7 @@ p { margin: 0; }
 .board {
   position: relative;
   display: grid;
-  grid-template-rows: 1fr auto;
+  grid-template: 1fr auto / minmax(0, 1fr);
   gap: 0.3rem;
   min-height: 6.4rem;
   padding: 0.55rem 0.4rem 0.4rem;
@@ -66,7 +66,7 @@ p { margin: 0; }
 
 .placard:nth-child(even) .board { rotate: 1.2deg; }
 
-.subject { align-self: center; font: 700 clamp(0.85rem, 1.4vw, 1.2rem) / 1.2 var(--font-heading); }
+.subject { align-self: center; font: 700 clamp(0.85rem, 1.4vw, 1.25rem) / 1.2 var(--font-heading); }
 
 mark { padding-inline: 0.2em; border-radius: 0.25em; background: color-mix(in oklab, var(--coat) 85%, black); color: white; }
 mark.coat-yellow { background: var(--coat); color: var(--ink); }
@@ -76,7 +76,7 @@ mark.coat-green { background: #1b8040; }
   padding: 0.15rem 0.3rem;
   border: 2px solid var(--ink);
   border-radius: 0.3rem;
-  font-size: clamp(0.68rem, 1.1vw, 0.95rem);
+  font-size: clamp(0.68rem, 1vw, 0.95rem);
   font-weight: 800;
   text-transform: uppercase;
   white-space: nowrap;
@@ -142,20 +142,35 @@ mark.coat-green { background: #1b8040; }
 .banner span:first-child::before { content: "← " / ""; }
 .banner span:last-child::after { content: " →" / ""; }
 
-/* On a phone the placards are a list, with the newest nearest to the road. */
-@media (max-width: 760px) {
+/* In an upright window the placards are a list, with the newest nearest to the road. */
+@media (orientation: portrait) {
   .stands { grid-template-rows: minmax(3.6rem, 1fr) auto auto; }
-  .placards { flex-direction: column; justify-content: end; align-items: stretch; gap: 3px; min-height: calc(7 * 2.3rem); padding-bottom: 0.3rem; }
+  .placards { flex-direction: column; justify-content: end; align-items: stretch; gap: 3px; padding-bottom: 0.3rem; }
   .placard { display: flex; flex: none; flex-direction: row-reverse; align-items: center; gap: 0.3rem; padding: 0; }
   .placard::before { display: none; }
   .board, .placard:nth-child(even) .board { flex: 1; grid-template: auto / 1fr auto; align-items: center; min-height: 2.1rem; padding: 0.1rem 0.25rem 0.1rem 0.5rem; border-width: 2px; rotate: none; text-align: left; }
   .is-arriving .board, .is-upheld .board { box-shadow: 0 0 0 3px var(--gold); }
+  .subject { font-size: 0.9rem; }
+  .effect { font-size: 0.7rem; }
   .holder { width: 1.7rem; margin: 0; }
   .owner { inset: auto; width: 1px; height: 1px; overflow: hidden; clip-path: inset(50%); }
   .note { z-index: 1; top: -0.65rem; right: 0.6rem; left: auto; translate: none; border-width: 1px; font-size: 0.65rem; }
   .banner { justify-content: center; padding-top: 0; background: var(--velvet); color: white; }
   .banner span:first-child { display: none; }
   .banner span:last-child::after { content: " ↓" / ""; }
+}
+
+/* A phone on its side has room only for the boards. */
+@media (max-height: 520px) and (orientation: landscape) {
+  .stands { grid-template-rows: minmax(2.8rem, 1fr) auto auto; }
+  .placard { padding: 0 0.15rem 0.3rem; }
+  .placard::before, .holder, .owner { display: none; }
+  .board { min-height: 5rem; padding: 0.4rem 0.2rem 0.2rem; border-width: 2px; }
+  .effect::before { display: none; }
+  .banner { padding-top: 0; background: var(--velvet); color: white; }
+  .bubble { bottom: 0.4rem; border-width: 2px; font-size: 1.1rem; }
+  .bubble small { display: inline; margin-inline-start: 0.6em; }
+  .face { width: 1.5rem; }
 }
 
 @media (prefers-reduced-motion: no-preference) {

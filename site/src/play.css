@@ -39,8 +39,13 @@ h1 { margin-inline-end: auto; color: var(--gold); font-size: 1.15rem; }
 
 .gavels .used { border: none; background: var(--gold); color: var(--ink); opacity: 1; }
 
-@media (max-width: 760px) {
+@media (orientation: portrait) {
   .play { grid-template-rows: auto 1fr clamp(8.5rem, 20dvh, 16rem) auto; }
   header { gap: 0.5rem; padding-inline: 0.6rem; }
   h1 { position: absolute; width: 1px; overflow: hidden; clip-path: inset(50%); }
+}
+
+@media (max-height: 520px) and (orientation: landscape) {
+  .play { grid-template-rows: auto 1fr 8rem auto; }
+  header { min-height: 2.5rem; }
 }

@@ -68,7 +68,7 @@ ol { margin: 0; padding: 0; list-style: none; }
   padding: 0.1em 0.6em;
   translate: -50% 0.2em;
   border-radius: 0.8em;
-  font-size: clamp(0.72rem, 1.2cqw, 1rem);
+  font-size: clamp(0.72rem, 7.5cqh, 1rem);
   font-weight: 700;
   line-height: 1.25;
   text-align: center;
@@ -100,10 +100,10 @@ ol { margin: 0; padding: 0; list-style: none; }
   font-size: calc(var(--size) * 0.21);
 }
 
-@media (max-width: 760px) {
+@media (orientation: portrait) {
   .road { --line: 29%; --gap: 20.5%; --size: min(18.5cqw, 54cqh); --feet: 27%; }
   .line svg { bottom: calc(var(--feet) - var(--size) * 0.08); width: calc(var(--size) * 1.4); }
-  .name { max-width: 19cqw; padding-inline: 0.35em; }
+  .name { max-width: 19.5cqw; padding-inline: 0.35em; font-size: 0.72rem; }
 }
 
 @media (prefers-reduced-motion: no-preference) {

@@ -1,8 +1,8 @@
-svg { position: absolute; left: 0; width: 100%; }
+svg { position: absolute; left: 0; width: 100%; max-height: 100%; }
 
-.houses { bottom: 0; height: 240px; }
-.onlookers { bottom: 0; height: 100px; fill: #a79bbd; }
-.bunting { top: 0; height: 60px; }
+.houses { bottom: 0; height: 15rem; }
+.onlookers { bottom: 0; height: 6.25rem; fill: #a79bbd; }
+.bunting { top: 0; height: 3.75rem; }
 
 .roof { fill: #bfaec4; }
 .string { fill: none; stroke: #8f86a6; stroke-width: 1.5; }

@@ -10,10 +10,16 @@ table Facade | color: Literal | height: Int | has_gable: Bool {
 }
 
 const house_width = 120
+const street_width = 4000
 
-// These are patterns, so they fill a window of any width.
+// Each layer repeats along a street that's wider than any window, and is cropped to fit.
 pub view Town() {
-  <svg class="houses" aria-hidden="true">
+  <svg
+    class="houses"
+    viewBox="0 0 {street_width} 240"
+    preserveAspectRatio="xMidYMax slice"
+    aria-hidden="true"
+  >
     <pattern
       id="terrace"
       width={house_width * Facade.all.size}
@@ -24,7 +30,12 @@ pub view Town() {
     </pattern>
     <rect width="100%" height="100%" fill="url(#terrace)"/>
   </svg>
-  <svg class="onlookers" aria-hidden="true">
+  <svg
+    class="onlookers"
+    viewBox="0 0 {street_width} 100"
+    preserveAspectRatio="xMidYMax slice"
+    aria-hidden="true"
+  >
     <pattern id="heads" width="230" height="100" patternUnits="userSpaceOnUse">
       for (x, y) in [(22, 26), (68, 16), (114, 30), (162, 20), (207, 28)] key x {
         <circle cx={x} cy={y} r="13"/>
@@ -33,7 +44,12 @@ pub view Town() {
     </pattern>
     <rect width="100%" height="100%" fill="url(#heads)"/>
   </svg>
-  <svg class="bunting" aria-hidden="true">
+  <svg
+    class="bunting"
+    viewBox="0 0 {street_width} 60"
+    preserveAspectRatio="xMidYMax slice"
+    aria-hidden="true"
+  >
     <pattern id="flags" width="240" height="60" patternUnits="userSpaceOnUse">
       <path class="string" d="M 0 2 Q 120 42 240 2"/>
       <path class="rose" d="M 8 5 L 36 12 L 16 34 Z M 126 22 L 154 20 L 142 47 Z"/>

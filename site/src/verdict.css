@@ -1,8 +1,7 @@
 .verdict {
   display: grid;
-  grid-template-columns: minmax(0, 38rem) minmax(0, 27rem);
+  grid-template-columns: minmax(0, 28rem) minmax(0, 36rem);
   place-content: center;
-  align-items: center;
   gap: 1.5rem;
   min-height: 100dvh;
   padding: 1.5rem;
@@ -14,9 +13,12 @@ h1, h2 { overflow-wrap: anywhere; text-align: center; }
 h1 { font-size: clamp(1.5rem, 3vw, 2.2rem); }
 h1 strong { padding: 0 0.3em; border-radius: 0.3em; background: var(--gold); }
 h2 { font-size: 1.35rem; }
+h3 { margin: 0.6rem 0 0; color: var(--velvet); font-size: 1.05rem; }
 
 .scroll {
+  --background: var(--paper);
   display: grid;
+  align-content: center;
   grid-template-columns: minmax(0, 1fr);
   gap: 0.7rem;
   padding: 1.5rem;
@@ -26,7 +28,7 @@ h2 { font-size: 1.35rem; }
   box-shadow: 8px 8px 0 var(--ink);
 }
 
-.judge { width: 8rem; margin-inline: auto; border-bottom: 8px solid #a8623c; }
+.judge { width: 11rem; margin-inline: auto; border-bottom: 8px solid #a8623c; }
 
 .honor { text-align: center; }
 .honor em { display: block; color: var(--velvet); font: italic 700 1.5rem / 1.3 var(--font-heading); }
@@ -45,14 +47,20 @@ ol { margin: 0; padding: 0; list-style: none; }
 li { display: flex; align-items: center; gap: 1rem; margin: 0; padding: 0.4rem 0; border-top: 2px dotted #d5c094; font-size: 0.95rem; line-height: 1.35; }
 .accused { flex: none; width: 3.6rem; }
 
-.standings { gap: 1.1rem; }
-.standings :global(table) { font-size: 1rem; }
-.standings :global(td) { white-space: normal; overflow-wrap: anywhere; }
-.chunky { height: auto; overflow-wrap: anywhere; white-space: normal; }
+.honors { gap: 1rem; }
+.scroll :global(table) { font-size: 1rem; }
+.scroll :global(td) { white-space: normal; overflow-wrap: anywhere; }
+.chunky { height: auto; margin-top: 0.5rem; overflow-wrap: anywhere; white-space: normal; }
 .link { justify-self: center; }
 
-@media (max-width: 900px) {
+@media (orientation: portrait) {
   .verdict { grid-template-columns: minmax(0, 34rem); padding: 0.8rem 1.1rem 1.3rem 0.8rem; }
   .scroll { padding: 1rem; }
-  .judge { width: 5.5rem; }
+  .judge { width: 6.5rem; }
+}
+
+@media (max-height: 520px) and (orientation: landscape) {
+  .verdict { align-items: start; padding: 0.8rem 1.3rem 1.3rem 0.8rem; }
+  .scroll { gap: 0.5rem; padding: 1rem; }
+  .judge { width: 5rem; border-bottom-width: 4px; }
 }

@@ -12,20 +12,13 @@ import ./turn { Mistake }
 
 pub view Verdict() {
   <div class="verdict">
-    <section class="scroll">
+    <section class="scroll honors">
       <div class="judge"><Judge/></div>
       <h1>"{game.player_name} scored " <strong>{game.turn.score}</strong></h1>
       <p class="honor">"and shall henceforth be styled " <em>{honor(game.turn.score)}</em></p>
       if game.is_new_record {
         <p class="rosette">"A new record for the {game.pace.name}!"</p>
       }
-      <ol aria-label="The offenses">
-        for at, mistake in game.turn.mistakes key at { <Offense mistake={mistake}/> }
-      </ol>
-    </section>
-    <section class="scroll standings">
-      <h2>{headline(game.party)}</h2>
-      <Standings party={game.party}/>
       <button
         class="chunky"
         disabled={not game.may_move_on}
@@ -35,6 +28,14 @@ pub view Verdict() {
         {next_step(game.party)}
       </button>
       <button class="link" on.click={dialogs.ask_to_end_party()}>"Change players or pace"</button>
+    </section>
+    <section class="scroll">
+      <h2>{headline(game.party)}</h2>
+      <Standings party={game.party}/>
+      if not game.turn.mistakes.is_empty() { <h3>"The offenses"</h3> }
+      <ol>
+        for at, mistake in game.turn.mistakes key at { <Offense mistake={mistake}/> }
+      </ol>
     </section>
   </div>
 }
@@ -86,7 +87,8 @@ view Standings(party: Party) {
     data_table.column("latest", "Latest", sortable: false, numeric: true),
     data_table.column("best", "Best", sortable: false, numeric: true),
   ]
-  live table = data_table.table(@rows, row => row.name, @columns, is_paged: false)
+  live table = data_table.table(@rows, row => row.name, @columns)
 
   <data_table.Table table={@table} label="Standings" cards={false}/>
+  if @table.page_count > 1 { <data_table.Footer table={@table}/> }
 }

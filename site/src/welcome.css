@@ -9,7 +9,7 @@ header p { margin: 0.3rem 0 0; font-size: 1.1rem; }
 
 .tools { position: absolute; top: 0.4rem; right: 0.4rem; display: flex; }
 
-h1 { margin: 0; font-size: clamp(1.7rem, 4.2vw, 3.4rem); line-height: 1.25; }
+h1 { margin: 0; font-size: clamp(1.7rem, 4.2vw, 3rem); line-height: 1.25; }
 
 h1 span {
   display: inline-block;
@@ -39,9 +39,17 @@ small { color: var(--muted-foreground); font-size: 0.8rem; }
 .record { max-width: 13rem; overflow: hidden; text-overflow: ellipsis; white-space: nowrap; }
 .segmented button[aria-pressed="true"] { background: var(--ink); color: white; }
 
-@media (max-width: 760px) {
+@media (orientation: portrait) {
   .welcome { grid-template-rows: auto auto 1fr 8.5rem; }
+  header { padding-inline: 0.8rem; text-align: start; }
   header p { font-size: 0.95rem; }
+  h1 { padding-inline-end: 4.5rem; }
   .sign-up { grid-row: 2; justify-content: space-between; column-gap: 0.5rem; border-top: none; border-bottom: 3px solid var(--ink); }
   .players { flex-basis: 100%; }
+  .sign-up .chunky { flex: 1; padding-inline: 0.6rem; }
+}
+
+@media (max-height: 520px) and (orientation: landscape) {
+  .welcome { grid-template-rows: auto auto 1fr 8rem; }
+  .sign-up { grid-row: 2; padding-block: 0.5rem; border-top: none; border-bottom: 3px solid var(--ink); }
 }

@@ -1,0 +1,41 @@
+import test_tabs { BrowserTab, css, open_tab, wait }
+
+import ./player { blunder, play_well }
+
+// These use the real speakers, since a page that's being reloaded can't reach a test's fake.
+with test_tabs
+
+const windows: List<(Int, Int)> = [(1920, 1000), (1280, 640), (820, 1100), (360, 640), (844, 390)]
+
+fn expect_to_fit(tab: BrowserTab, lowest: Str) {
+  for (width, height) in windows {
+    tab.resize(width, height)
+    box = tab.bounding_box(lowest)
+    expect not tab.overflows_horizontally(css("html"))
+    expect box.y + box.height <= F64(height)
+  }
+}
+
+test "the button to go on needs no scrolling on any screen, even under seven placards" {
+  set_time_limit(120s)
+  tab = open_tab("/")
+  expect_to_fit(tab, "Let’s play")
+  tab.paste("Who’s playing?", "Bartholomew Featherstonehaugh-Cholmondeley, Bo,")
+  tab.click("Let’s play")
+  expect_to_fit(tab, "Start the parade")
+  tab.click("Start the parade")
+  while tab.count(css(".placard")) < 7 { play_well(tab, 1) }
+  expect_to_fit(tab, "Press")
+  blunder(tab)
+  expect_to_fit(tab, "Carry on")
+  tab.click("Pause")
+  tab.click("End my turn here")
+  wait(1s)
+  expect_to_fit(tab, "Pass to Bo")
+}
+
+test "clicking, typing and reloading at random never breaks the page" {
+  set_time_limit(120s)
+  tab = open_tab("/")
+  tab.run_random_steps(100)
+}
