@@ -76,6 +76,10 @@ pub fn Parade.presses_due(self) -> Presses { presses_for(@rules, @at_line()) }
 
 // The crowd says one thing at a time, and lets each shout have its effect first.
 pub fn Parade.is_open_to_news(self) -> Bool {
+  claim if @news != :quiet or (@target is some(target) and target.position > @position) {
+    not result
+  }
+
   @news == :quiet and (@target?.position else 0) <= @position
 }
 
@@ -83,6 +87,12 @@ pub fn Parade.is_open_to_news(self) -> Bool {
 pub fn Parade.shout(edit self, rule: Rule) -> Bool {
   claim @presses_due() == old @presses_due()
   claim @position == old @position and @marchers == old @marchers and @rules == old @rules
+  spec changes_an_answer = any places in 1..=soon {
+    presses_for((old @rules) + [rule], old @coming(places))
+      != presses_for(old @rules, old @coming(places))
+  }
+
+  claim result == (old @is_open_to_news() and @rules.size < most_placards and changes_an_answer)
   claim if not result { identical(self, old self) }
   claim if result {
     @news == :shout(rule)
@@ -112,6 +122,7 @@ pub fn Parade.send_home(edit self, placard: Int) -> Bool {
   claim @presses_due() == old @presses_due()
   claim @position == old @position and @marchers == old @marchers and @rules == old @rules
   claim result == (old @is_open_to_news() and 1 <= placard < @rules.size)
+  claim @target == old @target
   claim if result { @news == :farewell(placard) } else { identical(self, old self) }
 
   if not @is_open_to_news() or not (1 <= placard < @rules.size) { return false }

@@ -75,4 +75,9 @@ pub proof fn newest_rule_can_be_trusted(rules: [Rule], seen: Sighting) {
   claim if newest.subject.covers(seen) and newest.effect == :keep_still { presses == 0 }
   claim if newest.subject.covers(seen) and newest.effect == :once { presses == 1 }
   claim if newest.subject.covers(seen) and newest.effect == :twice { presses == 2 }
+  claim if newest.subject.covers(seen)
+      and newest.effect == :double
+      and not older.any(rule => rule.effect == :double) {
+    presses == 2 * presses_for(older, seen)
+  }
 }
