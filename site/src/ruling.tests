@@ -1,7 +1,7 @@
-import ./helpers { a, except_after_a_duck, hats_double, press_for_red, twice_for_cats }
+import ./helpers { a, except_after_a_duck, hats_double, play_right, press_for_red, twice_for_cats }
 import ./marcher { Marcher }
 import ./parade { Parade }
-import ./turn { Departure }
+import ./turn { Departure, Turn }
 
 const boot = a(:green, :boot)
 
@@ -83,4 +83,22 @@ test "dropping a rule too soon is pointed out, and so is keeping it too long" {
   expect spoken(Mistake { parade, presses: 2, last_departure })
     .ends_with(" The rule that Colonel Bluster took home is void.")
   expect not spoken(Mistake { parade, presses: 1, last_departure }).contains("Bluster")
+}
+
+test "any mistake gets a short ruling, and the placards that it upholds give the answer by themselves" (
+  seed: u16,
+  survived: u8,
+) {
+  var turn = Turn(press_for_red, seed)
+  for _ in 0..survived % 80 { play_right(edit turn) }
+  turn.hear_crowd()
+  due = turn.parade.presses_due()
+  for _ in 0..(due + 1 + seed % 4) % 5 { turn.press() }
+  turn.end_beat()
+
+  ruling = ruling_on(turn.under_review() else panic("a wrong answer passed"))
+  cited = turn.parade.rules.filter(rule => ruling.upheld.has(rule.owner))
+  expect presses_for(cited, turn.parade.at_line()) == due
+  expect ruling.finding.contains(owed(due))
+    and "{ruling.finding} {ruling.grounds}".words().list().size <= 60
 }

@@ -33,3 +33,17 @@ test "the third mistake ends the turn" {
 
   expect turn.is_over() and turn.is_halted and turn.score == 3
 }
+
+test "a mistake remembers the last rule that went home" {
+  var turn = Turn(press_for_red, 7)
+  while turn.parade.news is not :farewell(_) {
+    play_right(edit turn)
+    turn.hear_crowd()
+  }
+
+  before = copy turn.parade.rules
+  play_right(edit turn)
+  overdo_it(edit turn)
+  gone = turn.under_review()?.last_departure else panic("the departure was forgotten")
+  expect before[gone.placard] == gone.rule and not turn.parade.rules.has(gone.rule)
+}

@@ -1,6 +1,6 @@
 import test_tabs { BrowserTab, css, open_tab, wait }
 
-import ./player { Silence, blunder, take_turn }
+import ./player { Silence, blunder, play_well, take_turn }
 import ./speakers { Speakers }
 
 with test_tabs, Speakers = Silence {}
@@ -92,4 +92,27 @@ test "standings are wiped only once someone has agreed to it" {
   tab.click("End the party")
   tab.click("Let’s play")
   expect tab.is_visible("Your turn, Ada")
+}
+
+test "of two tabs that play at once, the better keeps the record though it finishes first" {
+  tabs = [party_of([]), party_of([])]
+  for at, tab in tabs {
+    tab.click("Start the parade")
+    play_well(tab, 3 - at)
+    tab.click("Pause")
+  }
+
+  for tab in tabs { tab.click("End my turn here") }
+  expect tabs.map(tab => tab.is_visible("A new record for the march!")) == [true, false]
+  tabs[1].reload()
+  expect tabs[1].is_visible("Record: 3 (You)")
+}
+
+test "friends can still play when the browser can't save" {
+  tab = open_tab("/")
+  tab.set_storage_full(true)
+  tab.paste("Who’s playing?", "Ada, Bo,")
+  tab.click("Let’s play")
+  take_turn(tab, 1)
+  expect standings(tab) == ["1 Ada 1 1", "– Bo – –"]
 }
