@@ -180,5 +180,5 @@ mark.coat-green { background: #1b8040; }
 }
 
 @keyframes burst { from { scale: 0.4; } }
-@keyframes raise { from { max-width: 0; translate: 0 3rem; opacity: 0; } to { max-width: 100%; } }
+@keyframes raise { from { translate: 0 3rem; opacity: 0; } }
 @keyframes wave { from { rotate: -7deg; } to { rotate: 7deg; } }

@@ -118,3 +118,19 @@ test "a ruling marks the placard that decided, and the one that it overruled" {
   expect tab.texts(css(".is-overruled .owner")).has("The Mayor")
   expect tab.texts(css(".grounds"))[0].starts_with("{tab.texts(css(".is-upheld .owner"))[0]} said")
 }
+
+test "each marcher is drawn as its name tag says" {
+  tab = started()
+  var seen = Set<Text>()
+
+  // There are four colors and eight kinds to see.
+  while seen.size < 12 {
+    name = tab.texts(css("[aria-current=true] .name"))[0]
+    words = name.words().list()
+    expect tab.count(css("[aria-current=true] .coat-{words[0]} .{words[1]}")) == 1
+    expect tab.count(css("[aria-current=true] .hat"))
+      == (if name.ends_with(" in a hat") { 1 } else { 0 })
+    for word in words[..2] { seen.add(word) }
+    play_well(tab, 1)
+  }
+}
