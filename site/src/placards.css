@@ -68,7 +68,13 @@ p { margin: 0; }
 
 .subject { align-self: center; font: 700 clamp(0.85rem, 1.4vw, 1.25rem) / 1.2 var(--font-heading); }
 
-mark { padding-inline: 0.2em; border-radius: 0.25em; background: color-mix(in oklab, var(--coat) 85%, black); color: white; }
+mark {
+  padding-inline: 0.2em;
+  border-radius: 0.25em;
+  background: color-mix(in oklab, var(--coat) 85%, black);
+  color: white;
+}
+
 mark.coat-yellow { background: var(--coat); color: var(--ink); }
 mark.coat-green { background: #1b8040; }
 
@@ -145,16 +151,53 @@ mark.coat-green { background: #1b8040; }
 /* In an upright window the placards are a list, with the newest nearest to the road. */
 @media (orientation: portrait) {
   .stands { grid-template-rows: minmax(3.6rem, 1fr) auto auto; }
-  .placards { flex-direction: column; justify-content: end; align-items: stretch; gap: 3px; padding-bottom: 0.3rem; }
-  .placard { display: flex; flex: none; flex-direction: row-reverse; align-items: center; gap: 0.3rem; padding: 0; }
+
+  .placards {
+    flex-direction: column;
+    justify-content: end;
+    align-items: stretch;
+    gap: 3px;
+    padding-bottom: 0.3rem;
+  }
+
+  .placard {
+    display: flex;
+    flex: none;
+    flex-direction: row-reverse;
+    align-items: center;
+    gap: 0.3rem;
+    padding: 0;
+  }
+
   .placard::before { display: none; }
-  .board, .placard:nth-child(even) .board { flex: 1; grid-template: auto / 1fr auto; align-items: center; min-height: 2.1rem; padding: 0.1rem 0.25rem 0.1rem 0.5rem; border-width: 2px; rotate: none; text-align: left; }
+
+  .board, .placard:nth-child(even) .board {
+    flex: 1;
+    grid-template: auto / 1fr auto;
+    align-items: center;
+    min-height: 2.1rem;
+    padding: 0.1rem 0.25rem 0.1rem 0.5rem;
+    border-width: 2px;
+    rotate: none;
+    text-align: left;
+  }
+
   .is-arriving .board, .is-upheld .board { box-shadow: 0 0 0 3px var(--gold); }
   .subject { font-size: 0.9rem; }
   .effect { font-size: 0.7rem; }
   .holder { width: 1.7rem; margin: 0; }
   .owner { inset: auto; width: 1px; height: 1px; overflow: hidden; clip-path: inset(50%); }
-  .note { z-index: 1; top: -0.65rem; right: 0.6rem; left: auto; translate: none; border-width: 1px; font-size: 0.65rem; }
+
+  .note {
+    z-index: 1;
+    top: -0.65rem;
+    right: 0.6rem;
+    left: auto;
+    translate: none;
+    border-width: 1px;
+    font-size: 0.65rem;
+  }
+
   .banner { justify-content: center; padding-top: 0; background: var(--velvet); color: white; }
   .banner span:first-child { display: none; }
   .banner span:last-child::after { content: " ↓" / ""; }
@@ -176,7 +219,11 @@ mark.coat-green { background: #1b8040; }
 @media (prefers-reduced-motion: no-preference) {
   .bubble { animation: burst 260ms cubic-bezier(0.2, 1.6, 0.5, 1); }
   .is-arriving { animation: raise 320ms ease-out; }
-  .is-leaving .holder { animation: wave 300ms ease-in-out infinite alternate; transform-origin: bottom; }
+
+  .is-leaving .holder {
+    animation: wave 300ms ease-in-out infinite alternate;
+    transform-origin: bottom;
+  }
 }
 
 @keyframes burst { from { scale: 0.4; } }

@@ -21,7 +21,12 @@ h1 { margin-inline-end: auto; color: var(--gold); font-size: 1.15rem; }
 
 .player { min-width: 0; overflow: hidden; font-weight: 700; text-overflow: ellipsis; }
 
-.score strong { display: inline-block; min-width: 2ch; font: 700 1.6rem var(--font-heading); vertical-align: -0.15em; }
+.score strong {
+  display: inline-block;
+  min-width: 2ch;
+  font: 700 1.6rem var(--font-heading);
+  vertical-align: -0.15em;
+}
 
 .tools { display: flex; margin-inline-start: auto; }
 

@@ -88,7 +88,14 @@ ol { margin: 0; padding: 0; list-style: none; }
   animation: pop 180ms ease-out;
 }
 
-.mark { top: 0; left: -4%; width: 1.8em; font-size: calc(var(--size) * 0.14); background: var(--paper); }
+.mark {
+  top: 0;
+  left: -4%;
+  width: 1.8em;
+  font-size: calc(var(--size) * 0.14);
+  background: var(--paper);
+}
+
 .mark.wrong { background: var(--velvet); color: white; }
 
 .tally {

@@ -31,7 +31,12 @@ h3 { margin: 0.6rem 0 0; color: var(--velvet); font-size: 1.05rem; }
 .judge { width: 11rem; margin-inline: auto; border-bottom: 8px solid #a8623c; }
 
 .honor { text-align: center; }
-.honor em { display: block; color: var(--velvet); font: italic 700 1.5rem / 1.3 var(--font-heading); }
+
+.honor em {
+  display: block;
+  color: var(--velvet);
+  font: italic 700 1.5rem / 1.3 var(--font-heading);
+}
 
 .rosette {
   justify-self: center;
@@ -44,7 +49,18 @@ h3 { margin: 0.6rem 0 0; color: var(--velvet); font-size: 1.05rem; }
 }
 
 ol { margin: 0; padding: 0; list-style: none; }
-li { display: flex; align-items: center; gap: 1rem; margin: 0; padding: 0.4rem 0; border-top: 2px dotted #d5c094; font-size: 0.95rem; line-height: 1.35; }
+
+li {
+  display: flex;
+  align-items: center;
+  gap: 1rem;
+  margin: 0;
+  padding: 0.4rem 0;
+  border-top: 2px dotted #d5c094;
+  font-size: 0.95rem;
+  line-height: 1.35;
+}
+
 .accused { flex: none; width: 3.6rem; }
 
 .honors { gap: 1rem; }

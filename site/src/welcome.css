@@ -4,7 +4,14 @@
   min-height: 100dvh;
 }
 
-header { position: relative; padding: 0.9rem 1rem 0.7rem; background: var(--ink); color: var(--paper); text-align: center; }
+header {
+  position: relative;
+  padding: 0.9rem 1rem 0.7rem;
+  background: var(--ink);
+  color: var(--paper);
+  text-align: center;
+}
+
 header p { margin: 0.3rem 0 0; font-size: 1.1rem; }
 
 .tools { position: absolute; top: 0.4rem; right: 0.4rem; display: flex; }
@@ -44,12 +51,26 @@ small { color: var(--muted-foreground); font-size: 0.8rem; }
   header { padding-inline: 0.8rem; text-align: start; }
   header p { font-size: 0.95rem; }
   h1 { padding-inline-end: 4.5rem; }
-  .sign-up { grid-row: 2; justify-content: space-between; column-gap: 0.5rem; border-top: none; border-bottom: 3px solid var(--ink); }
+
+  .sign-up {
+    grid-row: 2;
+    justify-content: space-between;
+    column-gap: 0.5rem;
+    border-top: none;
+    border-bottom: 3px solid var(--ink);
+  }
+
   .players { flex-basis: 100%; }
   .sign-up .chunky { flex: 1; padding-inline: 0.6rem; }
 }
 
 @media (max-height: 520px) and (orientation: landscape) {
   .welcome { grid-template-rows: auto auto 1fr 8rem; }
-  .sign-up { grid-row: 2; padding-block: 0.5rem; border-top: none; border-bottom: 3px solid var(--ink); }
+
+  .sign-up {
+    grid-row: 2;
+    padding-block: 0.5rem;
+    border-top: none;
+    border-bottom: 3px solid var(--ink);
+  }
 }
