@@ -75,6 +75,7 @@ fn placards_allowed(position: Int) -> Int { min(4 + position / 14, most_placards
 pub fn Crowd.speak(edit self, edit parade: Parade) {
   claim parade.presses_due() == old parade.presses_due()
   claim parade.position == old parade.position
+  claim parade.rules == old parade.rules and parade.marchers == old parade.marchers
 
   if not @has_something_to_say(parade) { return }
   if parade.rules.size >= placards_allowed(parade.position) {

@@ -131,6 +131,16 @@ pub fn Parade.send_home(edit self, placard: Int) -> Bool {
   true
 }
 
+// Whether this is the earlier parade one step on, with the same marchers and the rules it
+// announced.
+pub spec fn Parade.follows(self, earlier: Parade) -> Bool {
+  @position == earlier.position + 1
+    and @marchers[..@marchers.size - 1] == earlier.marchers
+    and @rules == earlier.next_rules
+    and @news == :quiet
+    and @target == earlier.target
+}
+
 // The next marcher steps up to the line, and a newcomer joins at the back.
 pub fn Parade.step(edit self, newcomer: Marcher) {
   claim @position == old @position + 1 and @marchers == old @marchers + [newcomer]

@@ -54,6 +54,7 @@ pub fn Turn.hear_crowd(edit self) {
   // Whatever the crowd does, presses that were right a moment ago are still right.
   claim @parade.presses_due() == old @parade.presses_due() and @presses == old @presses
   claim @score == old @score and @mistakes == old @mistakes
+  claim @parade.rules == old @parade.rules and @parade.marchers == old @parade.marchers
 
   if not @is_halted { @crowd.speak(edit @parade) }
 }
@@ -62,6 +63,7 @@ pub fn Turn.hear_crowd(edit self) {
 pub fn Turn.end_beat(edit self) {
   spec is_right = old @presses == presses_for(old @parade.rules, old @parade.at_line())
   claim if old @is_halted { identical(self, old self) }
+  claim if @is_halted { @parade == old @parade } else { @parade.follows(old @parade) }
   claim if not old @is_halted and is_right {
     @score == old @score + 1 and @mistakes == old @mistakes and not @is_halted and @presses == 0
   }
@@ -86,7 +88,7 @@ pub fn Turn.end_beat(edit self) {
 pub fn Turn.carry_on(edit self) {
   claim @score == old @score and @mistakes == old @mistakes
   claim if old @is_halted and not @is_over() {
-    not @is_halted and @presses == 0
+    not @is_halted and @presses == 0 and @parade.follows(old @parade)
   } else {
     identical(self, old self)
   }
