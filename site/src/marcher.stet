@@ -24,7 +24,19 @@ pub type Sort = animal | object | only(Kind)
 // Something that's true or false of a marcher, whatever its place.
 pub type Trait = color(Color) | sort(Sort) | hat
 
+// What the words on a placard mean, as the instructions give them. The claims go by this, and not
+// by the table or the code that they check.
+pub spec fn Marcher.answers_to(self, wanted: Trait) -> Bool {
+  wanted == :color(@color)
+    or wanted == :sort(:only(@kind))
+    or (wanted == :sort(:animal) and @kind is :duck | :cat | :pig | :snail)
+    or (wanted == :sort(:object) and @kind is :teapot | :boot | :clock | :cake)
+    or (wanted == :hat and @has_hat)
+}
+
 pub fn Marcher.has(self, wanted: Trait) -> Bool {
+  claim result == @answers_to(wanted)
+
   match wanted {
     :color(color) => @color == color
     :sort(:animal) => @kind.is_animal
@@ -32,4 +44,9 @@ pub fn Marcher.has(self, wanted: Trait) -> Bool {
     :sort(:only(kind)) => @kind == kind
     :hat => @has_hat
   }
+}
+
+// A kind that's added later can't fall between "animals" and "objects", or count as both.
+claim every marcher: Marcher {
+  marcher.answers_to(:sort(:animal)) != marcher.answers_to(:sort(:object))
 }

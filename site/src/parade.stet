@@ -63,11 +63,22 @@ pub fn Parade.new(opening: Rule, marchers: List<Marcher>) -> Parade {
 // The marcher that's this many places behind the line.
 pub fn Parade.coming(self, places: Int) -> Sighting {
   require 0 <= places <= soon
+  claim result.marcher == @marchers[@position + places]
+  claim if places > 0 { result.leader == @marchers[@position + places - 1] }
 
   sighting(@marchers, @position + places)
 }
 
-pub fn Parade.at_line(self) -> Sighting { @coming(0) }
+pub fn Parade.at_line(self) -> Sighting {
+  claim result.marcher == @marchers[@position]
+  claim if @position == 0 {
+    result.leader is none
+  } else {
+    result.leader == @marchers[@position - 1]
+  }
+
+  @coming(0)
+}
 
 // The newest of the rules that bind the marcher at the line.
 pub fn Parade.newest_rule(self) -> Rule { @rules[@rules.size - 1] }

@@ -3,6 +3,7 @@
 import test_tabs { BrowserTab, becomes_true, css }
 
 import ./band { Note }
+import ./english { subject_fits }
 import ./speakers { Speakers }
 
 // Real sound would move every test to Chromium.
@@ -12,32 +13,6 @@ pub Silence is Speakers {
   fn play(self, _notes: [Note]) {}
   fn say(self, _words: Str, _pitch: F64) {}
   fn hush(self) {}
-}
-
-const animals: List<Text> = ["duck", "cat", "pig", "snail"]
-
-fn word_fits(word: Str, name: Str) -> Bool {
-  words = name.words().list()
-  is_animal = animals.has(words[1])
-  match word.strip_suffix("s") else word {
-    "anything" | "in" | "a" | "an" => true
-    "animal" => is_animal
-    "object" => not is_animal
-    singular => words.has(singular)
-  }
-}
-
-fn phrase_fits(phrase: Str, name: Str) -> Bool {
-  phrase.words().list().all(word => word_fits(word, name))
-}
-
-fn subject_fits(subject: Str, name: Str, ahead: Text?) -> Bool {
-  (own, leader) = subject.cut_text(" after ")
-  if leader is some(phrase) and not (ahead is some(other) and phrase_fits(phrase, other)) {
-    return false
-  }
-
-  phrase_fits(own, name)
 }
 
 pub fn presses_owed(tab: BrowserTab) -> Int {

@@ -1,5 +1,5 @@
 // What a rule says, and how many presses a pile of rules asks for.
-import ./marcher { Color, Sighting, Sort, Trait }
+import ./marcher { Color, Marcher, Sighting, Sort, Trait }
 import ./spectator { Spectator }
 
 pub const most_presses = 4
@@ -19,6 +19,15 @@ pub type Effect = keep_still | once | twice | double
 pub data Rule { key owner: Spectator, subject: Subject, effect: Effect }
 
 pub fn Subject.covers(self, seen: Sighting) -> Bool {
+  spec color_fits = @color is none or @color == seen.marcher.color
+  spec sort_fits = if @sort is some(sort) { seen.marcher.answers_to(:sort(sort)) }
+  spec hat_fits = if @in_hat { seen.marcher.has_hat }
+  spec place_fits = if @after is some(wanted) {
+    seen.leader is some(leader) and leader.answers_to(wanted)
+  }
+
+  claim result == (color_fits and sort_fits and hat_fits and place_fits)
+
   if @color is some(color) and not seen.marcher.has(:color(color)) { return false }
   if @sort is some(sort) and not seen.marcher.has(:sort(sort)) { return false }
   if @in_hat and not seen.marcher.has(:hat) { return false }
@@ -80,4 +89,34 @@ pub proof fn newest_rule_can_be_trusted(rules: [Rule], seen: Sighting) {
       and not older.any(rule => rule.effect == :double) {
     presses == 2 * presses_for(older, seen)
   }
+}
+
+// Nobody is ruled against over something that a placard doesn't mention. The marcher ahead matters
+// only to an "after", the first marcher comes after nothing, and a hat never gets a marcher off.
+pub proof fn only_what_is_named_matters(subject: Subject, seen: Sighting, other: Sighting) {
+  spec fits = subject.covers(seen)
+  spec marcher = seen.marcher
+  claim if subject.color is none {
+    fits == subject.covers(Sighting {
+      ..seen,
+      marcher: Marcher { ..marcher, color: other.marcher.color },
+    })
+  }
+
+  claim if subject.sort is none {
+    fits == subject.covers(Sighting {
+      ..seen,
+      marcher: Marcher { ..marcher, kind: other.marcher.kind },
+    })
+  }
+
+  claim if fits {
+    subject.covers(Sighting { ..seen, marcher: Marcher { ..marcher, has_hat: true } })
+  }
+
+  claim if subject.after is none {
+    fits == subject.covers(Sighting { ..seen, leader: other.leader })
+  }
+
+  claim if subject.after is not none and seen.leader is none { not fits }
 }

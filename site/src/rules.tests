@@ -1,4 +1,4 @@
-import ./marcher { Kind, Marcher }
+import ./marcher { Kind }
 
 fn rule(subject: Subject, effect: Effect) -> Rule { Rule { owner: :mayor, subject, effect } }
 

@@ -1,4 +1,13 @@
-import ./helpers { except_after_a_duck, hats_double, press_for_red, twice_for_cats }
+import ./english { subject_fits }
+import ./helpers {
+  every_marcher, every_sighting, every_subject, except_after_a_duck, hats_double, press_for_red,
+  twice_for_cats,
+}
+import ./marcher { Sighting }
+
+fn reads_as_fitting(phrase: Str, seen: Sighting) -> Bool {
+  subject_fits(phrase, marcher_name(seen.marcher), seen.leader.map(leader => marcher_name(leader)))
+}
 
 test "a placard names every part of its subject" {
   expect subject_phrase(Subject { color: :red }) == "anything red"
@@ -11,6 +20,22 @@ test "a placard names every part of its subject" {
 
 test "different subjects never read the same" (first: Subject, second: Subject) {
   expect (subject_phrase(first) == subject_phrase(second)) == (first == second)
+}
+
+test "every placard's words fit just the marchers that its rule does" {
+  (subjects, marchers, sightings) = (every_subject(), every_marcher(), every_sighting())
+  expect subjects.size == 1760 and sightings.size == 4160
+  for subject in subjects {
+    // From a sighting that fits, this tries each other marcher, and then each other one ahead.
+    fitting = sightings.first_where(seen => subject.covers(seen)) else panic("nothing fits it")
+    nearby = marchers.map(marcher => Sighting { ..fitting, marcher })
+      + marchers.map(leader => Sighting { ..fitting, leader })
+      + [Sighting { ..fitting, leader: none }]
+    phrase = subject_phrase(subject)
+    for seen in nearby {
+      expect reads_as_fitting(phrase, seen) == subject.covers(seen)
+    }
+  }
 }
 
 test "an exception to the placard just before is shouted short" {
