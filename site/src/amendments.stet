@@ -91,7 +91,7 @@ fn fresh_rules(parade: Parade, owner: Spectator) -> List<Rule> {
     }))
 }
 
-// Only one doubling is posted at a time, so nobody has to wonder whether two make four.
+// The parade would refuse a second doubling, so nobody thinks of one.
 fn doublings(parade: Parade, owner: Spectator) -> List<Rule> {
   if parade.rules.any(rule => rule.effect == :double) { return [] }
   subjects = narrowings(Subject {}, parade).filter(subject => subject.after is none)

@@ -1,7 +1,7 @@
 // The marchers and the posted rules, and the only ways in which the rules can change. The crowd may
 // propose anything, and this file refuses whatever would be unfair or pointless.
 import ./marcher { Marcher, Sighting }
-import ./rules { Presses, Rule, presses_for }
+import ./rules { Presses, Rule, has_one_doubling_at_most, has_one_placard_each, presses_for }
 
 // "Coming soon" means among this many marchers behind the one at the line.
 pub const soon = 4
@@ -25,6 +25,8 @@ pub type Parade {
 }
   claim @position >= 0 and @marchers.size == @position + soon + 1
   claim 1 <= @rules.size <= most_placards and 1 <= @next_rules.size <= most_placards
+  claim has_one_doubling_at_most(@rules) and has_one_doubling_at_most(@next_rules)
+  claim has_one_placard_each(@rules) and has_one_placard_each(@next_rules)
   // A rule comes only by a shout, as the newest, and goes only when its owner leaves. The opening
   // instruction stays.
   claim match @news {
@@ -87,11 +89,17 @@ pub fn Parade.presses_due(self) -> Presses { presses_for(@rules, @at_line()) }
 
 // The crowd says one thing at a time, and lets each shout have its effect first.
 pub fn Parade.is_open_to_news(self) -> Bool {
-  claim if @news != :quiet or (@target is some(target) and target.position > @position) {
-    not result
-  }
+  spec is_shout_pending = @target is some(target) and target.position > @position
+  claim result == (@news == :quiet and not is_shout_pending)
 
   @news == :quiet and (@target?.position else 0) <= @position
+}
+
+fn Parade.has_room_for(self, rule: Rule) -> Bool {
+  is_doubled = @rules.any(posted => posted.effect == :double)
+  @rules.size < most_placards
+    and @rules.all(posted => posted.owner != rule.owner)
+    and not (is_doubled and rule.effect == :double)
 }
 
 // Posts the rule from the next marcher on, if it changes the answer for one that's coming soon.
@@ -103,7 +111,10 @@ pub fn Parade.shout(edit self, rule: Rule) -> Bool {
       != presses_for(old @rules, old @coming(places))
   }
 
-  claim result == (old @is_open_to_news() and @rules.size < most_placards and changes_an_answer)
+  spec pile = (old @rules) + [rule]
+  spec may_join =
+    pile.size <= most_placards and has_one_placard_each(pile) and has_one_doubling_at_most(pile)
+  claim result == (old @is_open_to_news() and may_join and changes_an_answer)
   claim if not result { identical(self, old self) }
   claim if result {
     @news == :shout(rule)
@@ -113,7 +124,7 @@ pub fn Parade.shout(edit self, rule: Rule) -> Bool {
       and target.old_presses != presses_for(@next_rules, sighting(@marchers, target.position))
   }
 
-  if not @is_open_to_news() or @rules.size == most_placards { return false }
+  if not @is_open_to_news() or not @has_room_for(rule) { return false }
   amended = @rules + [rule]
   for places in 1..=soon {
     old_presses = presses_for(@rules, @coming(places))

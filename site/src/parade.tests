@@ -1,5 +1,6 @@
 import ./helpers { a, except_after_a_duck, hats_double, press_for_red, twice_for_cats }
 import ./rules { Subject }
+import ./spectator { Spectator }
 
 const boot = a(:green, :boot)
 
@@ -51,11 +52,31 @@ test "the opening instruction can't be sent home" {
   expect not parade.send_home(0) and not parade.send_home(1)
 }
 
+test "a second doubling is refused until the first has gone home" {
+  var parade = parade_of([boot, a(:red, :pig, has_hat: true), a(:red, :cat), a(:red, :cat), boot])
+  red_doubles = Rule { owner: :zelda, subject: Subject { color: :red }, effect: :double }
+  expect parade.shout(hats_double)
+  parade.step(boot)
+  expect not parade.shout(red_doubles) and not parade.shout(Rule { ..red_doubles, owner: :tibbs })
+  expect parade.send_home(1)
+  parade.step(boot)
+  expect parade.shout(red_doubles)
+}
+
+test "nobody gets a second placard, not even the Mayor" {
+  var parade = parade_of([boot, a(:red, :pig, has_hat: true), a(:blue, :cat), boot, boot])
+  expect parade.shout(hats_double)
+  parade.step(boot)
+  expect not parade.shout(Rule { ..twice_for_cats, owner: :tibbs })
+  expect not parade.shout(Rule { ..twice_for_cats, owner: :mayor })
+  expect parade.shout(twice_for_cats)
+}
+
 test "there's room for seven placards" {
   var parade = parade_of([boot, boot, boot, boot, boot])
   for count in 2..=8 {
     rule = Rule {
-      owner: :tibbs,
+      owner: Spectator.all[count],
       subject: Subject { color: :green },
       effect: if count % 2 == 0 { :once } else { :twice },
     }

@@ -72,6 +72,20 @@ pub fn presses_for(rules: [Rule], seen: Sighting) -> Presses {
   if rules[at + 1..].any(rule => rule.doubles(seen)) { 2 * number } else { number }
 }
 
+// Nobody should have to wonder whether two doublings make four.
+pub spec fn has_one_doubling_at_most(rules: [Rule]) -> Bool {
+  every i, a in rules {
+    every j, b in rules { i == j or a.effect != :double or b.effect != :double }
+  }
+}
+
+// A ruling names a placard by its owner, and an owner who goes home takes only one.
+pub spec fn has_one_placard_each(rules: [Rule]) -> Bool {
+  every i, a in rules {
+    every j, b in rules { i == j or a.owner != b.owner }
+  }
+}
+
 // A player can trust the newest placard without reading the others, and can skip it for a marcher
 // that it doesn't mention.
 pub proof fn newest_rule_can_be_trusted(rules: [Rule], seen: Sighting) {
@@ -119,4 +133,28 @@ pub proof fn only_what_is_named_matters(subject: Subject, seen: Sighting, other:
   }
 
   claim if subject.after is not none and seen.leader is none { not fits }
+}
+
+// What someone gets by obeying each placard in turn, and doubling whenever one says to.
+spec fn obeyed_in_turn(rules: [Rule], seen: Sighting) -> Int {
+  newest = rules.last() else return 0
+  so_far = obeyed_in_turn(rules[..rules.size - 1], seen)
+  if not newest.subject.covers(seen) { return so_far }
+  match newest.effect {
+    :keep_still => 0
+    :once => 1
+    :twice => 2
+    :double => 2 * so_far
+  }
+}
+
+// With only one doubling, a player who reads the placards that way is never ruled against.
+pub proof fn placards_can_be_obeyed_in_turn(rules: [Rule], seen: Sighting) {
+  require has_one_doubling_at_most(rules)
+  claim presses_for(rules, seen) == obeyed_in_turn(rules, seen)
+
+  if not rules.is_empty() {
+    placards_can_be_obeyed_in_turn(rules[..rules.size - 1], seen)
+    newest_rule_can_be_trusted(rules, seen)
+  }
 }
