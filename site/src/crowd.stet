@@ -24,6 +24,8 @@ pub fn Crowd.new(seed: Int) -> Crowd {
 }
 
 pub fn Crowd.line_up(edit self, opening: Rule) -> Parade {
+  claim result.position == 0 and result.rules == [opening] and result.news == :quiet
+
   var marchers = List<Marcher>()
   for _ in 0..=soon { marchers.push(@newcomer([opening], marchers.last())) }
   Parade(opening, marchers)
@@ -76,6 +78,7 @@ pub fn Crowd.speak(edit self, edit parade: Parade) {
   claim parade.presses_due() == old parade.presses_due()
   claim parade.position == old parade.position
   claim parade.rules == old parade.rules and parade.marchers == old parade.marchers
+  claim if not old parade.is_open_to_news() { identical(parade, old parade) }
 
   if not @has_something_to_say(parade) { return }
   if parade.rules.size >= placards_allowed(parade.position) {

@@ -39,6 +39,12 @@ pub type Parade {
     target.position <= @position + soon
       and presses_for(@next_rules, sighting(@marchers, target.position)) != target.old_presses
   }
+  // Every shout is picked for a marcher that's still to come, and nobody leaves while it is.
+  claim if @news is :shout(_) {
+    @target is some(target) and target.position > @position
+      and target.old_presses == presses_for(@rules, sighting(@marchers, target.position))
+  }
+  claim if @news is :farewell(_) and @target is some(target) { target.position <= @position }
 
 fn sighting(marchers: [Marcher], position: Int) -> Sighting {
   require 0 <= position < marchers.size

@@ -6,11 +6,11 @@ import ./rules { Rule, presses_for }
 pub const mistakes_allowed = 3
 
 // A rule that's been taken home, and where it stood in the pile.
-pub data Departure { rule: Rule, placard: Int }
+pub data Departure { rule: Rule, placard: Int } where placard >= 1
 
 // All that the judge needs to explain a mistake.
 pub data Mistake { parade: Parade, presses: Int, last_departure: Departure? = none }
-  where presses != parade.presses_due()
+  where presses != parade.presses_due() and (last_departure?.placard else 0) <= parade.rules.size
 
 pub type Turn {
   crowd: Crowd,
@@ -24,8 +24,18 @@ pub type Turn {
   // Each marcher is judged once, as a point or as a mistake.
   claim @score + @mistakes.size == @parade.position + (if @is_halted { 1 } else { 0 })
   claim @mistakes.size <= mistakes_allowed and (@is_halted or @mistakes.size < mistakes_allowed)
+  claim @score >= 0 and @presses >= 0
+  // The parade never stops without a mistake to rule on, and that's the marcher still at the line.
+  claim if @is_halted {
+    @mistakes.last() is some(mistake) and mistake.parade == @parade and mistake.presses == @presses
+  }
+  claim if @last_departure is some(gone) { gone.placard <= @parade.rules.size }
 
 pub fn Turn.new(opening: Rule, seed: Int) -> Turn {
+  claim result.score == 0 and result.presses == 0 and result.mistakes.is_empty()
+  claim result.parade.rules == [opening] and result.parade.news == :quiet
+  claim result.last_departure is none
+
   var crowd = Crowd(seed)
   parade = crowd.line_up(opening)
   Turn { crowd, parade }
@@ -35,6 +45,9 @@ pub fn Turn.is_over(self) -> Bool { @mistakes.size == mistakes_allowed }
 
 // The mistake that the parade has stopped for.
 pub fn Turn.under_review(self) -> Mistake? {
+  claim (result is not none) == @is_halted
+  claim if result is some(mistake) { mistake.parade == @parade and mistake.presses == @presses }
+
   if @is_halted { @mistakes.last() } else { none }
 }
 
@@ -55,8 +68,16 @@ pub fn Turn.hear_crowd(edit self) {
   claim @parade.presses_due() == old @parade.presses_due() and @presses == old @presses
   claim @score == old @score and @mistakes == old @mistakes
   claim @parade.rules == old @parade.rules and @parade.marchers == old @parade.marchers
+  claim @is_halted == old @is_halted and @last_departure == old @last_departure
+  claim if @is_halted or not old @parade.is_open_to_news() { @parade == old @parade }
 
   if not @is_halted { @crowd.speak(edit @parade) }
+}
+
+// The rule that went home most recently, once the marcher at the line has left it.
+spec fn Turn.departure_after_step(self) -> Departure? {
+  :farewell(placard) = @parade.news else return @last_departure
+  Departure { rule: @parade.rules[placard], placard }
 }
 
 // Judges the marcher at the line. Only the exact number of presses lets the parade go on.
@@ -64,6 +85,8 @@ pub fn Turn.end_beat(edit self) {
   spec is_right = old @presses == presses_for(old @parade.rules, old @parade.at_line())
   claim if old @is_halted { identical(self, old self) }
   claim if @is_halted { @parade == old @parade } else { @parade.follows(old @parade) }
+  claim @last_departure
+    == (if @is_halted { old @last_departure } else { old @departure_after_step() })
   claim if not old @is_halted and is_right {
     @score == old @score + 1 and @mistakes == old @mistakes and not @is_halted and @presses == 0
   }
@@ -73,6 +96,8 @@ pub fn Turn.end_beat(edit self) {
       and @under_review() is some(mistake)
       and mistake.parade == old @parade
       and mistake.presses == old @presses
+      and mistake.last_departure == old @last_departure
+      and @mistakes == old @mistakes + [mistake]
   }
 
   if @is_halted { return }
@@ -88,7 +113,10 @@ pub fn Turn.end_beat(edit self) {
 pub fn Turn.carry_on(edit self) {
   claim @score == old @score and @mistakes == old @mistakes
   claim if old @is_halted and not @is_over() {
-    not @is_halted and @presses == 0 and @parade.follows(old @parade)
+    not @is_halted
+      and @presses == 0
+      and @parade.follows(old @parade)
+      and @last_departure == old @departure_after_step()
   } else {
     identical(self, old self)
   }
