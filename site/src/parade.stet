@@ -41,7 +41,8 @@ pub type Parade {
   }
   // Every shout is picked for a marcher that's still to come, and nobody leaves while it is.
   claim if @news is :shout(_) {
-    @target is some(target) and target.position > @position
+    @target is some(target)
+      and target.position > @position
       and target.old_presses == presses_for(@rules, sighting(@marchers, target.position))
   }
   claim if @news is :farewell(_) and @target is some(target) { target.position <= @position }

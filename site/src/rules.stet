@@ -43,7 +43,7 @@ pub table number_named(effect: Effect) -> Presses? {
   :double     => none
 }
 
-fn Rule.decides(self, seen: Sighting) -> Bool { @effect != :double and @subject.covers(seen) }
+pub fn Rule.decides(self, seen: Sighting) -> Bool { @effect != :double and @subject.covers(seen) }
 
 fn Rule.doubles(self, seen: Sighting) -> Bool { @effect == :double and @subject.covers(seen) }
 

@@ -1,6 +1,6 @@
 // What the judge says about a mistake.
-import ./marcher { Sighting }
-import ./rules { Rule, decider, presses_for }
+import ./reasons { Mistiming, lost, mistiming, stands, weigh }
+import ./rules { Rule }
 import ./spectator { Spectator }
 import ./turn { Mistake }
 import ./wording { capitalized, command, marcher_name }
@@ -28,26 +28,31 @@ const outbursts: List<Text> = [
 ]
 
 pub fn ruling_on(mistake: Mistake) -> Ruling {
+  spec posted = mistake.parade.rules
+  spec seen = mistake.parade.at_line()
+  claim every at, rule in posted { result.upheld.has(rule.owner) == stands(posted, at, seen) }
+  claim every at, rule in posted { result.overruled.has(rule.owner) == lost(posted, at, seen) }
+
+  // No placard is marked both ways, and none is marked before it's in force.
+  claim every owner in result.upheld { not result.overruled.has(owner) }
+  claim every owner in result.upheld + result.overruled {
+    any rule in posted { rule.owner == owner }
+  }
+
+  // A panic here would blank the screen, and leave the mistake with no ruling at all.
+  claim never panics
+
   parade = mistake.parade
   (upheld, overruled) = weigh(parade.rules, parade.at_line())
-  reasons = [grounds(upheld, overruled), misunderstanding(mistake) else ""]
+  var sentences = grounds(upheld, overruled)
+  if mistiming(mistake) is some(slip) { sentences += " {remark(slip)}" }
   Ruling {
     outburst: outbursts[(parade.position + Int(parade.marchers[0].kind)) % outbursts.size],
     finding: finding(mistake),
-    grounds: reasons.join(" ").trim(),
+    grounds: sentences,
     upheld: upheld.map(rule => rule.owner),
     overruled: overruled.map(rule => rule.owner),
   }
-}
-
-// Of the rules that fit the marcher, those that stand, and the older ones that said otherwise.
-fn weigh(rules: [Rule], seen: Sighting) -> (List<Rule>, List<Rule>) {
-  at = decider(rules, seen) else return (rules.filter(rule => rule.subject.covers(seen)), [])
-  upheld = rules[at..].filter(rule => rule.subject.covers(seen))
-  (
-    upheld,
-    rules[..at].filter(rule => rule.subject.covers(seen) and rule.effect != rules[at].effect),
-  )
 }
 
 fn finding(mistake: Mistake) -> Text {
@@ -89,22 +94,16 @@ fn grounds(upheld: [Rule], overruled: [Rule]) -> Text {
   var sentence = "{who(winner)} said “{command(winner)}”"
   if overruled.last() is some(loser) { sentence += ", which overrules {whom(loser)}" }
   doubler = upheld.get(1) else return "{sentence}."
-  remark = if winner.effect == :keep_still { ", but twice nothing is nothing" } else { "" }
-  "{sentence}. {who(doubler)} doubles it{remark}."
+  aside = if winner.effect == :keep_still { ", but twice nothing is nothing" } else { "" }
+  "{sentence}. {who(doubler)} doubles it{aside}."
 }
 
-// The presses may have been right under rules that had just changed, or were about to.
-fn misunderstanding(mistake: Mistake) -> Text? {
-  parade = mistake.parade
-  if presses_for(parade.next_rules, parade.at_line()) == mistake.presses {
-    if parade.news is :shout(rule) { return "{who(rule)} shouted too late for this one." }
-    if parade.news is :farewell(placard) { return "{who(parade.rules[placard])} had not yet left." }
+fn remark(slip: Mistiming) -> Text {
+  match slip {
+    :obeyed_too_soon(rule) => "{who(rule)} shouted too late for this one."
+    :dropped_too_soon(rule) => "{who(rule)} had not yet left."
+    :kept_too_long(rule) => "The rule that {whom(rule)} took home is void."
   }
-
-  gone = try mistake.last_departure
-  former_rules = parade.rules[..gone.placard] + [gone.rule] + parade.rules[gone.placard..]
-  if presses_for(former_rules, parade.at_line()) != mistake.presses { return none }
-  "The rule that {whom(gone.rule)} took home is void."
 }
 
 fn who(rule: Rule) -> Text { capitalized(rule.owner.title) }

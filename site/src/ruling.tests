@@ -1,6 +1,7 @@
 import ./helpers { a, except_after_a_duck, hats_double, play_right, press_for_red, twice_for_cats }
 import ./marcher { Marcher }
 import ./parade { Parade }
+import ./rules { presses_for }
 import ./turn { Departure, Turn }
 
 const boot = a(:green, :boot)
