@@ -1,5 +1,6 @@
 // Marchers and rules that several files of tests use.
 import ./marcher { Color, Kind, Marcher, Sighting, Sort, Trait }
+import ./party { Party }
 import ./rules { Rule, Subject }
 import ./turn { Turn }
 
@@ -61,6 +62,12 @@ pub fn every_subject() -> List<Subject> {
   }
 
   subjects
+}
+
+pub fn opening_of_round(rounds_played: Int) -> Rule {
+  var party = Party([])
+  for _ in 0..rounds_played { party.finish_turn(0) }
+  party.opening()
 }
 
 pub fn play_right(edit turn: Turn) {

@@ -1,6 +1,8 @@
 import test_tabs { BrowserTab, becomes_true, css, open_tab, role, wait }
 
-import ./player { Silence, answer, blunder, is_in_court, play_well, presses_owed, score }
+import ./player {
+  Silence, answer, blunder, fitting_placards, is_in_court, play_well, presses_owed, score,
+}
 import ./speakers { Speakers }
 
 with test_tabs, Speakers = Silence {}
@@ -117,6 +119,25 @@ test "a ruling marks the placard that decided, and the one that it overruled" {
   blunder(tab)
   expect tab.texts(css(".is-overruled .owner")).has("The Mayor")
   expect tab.texts(css(".grounds"))[0].starts_with("{tab.texts(css(".is-upheld .owner"))[0]} said")
+}
+
+test "with three placards in the case, a ruling marks just those that won and lost, until it's over" {
+  set_time_limit(120s)
+  tab = started()
+  for _ in 0..2 {
+    while fitting_placards(tab).size < 3 { play_well(tab, 1) }
+    (fitting, owners) = (fitting_placards(tab), tab.texts(css(".owner")))
+    winner =
+      fitting.find_last_where(it => it.effect != "count double") else panic("three doublings")
+    blunder(tab)
+    expect tab.texts(css(".is-upheld .owner")) == fitting[winner..].map(it => owners[it.at])
+    expect tab.texts(css(".is-overruled .owner"))
+      == fitting[..winner]
+        .filter(it => it.effect != fitting[winner].effect)
+        .map(it => owners[it.at])
+    tab.click("Carry on")
+    expect tab.count(css(".is-upheld, .is-overruled")) == 0
+  }
 }
 
 test "each marcher is drawn as its name tag says" {

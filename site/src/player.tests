@@ -15,19 +15,32 @@ pub Silence is Speakers {
   fn hush(self) {}
 }
 
-pub fn presses_owed(tab: BrowserTab) -> Int {
+pub data Placard { at: Int, effect: Text }
+
+// Those in force that fit the marcher at the line, oldest first.
+pub fn fitting_placards(tab: BrowserTab) -> List<Placard> {
   name = tab.texts(css(".walker[aria-current=true] .name"))[0]
   ahead = tab.texts(css(".walker.passed .name")).last()
   effects = tab.texts(css(".placard:not(.is-arriving) .effect"))
-  var owed = 0
+  var fitting = List<Placard>()
   for at, subject in tab.texts(css(".placard:not(.is-arriving) .subject")) {
-    if not subject_fits(subject.lower_ascii(), name, ahead) { continue }
-    owed = match effects[at].lower_ascii() {
+    if subject_fits(subject.lower_ascii(), name, ahead) {
+      fitting.push(Placard { at, effect: effects[at].lower_ascii() })
+    }
+  }
+
+  fitting
+}
+
+pub fn presses_owed(tab: BrowserTab) -> Int {
+  var owed = 0
+  for placard in fitting_placards(tab) {
+    owed = match placard.effect {
       "keep still" => 0
       "press once" => 1
       "press twice" => 2
       "count double" => owed * 2
-      else => panic("a placard says {effects[at]}")
+      else => panic("a placard says {placard.effect}")
     }
   }
 

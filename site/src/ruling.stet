@@ -1,4 +1,5 @@
 // What the judge says about a mistake.
+import ./parade { Parade }
 import ./reasons { Mistiming, lost, mistiming, stands, weigh }
 import ./rules { Rule }
 import ./spectator { Spectator }
@@ -44,7 +45,12 @@ pub fn ruling_on(mistake: Mistake) -> Ruling {
 
   parade = mistake.parade
   (upheld, overruled) = weigh(parade.rules, parade.at_line())
-  var sentences = grounds(upheld, overruled)
+  var sentences = if upheld.is_empty() {
+    lack_of_grounds(parade)
+  } else {
+    grounds(upheld, overruled)
+  }
+
   if mistiming(mistake) is some(slip) { sentences += " {remark(slip)}" }
   Ruling {
     outburst: outbursts[(parade.position + Int(parade.marchers[0].kind)) % outbursts.size],
@@ -85,8 +91,19 @@ fn deed(presses: Int) -> Text {
   }
 }
 
+// A shout's placard is on show before it's in force, and may well mention the marcher.
+fn lack_of_grounds(parade: Parade) -> Text {
+  if parade.news is :shout(rule) and rule.subject.covers(parade.at_line()) {
+    "No placard that’s yet in force mentions it."
+  } else {
+    "No placard so much as mentions it."
+  }
+}
+
 fn grounds(upheld: [Rule], overruled: [Rule]) -> Text {
-  winner = upheld.first() else return "No placard so much as mentions it."
+  require not upheld.is_empty()
+
+  winner = upheld[0]
   if winner.effect == :double {
     return "{who(winner)} said “{command(winner)}”, but twice nothing is nothing."
   }

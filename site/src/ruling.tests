@@ -1,6 +1,5 @@
 import ./helpers { a, except_after_a_duck, hats_double, play_right, press_for_red, twice_for_cats }
 import ./marcher { Marcher }
-import ./parade { Parade }
 import ./rules { presses_for }
 import ./turn { Departure, Turn }
 
@@ -72,6 +71,13 @@ test "obeying a shout too soon is pointed out, and any other mistake on that bea
   expect spoken(Mistake { parade, presses: 2 })
     .ends_with(" Colonel Bluster shouted too late for this one.")
   expect not spoken(Mistake { parade, presses: 0 }).contains("Bluster")
+}
+
+test "the judge doesn't deny that a placard that's just gone up mentions the marcher" {
+  var parade = Parade(press_for_red, [a(:blue, :cat), a(:blue, :cat), boot, boot, boot])
+  expect parade.shout(twice_for_cats)
+  expect ruling_on(Mistake { parade, presses: 2 }).grounds
+    == "No placard that’s yet in force mentions it. Colonel Bluster shouted too late for this one."
 }
 
 test "dropping a rule too soon is pointed out, and so is keeping it too long" {
