@@ -13,6 +13,13 @@ pub type Style = exception_to_newest | exception_to_older | fresh_rule | doublin
 // One thing that a subject can ask, of the marcher itself or of the one ahead.
 pub type Detail = own(Trait) | after(Trait)
 
+pub spec fn Detail.is_true_of(self, seen: Sighting) -> Bool {
+  match self {
+    :own(wanted) => seen.marcher.answers_to(wanted)
+    :after(wanted) => seen.leader is some(leader) and leader.answers_to(wanted)
+  }
+}
+
 pub fn details_of(subject: Subject) -> List<Detail> {
   var details = List<Detail>()
   if subject.color is some(color) { details.push(:own(:color(color))) }
@@ -25,6 +32,12 @@ pub fn details_of(subject: Subject) -> List<Detail> {
 // The subject with one more detail, or none if it already settles that matter. "Animals" and
 // "objects" can still be narrowed to a kind.
 pub fn narrowed(subject: Subject, detail: Detail) -> Subject? {
+  claim if result is some(narrower) {
+    every seen: Sighting {
+      narrower.covers(seen) == (subject.covers(seen) and detail.is_true_of(seen))
+    }
+  }
+
   match detail {
     :own(:color(color)) if subject.color is none => Subject { ..subject, color }
     :own(:sort(sort)) if subject.sort is none => Subject { ..subject, sort }

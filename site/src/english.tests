@@ -7,7 +7,7 @@ fn word_fits(word: Str, name: Str) -> Bool {
   words = name.words().list()
   is_animal = animals.has(words[1])
   match word.strip_suffix("s") else word {
-    "anything" | "in" | "a" | "an" => true
+    "anything" | "in" | "a" | "an" | "the" | "one" => true
     "animal" => is_animal
     "object" => not is_animal
     singular => words.has(singular)

@@ -89,9 +89,6 @@ pub fn Parade.at_line(self) -> Sighting {
   @coming(0)
 }
 
-// The newest of the rules that bind the marcher at the line.
-pub fn Parade.newest_rule(self) -> Rule { @rules[@rules.size - 1] }
-
 pub fn Parade.presses_due(self) -> Presses { presses_for(@rules, @at_line()) }
 
 // The crowd says one thing at a time, and lets each shout have its effect first.

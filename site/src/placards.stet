@@ -49,7 +49,7 @@ view Call(parade: Parade) {
     :quiet => {}
     :shout(rule) => <p class="bubble shout">
       <span class="face"><Portrait who={rule.owner} is_shouting={true}/></span>
-      {cry(rule, parade.newest_rule())}
+      {cry(rule, parade.rules)}
     </p>
     :farewell(placard) => {
       owner = parade.rules[placard].owner

@@ -22,7 +22,7 @@ fn interject(notes: [Note], words: Str, pitch: F64) {
 pub fn announce_news(parade: Parade) {
   match parade.news {
     :quiet => {}
-    :shout(rule) => interject(band.whistle, cry(rule, parade.newest_rule()), rule.owner.pitch)
+    :shout(rule) => interject(band.whistle, cry(rule, parade.rules), rule.owner.pitch)
     :farewell(placard) => {
       owner = parade.rules[placard].owner
       interject([], owner.excuse, owner.pitch)

@@ -1,7 +1,8 @@
 // Marchers and rules, put into words.
-import ./amendments { Detail, details_of, narrowed }
+import ./amendments { Detail }
 import ./marcher { Marcher, Sort, Trait }
 import ./rules { Effect, Rule, Subject }
+import ./shorthand { shorthand }
 
 pub fn capitalized(phrase: Str) -> Text { phrase[..1].upper_ascii() + phrase[1..] }
 
@@ -63,15 +64,13 @@ pub fn command(rule: Rule) -> Text {
   "{subject} {if rule.subject.sort is none { "counts" } else { "count" }} double"
 }
 
-// What a spectator shouts. It's only cut down to "except" or "unless" when it amends the placard
-// just before it, since otherwise nobody would know which one was meant.
-pub fn cry(rule: Rule, previous: Rule) -> Text {
-  added = details_of(rule.subject)
-    .first_where(detail => narrowed(previous.subject, detail) == rule.subject)
-  match (added, previous.effect, rule.effect) {
-    (some(detail), :once | :twice, :keep_still) => "Except {exception(detail)}!"
-    (some(detail), :keep_still, :once) => "Unless it’s {description(detail)}!"
-    else => "{capitalized(command(rule))}!"
+// What a spectator shouts, to add this rule to those that are posted.
+pub fn cry(rule: Rule, posted: [Rule]) -> Text {
+  match shorthand(rule, posted) {
+    some(:except(detail)) => "Except {exception(detail)}!"
+    some(:unless(detail)) => "Unless it’s {description(detail)}!"
+    some(:unless_once(detail)) => "Unless it’s {description(detail)}, then press once!"
+    none => "{capitalized(command(rule))}!"
   }
 }
 
