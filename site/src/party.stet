@@ -6,9 +6,15 @@ import ./rules { Rule, Subject }
 // The turns go round in order, so the list of scores also says whose turn it is.
 pub type Party { pub readonly names: List<Text>, pub readonly scores: List<Int> = [] }
   claim not @names.is_empty()
+  claim every score in @scores { score >= 0 }
 
 // `best` and `latest` are none for someone who hasn't had a turn.
 pub data Standing { player: Int, place: Int, best: Int?, latest: Int? }
+
+// Any score at all beats not having played.
+spec fn Standing.beats(self, other: Standing) -> Bool {
+  @best is some(mine) and (if other.best is some(theirs) { mine > theirs })
+}
 
 // Tidies what was typed. Names that differ only by case or spacing are one person.
 pub fn guest_list(typed: [Text]) -> List<Text> {
@@ -23,6 +29,9 @@ pub fn guest_list(typed: [Text]) -> List<Text> {
 
 // With no names, it's a party of one.
 pub fn Party.new(names: List<Text>) -> Party {
+  claim result.scores.is_empty() and result.player_up() == 0 and result.round() == 1
+  claim names.is_empty() or result.names == names
+
   Party { names: if names.is_empty() { ["You"] } else { names } }
 }
 
@@ -31,8 +40,33 @@ pub fn Party.player_up(self) -> Int { @scores.size % @names.size }
 // Rounds count from 1.
 pub fn Party.round(self) -> Int { @scores.size / @names.size + 1 }
 
-pub fn Party.finish_turn(edit self, score: Int) {
+// The scores that are this player's, oldest first.
+pub spec fn Party.turns_of(self, player: Int) -> [Int] { dealt(@scores, @names.size, player) }
+
+spec fn dealt(scores: [Int], players: Int, player: Int) -> [Int] {
+  require players > 0
+  claim every score in result { scores.has(score) }
+
+  latest = scores.last() else return []
+  earlier = scores[..scores.size - 1]
+  dealt(earlier, players, player) + (if earlier.size % players == player { [latest] } else { [] })
+}
+
+pub fn Party.finish_turn(edit self, score: Size) {
   claim @names == old @names and @scores == old @scores + [score]
+
+  // The score goes to the player who was up, and to nobody else.
+  claim every player in 0..@names.size {
+    @turns_of(player)
+      == old @turns_of(player) + (if player == old @player_up() { [score] } else { [] })
+  }
+
+  // The next on the list is up, or else the first is, in a new round.
+  claim if old @player_up() + 1 < @names.size {
+    @player_up() == old @player_up() + 1 and @round() == old @round()
+  } else {
+    @player_up() == 0 and @round() == old @round() + 1
+  }
 
   @scores.push(score)
 }
@@ -49,10 +83,36 @@ const openings: List<Subject> = [
 
 // Everyone in a round starts from the same instruction.
 pub fn Party.opening(self) -> Rule {
+  claim result.owner == :mayor and result.effect == :once
+
   Rule { owner: :mayor, subject: openings[(@round() - 1) % openings.size], effect: :once }
 }
 
+pub proof fn a_round_shares_its_opening(earlier: Party, later: Party) {
+  require earlier.round() == later.round()
+  claim earlier.opening() == later.opening()
+}
+
+// Nobody is skipped, or gets an extra turn.
+pub proof fn everyone_gets_a_turn_each_round(party: Party, player: Int) {
+  require 0 <= player < party.names.size
+  claim party.turns_of(player).size
+    == party.round() - (if player < party.player_up() { 0 } else { 1 })
+
+  dealt_evenly(party.scores, party.names.size, player)
+}
+
+proof fn dealt_evenly(scores: [Int], players: Int, player: Int) {
+  require 0 <= player < players
+  claim dealt(scores, players, player).size
+    == scores.size / players + (if player < scores.size % players { 1 } else { 0 })
+
+  if not scores.is_empty() { dealt_evenly(scores[..scores.size - 1], players, player) }
+}
+
 fn Party.scores_of(self, player: Int) -> List<Int> {
+  claim result == @turns_of(player)
+
   var own = List<Int>()
   for at, score in @scores {
     if at % @names.size == player { own.push(score) }
@@ -63,6 +123,14 @@ fn Party.scores_of(self, player: Int) -> List<Int> {
 
 // Players are ranked by their best turn, and equals share a place.
 pub fn Party.standings(self) -> List<Standing> {
+  claim is_permutation(result.map(row => row.player), range_list(0, @names.size))
+  claim every row in result {
+    row.best == @turns_of(row.player).max() and row.latest == @turns_of(row.player).last()
+  }
+
+  claim every row in result { row.place == 1 + result.count(other => other.beats(row)) }
+  claim every at in 1..result.size { result[at - 1].place <= result[at].place }
+
   turns = List.filled_by(@names.size, player => @scores_of(player))
   bests = turns.map(own => own.max() else -1)
   var rows = List.filled_by(@names.size, player => Standing {
@@ -71,6 +139,15 @@ pub fn Party.standings(self) -> List<Standing> {
     best: turns[player].max(),
     latest: turns[player].last(),
   })
+
+  prove every at, row in rows { row.player == at and bests[at] == (row.best else -1) }
+  prove every row in rows { (row.best else 0) >= 0 }
+  prove bests == rows.map(row => row.best else -1)
+  prove every row in rows { row.place == 1 + rows.count(other => other.beats(row)) } by {
+    prove row.place == 1 + bests.count(best => best > (row.best else -1))
+    prove row.place == 1 + rows.count(other => (other.best else -1) > (row.best else -1))
+    count_same(rows, other => other.beats(row), other => (other.best else -1) > (row.best else -1))
+  }
 
   rows.sort_by(row => row.place)
   rows
