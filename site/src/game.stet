@@ -1,76 +1,66 @@
 // The state of the game, and the clock that drives it.
 import ./band
-import ./party { Party, guest_list }
+import ./party { guest_list }
 import ./ruling { ruling_on }
 import ./saved { Record }
+import ./session { Session }
 import ./sound
 import ./tempo { Pace, news_delay }
-import ./turn { Turn }
 
 // A ruling or a verdict can't be dismissed this soon, or a press that came late would skip it.
 const time_to_notice = 900ms
 
-pub type Stage = welcome | ready | playing | verdict
 pub type Interruption = pause | help
 
-pub var stage = Stage.welcome
+var session = Session()
 pub var interruption: Interruption? = none
-pub var party = Party([])
 pub var pace = Pace.march
-pub var player = 0  // Whose turn is on the screen.
-pub var turn = Turn(@party.opening(), 0)
 pub var is_new_record = false
 
-pub live player_name = @party.names[@player]
+pub live stage = @session.stage
+pub live party = @session.party
+pub live turn = @session.turn
+pub live player_name = @party.names[@session.player]
 pub live is_marching = @stage == :playing and not @turn.is_halted and @interruption is none
 pub live time_at_line = tempo.time_at_line(@turn, @pace)
 pub live may_move_on = not hold_attention.running
 
+fn fresh_seed() -> Int { Random.below(1 << 48) }
+
 pub fn start_party() {
-  @party = Party(guest_list(saved.settings.names))
+  @session.start_party(guest_list(saved.settings.names), fresh_seed())
   @pace = saved.settings.pace
-  line_up()
 }
 
-fn line_up() {
-  @player = @party.player_up()
-  @turn = Turn(@party.opening(), Random.below(1 << 48))
-  @stage = :ready
-}
-
-pub fn start_parade() {
-  if @stage == :ready { @stage = :playing }
-}
+pub fn start_parade() { @session.start_parade() }
 
 pub fn press() {
   if not @is_marching { return }
-  @turn.press()
+  @session.play(:press)
   sound.play(band.knock(@turn.presses))
 }
 
 pub fn leave_ruling() {
   if not @may_move_on { return }
-  if @turn.is_over() { finish_turn() } else { @turn.carry_on() }
+  if @turn.is_over() { finish_turn() } else { @session.play(:carry_on) }
 }
 
 pub fn finish_turn() {
-  if @stage != :playing { return }
+  if not @session.finish_turn() { return }
   @interruption = none
-  @party.finish_turn(@turn.score)
   @is_new_record =
     saved.offer_record(Record { pace: @pace, name: @player_name, score: @turn.score })
-  @stage = :verdict
   sound.play(band.fanfare)
   hold_attention()
 }
 
 pub fn next_turn() {
-  if @stage == :verdict and @may_move_on { line_up() }
+  if @may_move_on { @session.next_turn(fresh_seed()) }
 }
 
 pub fn end_party() {
   @interruption = none
-  @stage = :welcome
+  @session.end_party()
 }
 
 pub fn interrupt(reason: Interruption) {
@@ -105,12 +95,12 @@ task keep_time {
 }
 
 fn hear_crowd() {
-  @turn.hear_crowd()
+  @session.play(:hear_crowd)
   sound.announce_news(@turn.parade)
 }
 
 fn end_beat() {
-  @turn.end_beat()
+  @session.play(:end_beat)
   if @turn.under_review() is some(mistake) {
     sound.call_to_order(ruling_on(mistake).outburst)
     hold_attention()

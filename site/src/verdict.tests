@@ -43,6 +43,33 @@ test "friends take turns, and are ranked by their best" {
   expect standings(tab) == ["1 Ada 8 8", "1 Bo 1 8"]
 }
 
+test "three friends play in the order given, each with a parade of their own, and the record is its setter's" {
+  tab = party_of(["Ada", "Bo", "Cy"])
+  var parades = Set<List<Text>>()
+  for (name, points, next) in [
+    ("Ada", 1, "Pass to Bo"), ("Bo", 3, "Pass to Cy"), ("Cy", 2, "Play round 2"),
+    ("Ada", 0, "Pass to Bo"),
+  ] {
+    expect tab.is_visible("Your turn, {name}") and tab.texts(css(".player")) == [name]
+    parades.add(tab.texts(css(".walker .name")))
+    tab.click("Start the parade")
+    play_well(tab, points)
+    tab.click("Pause")
+    tab.click("End my turn here")
+    expect tab.texts(css("h1")) == ["{name} scored {points}"]
+    if points == 0 {
+      expect standings(tab) == ["1 Bo 3 3", "2 Cy 2 2", "3 Ada 0 1"]
+    }
+
+    wait(1s)
+    tab.click(next)
+  }
+
+  expect parades.size == 4
+  tab.reload()
+  expect tab.is_visible("Record: 3 (Bo)")
+}
+
 test "the verdict repeats the three rulings, and hammering Space doesn't skip it or count it twice" {
   tab = party_of([])
   tab.click("Start the parade")

@@ -1,0 +1,112 @@
+// The party and the turn on the screen. They're one value, so that no handler can give a turn's
+// score to the wrong player, or count it twice.
+import ./party { Party }
+import ./turn { Turn }
+
+pub type Stage = welcome | ready | playing | verdict
+
+// What can happen during a turn.
+pub type Move = press | hear_crowd | end_beat | carry_on
+
+pub type Session {
+  pub readonly stage: Stage,
+  pub readonly party: Party,
+  pub readonly player: Int,  // Whose turn is on the screen.
+  pub readonly turn: Turn,
+}
+  claim 0 <= @player < @party.names.size
+  // Only the player who's up ever plays, and under the opening instruction of their round.
+  claim if @stage is :ready | :playing {
+    @player == @party.player_up() and @turn.parade.rules[0] == @party.opening()
+  }
+  // Nobody inherits a point, a press or a mistake from the turn before.
+  claim if @stage == :ready {
+    @turn.score == 0 and @turn.presses == 0 and @turn.mistakes.is_empty()
+  }
+  // The score in a verdict is the latest of the player that it names, and the next on the list is
+  // up.
+  claim if @stage == :verdict { @party.turns_of(@player).last() == @turn.score }
+  claim if @stage == :verdict { @party.player_up() == (@player + 1) % @party.names.size }
+
+pub fn Session.new() -> Session {
+  claim result.stage == :welcome
+
+  Session { ..lined_up(Party([]), 0), stage: :welcome }
+}
+
+fn lined_up(take party: Party, seed: Int) -> Session {
+  Session { stage: :ready, player: party.player_up(), turn: Turn(party.opening(), seed), party }
+}
+
+pub fn Session.start_party(edit self, names: List<Text>, seed: Int) {
+  claim @stage == :ready and @party == Party(names)
+
+  self = lined_up(Party(names), seed)
+}
+
+pub fn Session.start_parade(edit self) {
+  claim identical(self, Session { ..old self, stage: @stage })
+  claim @stage == (if old @stage == :ready { :playing } else { old @stage })
+
+  if @stage == :ready { @stage = :playing }
+}
+
+pub fn Session.play(edit self, move: Move) {
+  claim identical(self, Session { ..old self, turn: @turn })
+  claim if @stage != :playing { identical(self, old self) }
+
+  // A point is earned by the right answer when the beat ends, and in no other way.
+  spec is_right = not old @turn.is_halted and old @turn.presses == old @turn.parade.presses_due()
+  claim @turn.score
+    == old @turn.score + (if @stage == :playing and move == :end_beat and is_right { 1 } else { 0 })
+
+  if @stage != :playing { return }
+  match move {
+    :press => @turn.press()
+    :hear_crowd => @turn.hear_crowd()
+    :end_beat => @turn.end_beat()
+    :carry_on => @turn.carry_on()
+  }
+}
+
+// Returns false if no turn was being played.
+pub fn Session.finish_turn(edit self) -> Bool {
+  claim result == (old @stage == :playing)
+  claim if not result { identical(self, old self) }
+  claim identical(self, Session { ..old self, stage: @stage, party: @party })
+  claim if result {
+    @stage == :verdict
+      and @party.names == old @party.names
+      and @party.scores == old @party.scores + [@turn.score]
+  }
+
+  // The score goes to the player who earned it, and nobody else's scores change.
+  claim if result {
+    every player in 0..@party.names.size {
+      @party.turns_of(player)
+        == old @party.turns_of(player) + (if player == @player { [@turn.score] } else { [] })
+    }
+  }
+
+  if @stage != :playing { return false }
+  @party.finish_turn(@turn.score)
+  @stage = :verdict
+  true
+}
+
+pub fn Session.next_turn(edit self, seed: Int) {
+  claim @party == old @party
+  claim if old @stage == :verdict {
+    @stage == :ready and @player == (old @player + 1) % @party.names.size
+  } else {
+    identical(self, old self)
+  }
+
+  if @stage == :verdict { self = lined_up(@party, seed) }
+}
+
+pub fn Session.end_party(edit self) {
+  claim @stage == :welcome
+
+  @stage = :welcome
+}

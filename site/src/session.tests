@@ -1,0 +1,52 @@
+type Step = start_parade | answer_rightly | answer_wrongly | carry_on | finish_turn | next_turn
+
+// A step that's left blank is whichever one gets the party on, so that short lists get further.
+fn usual_step(session: Session) -> Step {
+  match session.stage {
+    :ready => :start_parade
+    :playing => if session.turn.is_halted { :finish_turn } else { :answer_rightly }
+    else => :next_turn
+  }
+}
+
+fn answer(edit session: Session, presses: Int) {
+  session.play(:hear_crowd)
+  for _ in 0..presses { session.play(:press) }
+  session.play(:end_beat)
+}
+
+test "whatever is pressed and whenever, each friend is credited with just the points that they earned" (
+  steps: List<Step?>,
+  seed: u16,
+) {
+  var session = Session()
+  session.start_party(["Ada", "Bo", "Cy"], seed)
+  var up = 0, points = 0, earned = List.filled(3, List<Int>())
+  for chosen in steps + steps + steps {
+    is_playing = session.stage == :playing
+    is_marching = is_playing and not session.turn.is_halted
+    due = session.turn.parade.presses_due()
+    match chosen else usual_step(session) {
+      :start_parade => session.start_parade()
+      :answer_rightly => {
+        answer(edit session, due)
+        if is_marching { points += 1 }
+      }
+      :answer_wrongly => answer(edit session, due + 1)
+      :carry_on => session.play(:carry_on)
+      :finish_turn => {
+        expect session.finish_turn() == is_playing
+        if is_playing { earned[up].push(points) }
+      }
+      :next_turn => {
+        if session.stage == :verdict { (up, points) = ((up + 1) % 3, 0) }
+        session.next_turn(seed)
+      }
+    }
+
+    expect session.player == up and session.turn.score == points
+    for row in session.party.standings() {
+      expect row.best == earned[row.player].max() and row.latest == earned[row.player].last()
+    }
+  }
+}
