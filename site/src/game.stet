@@ -81,7 +81,8 @@ task pause_when_away {
 task keep_time {
   run while @is_marching
 
-  loop {
+  // `run while` only stops a task at its next wait, which would be after the band had struck up.
+  while @is_marching {
     time = copy @time_at_line
     if not @turn.has_news() {
       sound.play(band.bar(@turn.parade.position, F64(time) / 1000.0))

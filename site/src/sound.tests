@@ -1,5 +1,6 @@
 import test_tabs { css, open_tab, wait }
 
+import ./band
 import ./player { Silence, blunder, play_well }
 
 with test_tabs, Speakers = Silence {}
@@ -30,6 +31,15 @@ test "the sound stays off after a reload, until M brings it back" {
   tab.press("m")
   tab.click("Carry on")
   expect Speakers.play.calls.size == 1
+}
+
+test "the band stops for a ruling, and the gavel is the last thing heard" {
+  tab = open_tab("/")
+  tab.click("Let’s play")
+  tab.click("Start the parade")
+  blunder(tab)
+  wait(1m)
+  expect Speakers.play.calls.last()?.args.notes == band.gavel
 }
 
 test "a pause cuts the band off" {
