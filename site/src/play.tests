@@ -66,6 +66,17 @@ test "a marcher is judged when its ring runs out, and not before" {
   expect is_in_court(tab)
 }
 
+test "each marcher gets less time than the last, until the band holds the beat for a shout" {
+  tab = started()
+  for at, time in [3500ms, 2438ms, 2381ms, 4927ms] {
+    for _ in 0..presses_owed(tab) { tab.press("space") }
+    wait(time - 10ms)
+    expect score(tab) == at
+    wait(10ms)
+    expect score(tab) == at + 1
+  }
+}
+
 test "a mistake stops the parade for a ruling, which a late press doesn't skip" {
   tab = started()
   name = names(tab)[0]
