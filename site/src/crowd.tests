@@ -1,9 +1,9 @@
-import ./helpers { press_for_red }
+import ./helpers { opening_of_round, press_for_red }
 
 // The parade as it stood at the end of each beat.
-fn watch(seed: Int, beats: Int) -> List<Parade> {
+fn watch(seed: Int, beats: Int, opening: Rule = press_for_red) -> List<Parade> {
   var crowd = Crowd(seed)
-  var parade = crowd.line_up(press_for_red)
+  var parade = crowd.line_up(opening)
   var history = List<Parade>()
   for _ in 0..beats {
     crowd.speak(edit parade)
@@ -21,6 +21,16 @@ test "the first shout comes with the fourth marcher, and the crowd is never quie
   expect history.find_where(parade => parade.news != :quiet) == 3
   for from in 0..55 {
     expect history[from..from + 5].any(parade => parade.news != :quiet)
+  }
+}
+
+test "under any opening, the crowd is still finding shouts late in a very long turn" (
+  seed: u32,
+  round: u8,
+) {
+  history = watch(seed, 300, opening: opening_of_round(round))
+  for from in 0..290 {
+    expect history[from..from + 10].any(parade => parade.news is :shout(_))
   }
 }
 
