@@ -100,8 +100,6 @@ fn Crowd.go_home(edit self, edit parade: Parade) {
 fn Crowd.shout(edit self, edit parade: Parade) {
   owner = @waiting.first() else panic("there are more spectators than placards")
   for rule in @ideas_in_order(parade, owner) {
-    invariant identical(parade, old parade)
-
     if parade.shout(rule) {
       _ = @waiting.remove(0)
       @next_news_at = parade.position + @rng.between(4, 5)

@@ -140,6 +140,7 @@ pub fn Party.standings(self) -> List<Standing> {
     latest: turns[player].last(),
   })
 
+  // Comparing with -1 for no turn is the same as `beats`, since no score is negative.
   prove every at, row in rows { row.player == at and bests[at] == (row.best else -1) }
   prove every row in rows { (row.best else 0) >= 0 }
   prove bests == rows.map(row => row.best else -1)

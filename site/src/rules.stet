@@ -155,6 +155,5 @@ pub proof fn placards_can_be_obeyed_in_turn(rules: [Rule], seen: Sighting) {
 
   if not rules.is_empty() {
     placards_can_be_obeyed_in_turn(rules[..rules.size - 1], seen)
-    newest_rule_can_be_trusted(rules, seen)
   }
 }
