@@ -19,6 +19,23 @@ test "shouts and outbursts are spoken as they're shown" {
     == shout + tab.texts(css(".court h2"))
 }
 
+test "later shouts are spoken as they're shown too, and an “unless” names its number when it has to" {
+  set_time_limit(120s)
+  tab = open_tab("/")
+  tab.click("Let’s play")
+  tab.click("Start the parade")
+  var has_named_number = false
+  while not has_named_number {
+    play_well(tab, 1)
+    wait(450ms)
+    shout = tab.texts(css(".shout")).first() else continue
+    expect Speakers.say.calls.last()?.args.words == shout
+    if not shout.starts_with("Unless") { continue }
+    has_named_number = shout.ends_with(", then press once!")
+    expect has_named_number == (tab.count(css(".effect-twice, .effect-double")) > 0)
+  }
+}
+
 test "the sound stays off after a reload, until M brings it back" {
   tab = open_tab("/")
   tab.click("Sound")
