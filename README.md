@@ -18,27 +18,56 @@ It's written in Stet, whose pages are experimental, and it has only been tried i
 
 ## The rules that it keeps
 
-These are proved.
+The words in bold are proved, for every parade and whatever the crowd proposes. Each item then says
+where its proof stops.
 
-- **Every marcher needs an exact number of presses, and newer rules win.** The newest rule that fits
+- **A rule fits just the marchers that have all that it names:** the color, the kind, animal or
+  object, a hat, and the one just ahead. That a placard's words say the same is only tested, on all
+  1,760 possible subjects.
+- **Every marcher needs an exact number of presses, and newer rules win. The newest rule that fits
   it and names a number decides, and only a still newer "count double" doubles that. If no rule names
-  a number, it's none. Whether a rule fits a marcher is only tested.
-- **A shout never affects the marcher at the line,** and nor does anyone's going home.
-- **A shout changes the answer for one of the next four marchers.** The rules then stay as they are
-  until that marcher has reached the line. That the crowd keeps finding such shouts is only tested.
-- **A rule stays until its owner goes home,** and the opening instruction stays for the whole turn.
-- **The exact number scores a point, and any other stops the parade as a mistake.** No marcher is
-  judged twice, and a turn never goes past its third mistake.
+  a number, it's none.**
+- **Only one doubling is posted at a time, and nobody holds two placards.** The parade refuses a
+  shout that would break either.
+- **A shout never affects the marcher at the line, and nor does anyone's going home.**
+- **A shout changes the answer for one of the next four marchers. The rules then stay as they are
+  until that marcher has reached the line.** That the crowd keeps finding such shouts is only tested.
+- **A short shout ("Except…", "Unless it's…") asks for the same presses as its placard,** for every
+  marcher. Its words are only tested, as is that a shout gets shortened at all.
+- **A rule stays until its owner goes home, and the opening instruction stays for the whole turn.**
+- **The exact number scores a point, and any other stops the parade as a mistake. No marcher is
+  judged twice, and a turn never goes past its third mistake.**
+- **Every mistake has a ruling. It upholds just the placards that fit and that no newer number beats,
+  and those give the answer by themselves. It overrules just the older ones that fit and said
+  otherwise.** Its sentences, and the marks on the screen, are only tested.
+- **The judge finds that a shout came too late, or that an owner hadn't yet left, just when that
+  change would have made the presses right. Failing those, the same goes for the last rule to go
+  home, had it stayed.** Putting that into the ruling's words is only tested.
+- **Friends take turns in the order listed, one each a round, and a round shares its opening. A turn
+  starts from nothing, and when it's finished its score goes once to the player whose turn it was.**
+- **The standings list everyone once, with their own best and latest turn. They're ranked by the
+  best, and equals share a place.**
+- **The beat never slows, and is held at least 1.8 seconds longer for news.** That it quickens, and
+  that the page keeps to it, are only tested.
 
-Everything else is only tested: the words of placards, shouts and rulings, the beat, whose turn it is,
-the standings and records, the controls, and what's drawn. In the page tests, a player who reads only
-the placards and name tags, and shares no code with the rules, gets 90 marchers right in a row. The
-tests check what's spoken and that the band plays without errors, but nobody has listened to either.
+No proof covers what's drawn, or which control does what. Those are only tested, along with pausing,
+tidying the names, the records and the other saved settings. So is the crowd's taste: a placard has
+at most three details, and no two have the same subject. That the crowd always has a spectator
+left to shout, and a choice to pick from, is checked at run time.
+
+The words are tested by reading them as English. In the page tests, a player who reads only the
+placards and name tags, and shares no code with the rules, gets 90 marchers right in a row. On drawn
+turns, a listener who goes by the words of each shout agrees with its placard, and a reporter checks
+the finding and the grounds for every wrong answer of up to five presses. The tests check what's
+spoken and that the band plays without errors, but nobody has listened to either.
 
 ## Where the brief was silent
 
 - "Count double" is a rule like any other, so a newer "press once" beats it. Twice nothing is nothing.
-  Only one doubling is posted at a time, so no marcher needs more than four presses.
+  With only one doubling, no marcher needs more than four presses.
+- A short shout is about the marchers on the placard just before it. "Except…" means keep still,
+  whatever older placards say. "Unless it's…" brings back one press. If a placard says "press twice"
+  or "count double", it could be taken to bring back more, so it ends "…, then press once!"
 - A marcher is judged when its ring runs out. The band holds the beat while there's news to read.
 - Everyone in a round gets the same opening instruction but a different parade, so going last is no help.
 - Leaving the tab pauses the game. After a pause, the marcher at the line gets its whole beat again.
@@ -48,19 +77,21 @@ tests check what's spoken and that the band plays without errors, but nobody has
 
 ## The code
 
-It's all in site/src, with tests and styles beside the files that they're for.
+It's all in site/src, with tests and styles beside the files that they're for. The tests'
+readers are in english.tests, player.tests and reporter.tests.
 
 | Part | Files |
 |-|-|
-| The proved rules | rules, parade, turn |
-| The cast, and what's left to chance | marcher, spectator, crowd, amendments |
-| Words, time, music and standings | wording, ruling, tempo, band, party |
+| The proved rules | marcher, rules, parade, turn, shorthand, reasons, party, session |
+| The spectators, and what's left to chance | spectator, crowd, amendments |
+| Words, time and music | wording, ruling, tempo, band |
 | State and sound | game, saved, sound, speakers |
 | Screens | app, welcome, demo, play, bench, verdict, dialogs, tools |
 | Drawings | road, placards, figures, portraits, town |
 
-The crowd may propose any amendment, and the parade refuses those that break a rule. So the crowd's
-taste can be changed without touching a proof, though the seed in demo.stet then has to be found again.
+The crowd may propose any amendment, and the parade refuses those that break a proved rule. So the
+crowd's taste can be changed without touching a proof, though the seed in demo.stet then has to be
+found again.
 
 The page uses Stet's look, icons, dialog, shortcuts, tooltips, MultiSelect and data table. It leaves
 toasts, since a shout has to last exactly one beat and a ruling mustn't fade, and extra/sortable, since
