@@ -47,8 +47,8 @@ where its proof stops.
   starts from nothing, and when it's finished its score goes once to the player whose turn it was.**
 - **The standings list everyone once, with their own best and latest turn. They're ranked by the
   best, and equals share a place.**
-- **The beat never slows, and is held at least 1.8 seconds longer for news.** That it quickens, and
-  that the page keeps to it, are only tested.
+- **The beat never slows, apart from the band's holds. A beat with news in it is held at least 1.8
+  seconds longer.** That it quickens, and that the page keeps to it, are only tested.
 
 No proof covers what's drawn, or which control does what. Those are only tested, along with pausing,
 tidying the names, the records and the other saved settings. So is the crowd's taste: a placard has

@@ -79,6 +79,7 @@ pub fn Crowd.speak(edit self, edit parade: Parade) {
   claim parade.position == old parade.position
   claim parade.rules == old parade.rules and parade.marchers == old parade.marchers
   claim if not old parade.is_open_to_news() { identical(parade, old parade) }
+  claim if not old @has_something_to_say(parade) { identical(parade, old parade) }
 
   if not @has_something_to_say(parade) { return }
   if parade.rules.size >= placards_allowed(parade.position) {

@@ -60,6 +60,8 @@ pub fn Turn.press(edit self) {
 
 // Whether this beat has a shout or a farewell in it, or is about to.
 pub fn Turn.has_news(self) -> Bool {
+  claim if @parade.news != :quiet { result }
+
   @parade.news != :quiet or @crowd.has_something_to_say(@parade)
 }
 
@@ -70,6 +72,9 @@ pub fn Turn.hear_crowd(edit self) {
   claim @parade.rules == old @parade.rules and @parade.marchers == old @parade.marchers
   claim @is_halted == old @is_halted and @last_departure == old @last_departure
   claim if @is_halted or not old @parade.is_open_to_news() { @parade == old @parade }
+
+  // News never comes in a beat that wasn't held for it.
+  claim if not old @has_news() { @parade == old @parade }
 
   if not @is_halted { @crowd.speak(edit @parade) }
 }
