@@ -109,6 +109,28 @@ test "a record has to be beaten, is kept for its pace, and outlasts a reload" {
   expect tab.is_visible("Record: 3 (Ada)")
 }
 
+test "a record is kept though the player leaves at the last ruling, or changes the pace in mid-turn" {
+  tab = party_of(["Ada"])
+  tab.click("Start the parade")
+  play_well(tab, 2)
+  for _ in 0..2 {
+    blunder(tab)
+    tab.click("Carry on")
+  }
+
+  blunder(tab)
+  expect tab.is_visible("Hear the verdict")
+  tab.reload()
+  expect tab.texts(css(".record")) == ["Record: 2 (Ada)"]
+
+  tab.click("Let’s play")
+  tab.click("Start the parade")
+  play_well(tab, 3)
+  tab.click("Pause")
+  tab.click("Change players or pace")
+  expect tab.texts(css(".record")) == ["Record: 3 (Ada)"]
+}
+
 test "standings are wiped only once someone has agreed to it" {
   tab = party_of(["Ada", "Bo"])
   take_turn(tab, 1)
