@@ -25,6 +25,9 @@ pub live is_marching = @stage == :playing and not @turn.is_halted and @interrupt
 pub live time_at_line = tempo.time_at_line(@turn, @pace)
 pub live may_move_on = not hold_attention.running
 
+// A turn can be left at any moment, so the record never lags behind the score.
+tested claim @turn.score <= (saved.record_at(@pace)?.score else 0)
+
 fn fresh_seed() -> Int { Random.below(1 << 48) }
 
 pub fn start_party() {
