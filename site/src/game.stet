@@ -35,7 +35,10 @@ pub fn start_party() {
   @pace = saved.settings.pace
 }
 
-pub fn start_parade() { @session.start_parade() }
+pub fn start_parade() {
+  @session.start_parade()
+  @is_new_record = false
+}
 
 pub fn press() {
   if not @is_marching { return }
@@ -51,8 +54,6 @@ pub fn leave_ruling() {
 pub fn finish_turn() {
   if not @session.finish_turn() { return }
   @interruption = none
-  @is_new_record =
-    saved.offer_record(Record { pace: @pace, name: @player_name, score: @turn.score })
   sound.play(band.fanfare)
   hold_attention()
 }
@@ -108,6 +109,9 @@ fn end_beat() {
   if @turn.under_review() is some(mistake) {
     sound.call_to_order(ruling_on(mistake).outburst)
     hold_attention()
+  } else {
+    @is_new_record =
+      saved.offer_record(Record { pace: @pace, name: @player_name, score: @turn.score })
   }
 }
 

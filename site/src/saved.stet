@@ -11,9 +11,12 @@ pub data Record { pace: Pace, name: Text, score: Int }
 Record is Json
 
 live settings_slot = storage.slot("settings", Settings {})
-live records_slot = storage.slot("records", List<Record>())
+
+// Records are saved during the parade, when a notice would cover the big button.
+live records_slot = storage.slot("records", List<Record>(), shows_notice: false)
 
 pub live settings = @settings_slot.value
+pub live is_record_unsaved = @records_slot.has_failed
 
 pub fn set_names(names: List<Text>) { @settings_slot.change(it => it.names = copy names) }
 
@@ -27,7 +30,6 @@ pub fn record_at(pace: Pace) -> Record? {
 
 // Keeps the turn if it's the best yet at its pace, and says whether it was.
 pub fn offer_record(offered: Record) -> Bool {
-  if offered.score == 0 { return false }
   @records_slot.change(records => {
     is_best = records.all(held => held.pace != offered.pace or held.score < offered.score)
     if is_best {

@@ -8,6 +8,7 @@ import ./game
 import ./party { Party }
 import ./portraits { Judge }
 import ./ruling { honor, ruling_on }
+import ./saved
 import ./turn { Mistake }
 
 pub view Verdict() {
@@ -18,6 +19,7 @@ pub view Verdict() {
       <p class="honor">"and shall henceforth be styled " <em>{honor(game.turn.score)}</em></p>
       if game.is_new_record {
         <p class="rosette">"A new record for the {game.pace.name}!"</p>
+        if saved.is_record_unsaved { <p class="honor">"This browser couldn’t save it."</p> }
       }
       <button
         class="chunky"

@@ -91,7 +91,9 @@ test "the verdict repeats the three rulings, and hammering Space doesn't skip it
 test "a record has to be beaten, is kept for its pace, and outlasts a reload" {
   set_time_limit(120s)
   tab = party_of(["Ada"])
-  for (points, is_record) in [(0, false), (2, true), (2, false), (3, true), (1, false)] {
+  for (points, is_record) in [
+    (0, false), (2, true), (2, false), (3, true), (0, false), (1, false),
+  ] {
     take_turn(tab, points)
     expect tab.is_visible("A new record for the march!") == is_record
     tab.click("Play again")
@@ -155,6 +157,25 @@ test "of two tabs that play at once, the better keeps the record though it finis
   expect tabs.map(tab => tab.is_visible("A new record for the march!")) == [true, false]
   tabs[1].reload()
   expect tabs[1].is_visible("Record: 3 (You)")
+}
+
+test "a record that can't be saved is owned up to in the verdict, and not over the big button" {
+  tab = party_of([])
+  for (points, is_full) in [(1, false), (2, true)] {
+    tab.set_storage_full(is_full)
+    tab.click("Start the parade")
+    play_well(tab, points)
+    expect not tab.has_text(css("body"), "be saved")
+    tab.click("Pause")
+    tab.click("End my turn here")
+    expect tab.is_visible("A new record for the march!")
+    expect tab.is_visible("This browser couldn’t save it.") == is_full
+    wait(1s)
+    tab.click("Play again")
+  }
+
+  tab.click("Sound")
+  expect tab.has_text(css("body"), "be saved")
 }
 
 test "friends can still play when the browser can't save" {
