@@ -56,6 +56,16 @@ test "the Space that starts the parade isn't a press, and holding it down is onl
   expect tab.texts(css(".tally")) == ["1"]
 }
 
+test "on a phone, a double click on “Start the parade” isn't also a press" {
+  tab = open_tab("/")
+  tab.resize(390, 800)
+  tab.click("Let’s play")
+  wait(1s)
+  start = tab.bounding_box("Start the parade")
+  tab.double_click("Start the parade")
+  expect tab.bounding_box("Press").overlaps(start) and tab.count(css(".tally")) == 0
+}
+
 test "a marcher is judged when its ring runs out, and not before" {
   tab = started()
   expect tab.attribute(css(".timer"), "style") is some(style) and style.contains("3500ms")
