@@ -66,6 +66,28 @@ test "on a phone, a double click on “Start the parade” isn't also a press" {
   expect tab.bounding_box("Press").overlaps(start) and tab.count(css(".tally")) == 0
 }
 
+test "whichever button sets the parade going, its second tap isn't a press, and the next taps are" {
+  button = each("Start the parade", "Carry on", "Resume", "Understood")
+  tab = open_tab("/")
+  tab.click("Let’s play")
+  if button != "Start the parade" { tab.press("space") }
+  wait(1s)
+  match button {
+    "Carry on" => blunder(tab)
+    "Resume" => tab.press("p")
+    "Understood" => tab.press("?")
+    else => {}
+  }
+
+  tab.tap(button)
+  wait(250ms)
+  tab.tap("Press")
+  expect tab.count(css(".tally")) == 0
+  wait(100ms)
+  for _ in 0..2 { tab.tap("Press") }
+  expect tab.texts(css(".tally")) == ["2"]
+}
+
 test "a marcher is judged when its ring runs out, and not before" {
   tab = started()
   expect tab.attribute(css(".timer"), "style") is some(style) and style.contains("3500ms")
