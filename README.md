@@ -69,6 +69,8 @@ spoken and that the band plays without errors, but nobody has listened to either
   whatever older placards say. "Unless it's…" brings back one press. If a placard says "press twice"
   or "count double", it could be taken to bring back more, so it ends "…, then press once!"
 - A marcher is judged when its ring runs out. The band holds the beat while there's news to read.
+- For 0.3 seconds after the parade starts or goes on, the big button takes no taps or clicks, since
+  one could be the second half of a double tap. Keys always count.
 - Everyone in a round gets the same opening instruction but a different parade, so going last is no help.
 - Leaving the tab pauses the game. After a pause, the marcher at the line gets its whole beat again.
 - The browser remembers the names, the pace, the sound and a record for each pace. A reload ends the

@@ -4,6 +4,9 @@ import ./portraits { Judge }
 import ./ruling { Ruling }
 import ./wording { capitalized, command }
 
+// The second half of a double tap lands within this time of the first.
+const double_tap_time = 300ms
+
 pub view Bench(ruling: Ruling?) {
   <div class="bench">
     if game.stage == :ready {
@@ -57,10 +60,21 @@ view Court(ruling: Ruling) {
 // A press counts as the finger lands, since a click would come too late for a quick beat. A click
 // with no count comes from Enter or from a screen reader.
 view PressButton() {
+  var takes_taps = false
+
+  // The button that set the parade going may have been in this same place, and been tapped twice.
+  task wait_out_double_tap {
+    restart on game.is_marching
+
+    @takes_taps = false
+    await sleep(double_tap_time)
+    @takes_taps = true
+  }
+
   <button
     class="chunky press"
     autofocus
-    on.pointerdown={if event.button == 0 { game.press() }}
+    on.pointerdown={if event.button == 0 and @takes_taps { game.press() }}
     on.click={if event.click_count == 0 { game.press() }}
   >
     "Press"

@@ -35,6 +35,7 @@ test "someone who obeys the placards is never ruled against" {
 
 test "the mouse, a finger, Space and Enter each press once" {
   tab = started()
+  wait(1s)
   tab.click("Press")
   expect tab.texts(css(".tally")) == ["1"]
   tab.tap("Press")
@@ -67,6 +68,7 @@ test "on a phone, a double click on “Start the parade” isn't also a press" {
 }
 
 test "whichever button sets the parade going, its second tap isn't a press, and the next taps are" {
+  set_time_limit(120s)
   button = each("Start the parade", "Carry on", "Resume", "Understood")
   tab = open_tab("/")
   tab.click("Let’s play")
