@@ -50,6 +50,14 @@ test "the sound stays off after a reload, until M brings it back" {
   expect Speakers.play.calls.size == 1
 }
 
+test "holding M down turns the sound off, and not on again" {
+  tab = open_tab("/")
+  tab.key_down("m")
+  tab.key_repeat("m")
+  tab.key_up("m")
+  expect tab.attribute("Sound", "aria-pressed") == "false"
+}
+
 test "the band stops for a ruling, and the gavel is the last thing heard" {
   tab = open_tab("/")
   tab.click("Let’s play")

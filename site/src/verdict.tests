@@ -88,6 +88,22 @@ test "the verdict repeats the three rulings, and hammering Space doesn't skip it
   expect tab.is_visible("Start the parade")
 }
 
+test "holding Space down at the last ruling doesn't skip the verdict" {
+  tab = party_of(["Ada", "Bo"])
+  tab.click("Start the parade")
+  for _ in 0..2 {
+    blunder(tab)
+    tab.click("Carry on")
+  }
+
+  blunder(tab)
+  tab.key_down("space")
+  wait(1s)
+  tab.key_repeat("space")
+  tab.key_up("space")
+  expect tab.texts(css("h1")) == ["Ada scored 0"]
+}
+
 test "a record has to be beaten, is kept for its pace, and outlasts a reload" {
   set_time_limit(120s)
   tab = party_of(["Ada"])
