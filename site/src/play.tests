@@ -57,6 +57,47 @@ test "the Space that starts the parade isn't a press, and holding it down is onl
   expect tab.texts(css(".tally")) == ["1"]
 }
 
+type Screen = welcome | briefing | parade | pause | ruling | last_ruling | verdict
+
+fn go_to(tab: BrowserTab, screen: Screen) {
+  if screen == :welcome { return }
+  tab.click("Let’s play")
+  if screen == :briefing { return }
+  tab.click("Start the parade")
+  if screen == :parade { return }
+  if screen == :pause { return tab.press("p") }
+  blunder(tab)
+  if screen == :ruling { return }
+  for _ in 0..2 {
+    tab.click("Carry on")
+    blunder(tab)
+  }
+
+  if screen == :last_ruling { return }
+  tab.click("Hear the verdict")
+  wait(1s)
+}
+
+// The controls, the presses and the settings, once the key has been down for over a second.
+fn after_holding(key: Str, screen: Screen, repeats: Int) -> (List<Text>, Text?) {
+  tab = open_tab("/", browser: "{repeats} repeats")
+  go_to(tab, screen)
+  tab.key_down(key)
+  wait(1200ms)
+  for _ in 0..repeats { tab.key_repeat(key) }
+  tab.key_up(key)
+  outcome = (tab.texts(css("button, .tally")), tab.stored(:local, "settings"))
+  tab.close()
+  outcome
+}
+
+test "on every screen, a key that's held down does just what one press of it does" {
+  set_time_limit(120s)
+  screen = each(Screen.all)
+  key = each("space", "enter", "p", "m", "?")
+  expect after_holding(key, screen, 3) == after_holding(key, screen, 0)
+}
+
 test "on a phone, a double click on “Start the parade” isn't also a press" {
   tab = open_tab("/")
   tab.resize(390, 800)
