@@ -19,6 +19,12 @@ fn is_on_parade() -> Bool {
 }
 
 fn key_down(event: KeyEvent) {
+  // Holding a key down is one press, even if another button has taken the focus since.
+  if event.repeat and not event.in_text_field {
+    if event.key is " " | "Enter" { event.prevent_default() }
+    return
+  }
+
   match @listener.press(event, commands) {
     some(:pause) => if is_on_parade() { game.interrupt(:pause) }
     some(:sound) => sound.toggle()
@@ -27,10 +33,8 @@ fn key_down(event: KeyEvent) {
   }
 }
 
-// On parade, Space does whatever the big button does, wherever the focus is. Holding a key down is
-// one press.
+// On parade, Space does whatever the big button does, wherever the focus is.
 fn work_big_button(event: KeyEvent) {
-  if event.repeat and event.key is " " | "Enter" { return event.prevent_default() }
   if event.key != " " { return }
   event.prevent_default()
   if game.stage == :ready {

@@ -66,11 +66,13 @@ fn go_to(tab: BrowserTab, screen: Screen) {
   tab.click("Start the parade")
   if screen == :parade { return }
   if screen == :pause { return tab.press("p") }
-  blunder(tab)
-  if screen == :ruling { return }
-  for _ in 0..2 {
-    tab.click("Carry on")
-    blunder(tab)
+  for mistakes in 0..3 {
+    if mistakes > 0 { tab.click("Carry on") }
+
+    // Five presses are wrong in any parade, so every tab shows the same tally.
+    answer(tab, 5)
+    wait(1s)
+    if screen == :ruling { return }
   }
 
   if screen == :last_ruling { return }
@@ -86,9 +88,7 @@ fn after_holding(key: Str, screen: Screen, repeats: Int) -> (List<Text>, Text?) 
   wait(1200ms)
   for _ in 0..repeats { tab.key_repeat(key) }
   tab.key_up(key)
-  outcome = (tab.texts(css("button, .tally")), tab.stored(:local, "settings"))
-  tab.close()
-  outcome
+  (tab.texts(css("button, .tally")), tab.stored(:local, "settings"))
 }
 
 test "on every screen, a key that's held down does just what one press of it does" {
