@@ -39,6 +39,11 @@ test "everyone is listed once, and nobody is placed below a worse turn" (scores:
   }
 }
 
+test "a name is the same however many spaces are in it, since the page shows just one" {
+  expect guest_list(["Mary  Ann", "Mary Ann", "mary\u{a0}ann", "MaryAnn"])
+    == ["Mary Ann", "MaryAnn"]
+}
+
 test "blank and repeated names are dropped, and nobody at all is a party of one" {
   expect guest_list([" Zoë ", "", "ZOË", "Bo", "  "]) == ["Zoë", "Bo"]
   expect Party([]).names == ["You"]
