@@ -75,6 +75,7 @@ spoken and that the band plays without errors, but nobody has listened to either
 - Leaving the tab pauses the game. After a pause, the marcher at the line gets its whole beat again.
 - The browser remembers the names, the pace, the sound and a record for each pace. A reload ends the
   party, with its standings.
+- Names that differ only by case or spacing are one player, so two Sams need different names.
 - A record is saved as each point is scored, so it counts even if the turn is never finished.
 - Each marcher has a name tag, so nobody has to tell red from green by eye.
 

@@ -19,7 +19,7 @@ spec fn Standing.beats(self, other: Standing) -> Bool {
 // Tidies what was typed. Names that differ only by case or spacing are one person.
 pub fn guest_list(typed: [Text]) -> List<Text> {
   var names = List<Text>()
-  for name in typed.map(text => Text(unicode.trim(text))) {
+  for name in typed.map(text => unicode.words(text).join(" ")) {
     is_listed = names.any(other => unicode.name_key(other) == unicode.name_key(name))
     if not name.is_empty() and not is_listed { names.push(name) }
   }
