@@ -34,6 +34,24 @@ test "the button to go on needs no scrolling on any screen, even under seven pla
   expect_to_fit(tab, "Pass to Bo")
 }
 
+fn under_a_full_pile() -> BrowserTab {
+  tab = open_tab("/")
+  tab.click("Let’s play")
+  tab.click("Start the parade")
+  while tab.count(css(".placard")) < 7 or tab.count(css(".effect-double")) == 0 {
+    play_well(tab, 1)
+  }
+
+  tab
+}
+
+test "“count double” stays on its placard in a small window" {
+  set_time_limit(120s)
+  tab = under_a_full_pile()
+  tab.resize(700, 600)
+  expect not tab.overflows_horizontally(css(".effect-double"))
+}
+
 test "clicking, typing and reloading at random never breaks the page" {
   set_time_limit(120s)
   tab = open_tab("/")
