@@ -34,7 +34,8 @@ test "the button to go on needs no scrolling on any screen, even under seven pla
   expect_to_fit(tab, "Pass to Bo")
 }
 
-fn under_a_full_pile() -> BrowserTab {
+test "every placard's words stay on its board, in a window of any width" {
+  set_time_limit(120s)
   tab = open_tab("/")
   tab.click("Let’s play")
   tab.click("Start the parade")
@@ -42,14 +43,13 @@ fn under_a_full_pile() -> BrowserTab {
     play_well(tab, 1)
   }
 
-  tab
-}
-
-test "“count double” stays on its placard in a small window" {
-  set_time_limit(120s)
-  tab = under_a_full_pile()
-  tab.resize(700, 600)
-  expect not tab.overflows_horizontally(css(".effect-double"))
+  tab.click("Pause")
+  for width in [320, 360, 568, 600, 667, 700, 800, 900, 1024, 1920] {
+    for height in [320, 540, 600, 1000] {
+      tab.resize(width, height)
+      expect not tab.overflows_horizontally(css(".subject, .effect"))
+    }
+  }
 }
 
 test "clicking, typing and reloading at random never breaks the page" {
