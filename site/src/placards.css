@@ -60,6 +60,7 @@ p { margin: 0; }
   border: 3px solid var(--ink);
   border-radius: 0.5rem;
   background: white;
+  overflow-wrap: break-word;
   text-align: center;
   rotate: -1deg;
 }
@@ -85,7 +86,6 @@ mark.coat-green { background: #1b8040; }
   font-size: clamp(0.68rem, 1vw, 0.95rem);
   font-weight: 800;
   text-transform: uppercase;
-  white-space: nowrap;
 }
 
 .effect-keep_still { border-style: dashed; }
@@ -184,7 +184,7 @@ mark.coat-green { background: #1b8040; }
 
   .is-arriving .board, .is-upheld .board { box-shadow: 0 0 0 3px var(--gold); }
   .subject { font-size: 0.9rem; }
-  .effect { font-size: 0.7rem; }
+  .effect { font-size: 0.7rem; white-space: nowrap; }
   .holder { width: 1.7rem; margin: 0; }
   .owner { inset: auto; width: 1px; height: 1px; overflow: hidden; clip-path: inset(50%); }
 
@@ -209,6 +209,7 @@ mark.coat-green { background: #1b8040; }
   .placard { padding: 0 0.15rem 0.3rem; }
   .placard::before, .holder, .owner { display: none; }
   .board { min-height: 5rem; padding: 0.4rem 0.2rem 0.2rem; border-width: 2px; }
+  .effect { padding-inline: 0; line-height: 1.1; }
   .effect::before { display: none; }
   .banner { padding-top: 0; background: var(--velvet); color: white; }
   .bubble { bottom: 0.4rem; border-width: 2px; font-size: 1.1rem; }
