@@ -60,6 +60,15 @@ pub fn Session.play(edit self, move: Move) {
   claim @turn.score
     == old @turn.score + (if @stage == :playing and move == :end_beat and is_right { 1 } else { 0 })
 
+  // Every press counts once, and nothing but a wrong number at the beat's end is a mistake.
+  spec is_marching = (old @stage) == :playing and not old @turn.is_halted
+  claim if is_marching and move != :end_beat {
+    @turn.presses == old @turn.presses + (if move == :press { 1 } else { 0 })
+      and @turn.parade.presses_due() == old @turn.parade.presses_due()
+  }
+
+  claim if is_marching { @turn.is_halted == (move == :end_beat and not is_right) }
+
   if @stage != :playing { return }
   match move {
     :press => @turn.press()
