@@ -16,6 +16,20 @@ It's written in Stet, whose pages are experimental, and it has only been tried i
     stet test           # runs the tests, some of them in Chromium
     stet release        # writes the site to site/dist
 
+## Questions for the owner
+
+1. **Should "Except…" say "then keep still"?** After "Press for anything red" and "Press twice for
+   animals", "Except the red ones!" means no press for a red cat, and its placard says so. Someone who
+   only listens could go back to the first rule and press once. About one "Except…" in nine can be
+   heard that way, and about one plain "Unless it's…" in eight has a similar second reading.
+2. **Should a pause give back the whole beat?** It does, any number of times, so a player who keeps
+   pressing P and Space has all the time they like, and can set a record. It could give back only
+   what was left.
+3. **Should the standings outlast a reload?** A reload ends the party without asking. So does "Change
+   players or pace", for someone who's playing alone or before the first turn is finished.
+4. **Should "hats count double" also double newer rules?** It doesn't, so a newer "press once for
+   cats" means one press for a cat in a hat. That decides about one marcher in 27.
+
 ## The rules that it keeps
 
 The words in bold are proved, for every parade and whatever the crowd proposes. Each item then says
@@ -33,10 +47,12 @@ where its proof stops.
 - **A shout changes the answer for one of the next four marchers. The rules then stay as they are
   until that marcher has reached the line.** That the crowd keeps finding such shouts is only tested.
 - **A short shout ("Except…", "Unless it's…") asks for the same presses as its placard,** for every
-  marcher. Its words are only tested, as is that a shout gets shortened at all.
+  marcher, if it's taken to mean what "Where the brief was silent" says below. Its words are only
+  tested, as is that a shout gets shortened at all.
 - **A rule stays until its owner goes home, and the opening instruction stays for the whole turn.**
-- **The exact number scores a point, and any other stops the parade as a mistake. No marcher is
-  judged twice, and a turn never goes past its third mistake.**
+- **Each press counts once. The exact number scores a point, and any other stops the parade as a
+  mistake. No marcher is judged twice, and a turn never goes past its third mistake.** Which taps
+  and keys are presses is only tested.
 - **Every mistake has a ruling. It upholds just the placards that fit and that no newer number beats,
   and those give the answer by themselves. It overrules just the older ones that fit and said
   otherwise.** Its sentences, and the marks on the screen, are only tested.
@@ -48,7 +64,8 @@ where its proof stops.
 - **The standings list everyone once, with their own best and latest turn. They're ranked by the
   best, and equals share a place.**
 - **The beat never slows, apart from the band's holds. A beat with news in it is held at least 1.8
-  seconds longer.** That it quickens, and that the page keeps to it, are only tested.
+  seconds longer.** That it quickens, when else it's held, and that the page keeps to it, are only
+  tested.
 
 No proof covers what's drawn, or which control does what. Those are only tested, along with pausing,
 tidying the names, the records and the other saved settings. So is the crowd's taste: a placard has
