@@ -12,7 +12,7 @@ fn started() -> BrowserTab {
   tab
 }
 
-test "a pause stops the clock and keeps the presses, and the Space that resumes isn't one" {
+test "a pause keeps the presses and the time left, adds a second, and the Space that resumes isn't a press" {
   tab = started()
   for _ in 0..2 { tab.press("space") }
   wait(3s)
@@ -20,9 +20,9 @@ test "a pause stops the clock and keeps the presses, and the Space that resumes 
   wait(1m)
   tab.press("space")
   expect tab.count(css("dialog")) == 0 and tab.texts(css(".tally")) == ["2"]
-  wait(3400ms)
+  wait(1490ms)
   expect not is_in_court(tab)
-  wait(200ms)
+  wait(20ms)
   expect is_in_court(tab)
 }
 
