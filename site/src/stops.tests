@@ -1,7 +1,7 @@
 // What stopping the parade does to a marcher's time.
-import test_tabs { BrowserTab, open_tab, wait }
+import test_tabs { BrowserTab, css, open_tab, wait }
 
-import ./player { Silence, is_in_court }
+import ./player { Silence, is_in_court, presses_owed, score }
 import ./speakers { Speakers }
 
 with test_tabs, Speakers = Silence {}
@@ -40,5 +40,55 @@ test "at Gallop, a stop every half second buys three seconds in all, and so it d
     tab.click("End my turn here")
     wait(1s)
     tab.click("Play again")
+  }
+}
+
+// A stop comes when this many hundredths have gone of the time that the marcher had left.
+type Percent = Int where 0 <= it <= 99
+data Stop { way: Way, after: Percent }
+type Stops = List<Stop> where it.size <= 3
+
+// `beforehand` is a stop at the briefing or the ruling that comes before this marcher, if one does.
+data Plan { beforehand: Way?, stops: Stops, is_missed: Bool }
+
+// At March, when nothing stops them. The fourth has the first shout.
+const usual_times: List<Int> = [3500, 2438, 2381, 4927]
+
+test "however a turn is stopped, each marcher gets its own time, and a second for each of the turn's first three stops" (
+  plans: [Plan; 4],
+) {
+  set_time_limit(120s)
+  tab = open_tab("/")
+  tab.click("Let’s play")
+  var seconds_to_give = 3, mistakes = 0, is_standing = true
+  for at, plan in plans {
+    var left = usual_times[at]
+    if is_standing {
+      wait(1s)
+      if plan.beforehand is some(way) { stop_and_resume(tab, way) }
+      tab.press("space")
+
+      // The band holds the beat after a ruling, unless it's holding it for a shout already.
+      if at is 1 | 2 { left += 1000 }
+    }
+
+    is_standing = plan.is_missed and mistakes < 2
+    for _ in 0..presses_owed(tab) + (if is_standing { 1 } else { 0 }) { tab.press("space") }
+    spoken = Speakers.say.calls.size
+    for stop in plan.stops {
+      marching = (left - 1) * stop.after / 100
+      wait(Duration.from_ms(marching))
+      stop_and_resume(tab, stop.way)
+      left += (if seconds_to_give > 0 { 1000 } else { 0 }) - marching
+      seconds_to_give -= 1
+    }
+
+    wait(Duration.from_ms(left - 1))
+    expect score(tab) == at - mistakes and not is_in_court(tab)
+    shouts = if at == 3 { 1 } else { 0 }
+    expect tab.count(css(".shout")) == shouts and Speakers.say.calls.size == spoken + shouts
+    wait(1ms)
+    if is_standing { mistakes += 1 }
+    expect score(tab) == at + 1 - mistakes and is_in_court(tab) == is_standing
   }
 }
