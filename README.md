@@ -22,12 +22,9 @@ It's written in Stet, whose pages are experimental, and it has only been tried i
    animals", "Except the red ones!" means no press for a red cat, and its placard says so. Someone who
    only listens could go back to the first rule and press once. About one "Except…" in nine can be
    heard that way, and about one plain "Unless it's…" in eight has a similar second reading.
-2. **Should a pause give back the whole beat?** It does, any number of times, so a player who keeps
-   pressing P and Space has all the time they like, and can set a record. It could give back only
-   what was left.
-3. **Should the standings outlast a reload?** A reload ends the party without asking. So does "Change
+2. **Should the standings outlast a reload?** A reload ends the party without asking. So does "Change
    players or pace", for someone who's playing alone or before the first turn is finished.
-4. **Should "hats count double" also double newer rules?** It doesn't, so a newer "press once for
+3. **Should "hats count double" also double newer rules?** It doesn't, so a newer "press once for
    cats" means one press for a cat in a hat. That decides about one marcher in 27.
 
 ## The rules that it keeps
@@ -66,8 +63,13 @@ where its proof stops.
 - **The beat never slows, apart from the band's holds. A beat with news in it is held at least 1.8
   seconds longer.** That it quickens, when else it's held, and that the page keeps to it, are only
   tested.
+- **A stop neither uses a marcher's time nor gives any back. The first three stops of a turn each add
+  one second, so all of its marchers together gain three at most. A stop at a briefing or a ruling
+  adds nothing and uses none of the three, and each turn has its own.** That the pause, the help and
+  leaving the tab each stop the stopwatch, and that the judge, the ring and the band go by it, are
+  only tested.
 
-No proof covers what's drawn, or which control does what. Those are only tested, along with pausing,
+No proof covers what's drawn, or which control does what. Those are only tested, along with
 tidying the names, the records and the other saved settings. So is the crowd's taste: a placard has
 at most three details, and no two have the same subject. That the crowd always has a spectator
 left to shout, and a choice to pick from, is checked at run time.
@@ -89,7 +91,9 @@ spoken and that the band plays without errors, but nobody has listened to either
 - For 0.3 seconds after the parade starts or goes on, the big button takes no taps or clicks, since
   one could be the second half of a double tap. Keys always count.
 - Everyone in a round gets the same opening instruction but a different parade, so going last is no help.
-- Leaving the tab pauses the game. After a pause, the marcher at the line gets its whole beat again.
+- Leaving the tab pauses the game. After a pause or the help, the marcher at the line gets what was
+  left of its time, with any second that's added, and the ring and the band go on from there. Presses
+  so far still count, and a beat's news comes once.
 - The browser remembers the names, the pace, the sound and a record for each pace. A reload ends the
   party, with its standings.
 - Names that differ only by case or spacing are one player, so two Sams need different names.
@@ -103,7 +107,7 @@ readers are in english.tests, player.tests and reporter.tests.
 
 | Part | Files |
 |-|-|
-| The proved rules | marcher, rules, parade, turn, shorthand, reasons, party, session |
+| The proved rules | marcher, rules, parade, turn, shorthand, reasons, party, stopwatch, session |
 | The spectators, and what's left to chance | spectator, crowd, amendments |
 | Words, time and music | wording, ruling, tempo, band |
 | State and sound | game, saved, sound, speakers |

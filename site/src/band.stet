@@ -39,6 +39,13 @@ pub fn bar(position: Int, seconds: F64) -> List<Note> {
   notes
 }
 
+// The notes that are still to come after this many seconds, timed from then.
+pub fn rest_of(notes: [Note], seconds: F64) -> List<Note> {
+  notes
+    .filter(note => note.start >= seconds)
+    .map(note => Note { ..note, start: note.start - seconds })
+}
+
 // Each press for the same marcher sounds higher, so that they can be counted by ear.
 pub fn knock(presses: Int) -> List<Note> {
   [Note { instrument: :woodblock, pitch: 76 + 3 * min(presses, 6), length: 0.09 }]

@@ -24,7 +24,14 @@ pub view Dialogs() {
 view Pause() {
   <Dialog class="interval" aria-label="Paused" on.close={game.resume()}>
     <h2>"The Court is in recess"</h2>
-    <p>"The marcher at the line will start its beat again. Your presses so far still count."</p>
+    <p>
+      if game.stopwatch.has_last_stop_added_time() {
+        "The marcher at the line will get what was left of its time, and one second more."
+      } else {
+        "The marcher at the line will get only what was left of its time, with no second added."
+      }
+      " Your presses so far still count."
+    </p>
     <button class="chunky" autofocus on.click={game.resume()}>"Resume"</button>
     if game.stage == :playing {
       <button on.click={game.finish_turn()}>"End my turn here"</button>

@@ -22,13 +22,16 @@ pub live party = @session.party
 pub live turn = @session.turn
 pub live player_name = @party.names[@session.player]
 pub live is_marching = @stage == :playing and not @turn.is_halted and @interruption is none
-pub live time_at_line = tempo.time_at_line(@turn, @pace)
+pub live stopwatch = @session.stopwatch
+pub live time_at_line = tempo.time_at_line(@turn, @pace) + @stopwatch.time_added()
 pub live may_move_on = not hold_attention.running
 
 // A turn can be left at any moment, so the record never lags behind the score.
 tested claim @turn.score <= (saved.record_at(@pace)?.score else 0)
 
 fn fresh_seed() -> Int { Random.below(1 << 48) }
+
+fn now() -> Int { Clock.monotonic_micros() / 1000 }
 
 pub fn start_party() {
   @session.start_party(guest_list(saved.settings.names), fresh_seed())
@@ -68,6 +71,7 @@ pub fn end_party() {
 }
 
 pub fn interrupt(reason: Interruption) {
+  @session.stop_stopwatch(now())
   @interruption = reason
   sound.hush()
 }
@@ -87,16 +91,32 @@ task keep_time {
 
   // `run while` only stops a task at its next wait, which would be after the band had struck up.
   while @is_marching {
-    time = copy @time_at_line
-    if not @turn.has_news() {
-      sound.play(band.bar(@turn.parade.position, F64(time) / 1000.0))
+    // The marcher's time starts when its ring does.
+    await next_draw()
+    set_off()
+    if @turn.parade.news == :quiet {
+      await sleep(time_until(news_delay))
+      hear_crowd()
     }
 
-    await sleep(Duration.from_ms(news_delay))
-    hear_crowd()
-    await sleep(Duration.from_ms(time - news_delay))
+    await sleep(time_until(@time_at_line))
     end_beat()
   }
+}
+
+// Starts a beat, or goes on with it after a stop.
+fn set_off() {
+  if not @turn.has_news() {
+    bar = band.bar(@turn.parade.position, F64(@time_at_line) / 1000.0)
+    sound.play(band.rest_of(bar, F64(@stopwatch.marched) / 1000.0))
+  }
+
+  @session.start_stopwatch(now())
+}
+
+// How long it'll be until the marcher at the line has had this much of its time.
+fn time_until(time: Int) -> Duration {
+  Duration.from_ms(max(time - @stopwatch.time_used(now()), 0))
 }
 
 fn hear_crowd() {

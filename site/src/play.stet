@@ -25,7 +25,11 @@ pub view Play() {
       </div>
     </header>
     <Stands parade={game.turn.parade} ruling={@ruling}/>
-    <Road turn={game.turn} time_at_line={if game.is_marching { game.time_at_line } else { none }}/>
+    <Road
+      turn={game.turn}
+      time_at_line={if game.is_marching { game.time_at_line } else { none }}
+      marched={game.stopwatch.marched}
+    />
     <Bench ruling={@ruling}/>
   </div>
 }

@@ -7,8 +7,9 @@ import ./wording { marcher_name }
 // This many marchers are still drawn after they've passed the line.
 const trailing = 3
 
-// `time_at_line` is in milliseconds, and is none while the parade stands still.
-pub view Road(turn: Turn, time_at_line: Int?) {
+// `time_at_line` is in milliseconds, and is none while the parade stands still. `marched` is how
+// much of it had gone when the parade last set off.
+pub view Road(turn: Turn, time_at_line: Int?, marched: Int = 0) {
   live position = turn.parade.position
 
   <div class="road" class.marching={time_at_line is not none}>
@@ -22,6 +23,7 @@ pub view Road(turn: Turn, time_at_line: Int?) {
             r="46"
             pathLength="1"
             style.animation-duration="{time}ms"
+            style.animation-delay="{-marched}ms"
           />
         }
       </svg>

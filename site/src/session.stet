@@ -1,6 +1,7 @@
 // The party and the turn on the screen. They're one value, so that no handler can give a turn's
 // score to the wrong player, or count it twice.
 import ./party { Party }
+import ./stopwatch { Stopwatch }
 import ./turn { Turn }
 
 pub type Stage = welcome | ready | playing | verdict
@@ -13,16 +14,20 @@ pub type Session {
   pub readonly party: Party,
   pub readonly player: Int,  // Whose turn is on the screen.
   pub readonly turn: Turn,
+  pub readonly stopwatch: Stopwatch = Stopwatch(),
 }
   claim 0 <= @player < @party.names.size
   // Only the player who's up ever plays, and under the opening instruction of their round.
   claim if @stage is :ready | :playing {
     @player == @party.player_up() and @turn.parade.rules[0] == @party.opening()
   }
-  // Nobody inherits a point, a press or a mistake from the turn before.
+  // Nobody inherits a point, a press, a mistake or a stop from the turn before.
   claim if @stage == :ready {
     @turn.score == 0 and @turn.presses == 0 and @turn.mistakes.is_empty()
   }
+  claim if @stage == :ready { @stopwatch == Stopwatch() }
+  // No time runs during a ruling, so a stop there adds nothing and uses nothing up.
+  claim if @turn.is_halted { @stopwatch.started_at is none }
   // The score in a verdict is the latest of the player that it names, and the next on the list is
   // up.
   claim if @stage == :verdict { @party.turns_of(@player).last() == @turn.score }
@@ -51,8 +56,24 @@ pub fn Session.start_parade(edit self) {
   if @stage == :ready { @stage = :playing }
 }
 
+pub fn Session.start_stopwatch(edit self, now: Int) {
+  claim identical(self, Session { ..old self, stopwatch: @stopwatch })
+  claim @stopwatch.stops == old @stopwatch.stops
+  claim @stopwatch.time_added() == old @stopwatch.time_added()
+  claim @stopwatch.time_used(now) == old @stopwatch.time_used(now)
+
+  if @stage == :playing and not @turn.is_halted { @stopwatch.start(now) }
+}
+
+pub fn Session.stop_stopwatch(edit self, now: Int) {
+  claim identical(self, Session { ..old self, stopwatch: @stopwatch })
+  claim if @stage == :ready or @turn.is_halted { identical(self, old self) }
+
+  @stopwatch.stop(now)
+}
+
 pub fn Session.play(edit self, move: Move) {
-  claim identical(self, Session { ..old self, turn: @turn })
+  claim identical(self, Session { ..old self, turn: @turn, stopwatch: @stopwatch })
   claim if @stage != :playing { identical(self, old self) }
 
   // A point is earned by the right answer when the beat ends, and in no other way.
@@ -69,11 +90,22 @@ pub fn Session.play(edit self, move: Move) {
 
   claim if is_marching { @turn.is_halted == (move == :end_beat and not is_right) }
 
+  // Each marcher is timed from nothing, and no move gives the turn its three stops again.
+  claim @stopwatch.stops == old @stopwatch.stops
+  claim if is_marching and move == :end_beat {
+    @stopwatch.marched == 0 and @stopwatch.time_added() == 0
+  }
+
+  claim if move != :end_beat { @stopwatch == old @stopwatch }
+
   if @stage != :playing { return }
   match move {
     :press => @turn.press()
     :hear_crowd => @turn.hear_crowd()
-    :end_beat => @turn.end_beat()
+    :end_beat => {
+      @turn.end_beat()
+      @stopwatch.end_beat()
+    }
     :carry_on => @turn.carry_on()
   }
 }

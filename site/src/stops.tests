@@ -92,3 +92,48 @@ test "however a turn is stopped, each marcher gets its own time, and a second fo
     expect score(tab) == at + 1 - mistakes and is_in_court(tab) == is_standing
   }
 }
+
+test "after a stop, the ring goes on from what's left, and runs out as the marcher is judged" {
+  tab = open_tab("/")
+  tab.click("Let’s play")
+  for _ in 0..6 { tab.press("space") }
+  for (whole, gone) in [(4500, 1000), (5500, 2000), (6500, 3000), (6500, 4000)] {
+    wait(1s)
+    stop_and_resume(tab, :pause)
+    expect tab.attribute(css(".timer"), "style")
+      == "animation-duration: {whole}ms; animation-delay: -{gone}ms;"
+  }
+
+  wait(2490ms)
+  expect not is_in_court(tab)
+  wait(20ms)
+  expect is_in_court(tab)
+}
+
+test "after a stop, the band plays just the rest of its bar" {
+  tab = open_tab("/")
+  tab.click("Let’s play")
+  tab.click("Start the parade")
+  wait(2s)
+  stop_and_resume(tab, :pause)
+
+  // The bar now lasts 4.5 seconds, so its last two counts fall at 2.25 and 3.375.
+  notes = Speakers.play.calls.last()?.args.notes else panic("the band never played")
+  expect notes.filter(note => note.instrument == :horn).map(note => note.start) == [0.25, 1.375]
+}
+
+test "a shout comes 0.4 seconds of marching into its beat, and is spoken once, with stops on both sides" {
+  tab = open_tab("/")
+  tab.click("Let’s play")
+  tab.click("Start the parade")
+  for time in usual_times[..3] {
+    for _ in 0..presses_owed(tab) { tab.press("space") }
+    wait(Duration.from_ms(time))
+  }
+
+  for (marching, shouts) in [(0ms, 0), (399ms, 0), (1ms, 1), (0ms, 1), (1s, 1)] {
+    wait(marching)
+    stop_and_resume(tab, :leave_tab)
+    expect tab.count(css(".shout")) == shouts and Speakers.say.calls.size == shouts
+  }
+}
