@@ -88,3 +88,10 @@ test "a party that's left in the middle of a turn starts afresh" {
   wait(1m)
   expect score(tab) == 0 and tab.is_visible("Start the parade")
 }
+
+test "a pause during a ruling says nothing of the marcher's beat" {
+  tab = started()
+  blunder(tab)
+  tab.press("p")
+  expect tab.texts(css("dialog p")) == ["The ruling will wait for you."]
+}
