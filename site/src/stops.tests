@@ -1,7 +1,7 @@
 // What stopping the parade does to a marcher's time.
 import test_tabs { BrowserTab, css, open_tab, wait }
 
-import ./player { Silence, is_in_court, presses_owed, score }
+import ./player { Silence, blunder, is_in_court, presses_owed, score }
 import ./speakers { Speakers }
 
 with test_tabs, Speakers = Silence {}
@@ -135,5 +135,49 @@ test "a shout comes 0.4 seconds of marching into its beat, and is spoken once, w
     wait(marching)
     stop_and_resume(tab, :leave_tab)
     expect tab.count(css(".shout")) == shouts and Speakers.say.calls.size == shouts
+  }
+}
+
+type Scene = briefing | parade | ruling | last_ruling
+
+test "wherever it comes, and after any number of stops, a pause promises just what then happens" {
+  set_time_limit(120s)
+  scene = each(Scene.all)
+  earlier_stops = each(0, 2, 3)
+  tab = open_tab("/")
+  tab.click("Let’s play")
+  if scene != :briefing { tab.click("Start the parade") }
+  for _ in 0..earlier_stops { stop_and_resume(tab, :help) }
+  if scene is :ruling | :last_ruling { blunder(tab) }
+  for _ in 0..(if scene == :last_ruling { 2 } else { 0 }) {
+    tab.click("Carry on")
+    blunder(tab)
+  }
+
+  if scene == :parade {
+    for _ in 0..5 { tab.press("space") }
+    wait(Duration.from_ms(3000 + 1000 * earlier_stops))
+  }
+
+  before = tab.screen()
+  tab.press("p")
+  promise = tab.texts(css("dialog p")).join(" ")
+  tab.click("Resume")
+  expect promise.contains("parade will wait") == (scene == :briefing)
+  expect promise.contains("ruling will wait") == (scene is :ruling | :last_ruling)
+  for words in ["marcher", "what was left", "second", "presses so far"] {
+    expect promise.contains(words) == (scene == :parade)
+  }
+
+  // Half a second was left.
+  if scene == :parade {
+    expect promise.contains("one second more") != promise.contains("no second added")
+    wait(if promise.contains("one second more") { 1499ms } else { 499ms })
+    expect tab.screen() == before
+    wait(1ms)
+    expect is_in_court(tab)
+  } else {
+    wait(1m)
+    expect tab.screen() == before
   }
 }
