@@ -93,7 +93,8 @@ spoken and that the band plays without errors, but nobody has listened to either
 - Everyone in a round gets the same opening instruction but a different parade, so going last is no help.
 - Leaving the tab pauses the game. After a pause or the help, the marcher at the line gets what was
   left of its time, with any second that's added, and the ring and the band go on from there. Presses
-  so far still count, and a beat's news comes once.
+  so far still count, and a beat's news comes once. The pause says whether it adds a second. At a
+  briefing or a ruling it says only that they'll wait.
 - The browser remembers the names, the pace, the sound and a record for each pace. A reload ends the
   party, with its standings.
 - Names that differ only by case or spacing are one player, so two Sams need different names.

@@ -24,20 +24,23 @@ pub view Dialogs() {
 view Pause() {
   <Dialog class="interval" aria-label="Paused" on.close={game.resume()}>
     <h2>"The Court is in recess"</h2>
-    <p>
-      if game.stopwatch.has_last_stop_added_time() {
-        "The marcher at the line will get what was left of its time, and one second more."
-      } else {
-        "The marcher at the line will get only what was left of its time, with no second added."
-      }
-      " Your presses so far still count."
-    </p>
+    <p>{what_follows_the_pause()}</p>
     <button class="chunky" autofocus on.click={game.resume()}>"Resume"</button>
     if game.stage == :playing {
       <button on.click={game.finish_turn()}>"End my turn here"</button>
     }
     <button on.click={ask_to_end_party()}>"Change players or pace"</button>
   </Dialog>
+}
+
+fn what_follows_the_pause() -> Str {
+  if game.stage == :ready { return "The parade will wait for you to start it." }
+  if game.turn.is_halted { return "The ruling will wait for you." }
+  if game.stopwatch.has_last_stop_added_time() {
+    "The marcher at the line will get what was left of its time, and one second more. Your presses so far still count."
+  } else {
+    "The marcher at the line will get only what was left of its time, with no second added. Your presses so far still count."
+  }
 }
 
 view Help() {
