@@ -51,6 +51,11 @@ pub fn score(tab: BrowserTab) -> Int {
   tab.texts(css(".score strong"))[0].to_int() else panic("no score shows")
 }
 
+// Each row has a place, a name, and the latest and the best score.
+pub fn standings(tab: BrowserTab) -> List<Text> {
+  tab.texts(css("tbody td")).chunks(4).map(cells => cells.join(" "))
+}
+
 pub fn is_in_court(tab: BrowserTab) -> Bool { tab.count(css(".court")) == 1 }
 
 // Presses this often for the marcher at the line, and waits until it's been judged.

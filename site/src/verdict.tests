@@ -1,6 +1,6 @@
 import test_tabs { BrowserTab, css, open_tab, wait }
 
-import ./player { Silence, blunder, play_well, take_turn }
+import ./player { Silence, blunder, play_well, standings, take_turn }
 import ./speakers { Speakers }
 
 with test_tabs, Speakers = Silence {}
@@ -14,10 +14,6 @@ fn party_of(names: [Text]) -> BrowserTab {
 
   tab.click("Let’s play")
   tab
-}
-
-fn standings(tab: BrowserTab) -> List<Text> {
-  tab.texts(css("tbody td")).chunks(4).map(cells => cells.join(" "))
 }
 
 test "friends take turns, and are ranked by their best" {
