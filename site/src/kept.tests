@@ -65,3 +65,60 @@ test "a reload ends a turn whose parade had started, with its score so far, and 
   tab.click("Go on with the party")
   expect tab.is_visible("Your turn, Ann") and tab.texts(css(".subject")) == ["Animals"]
 }
+
+// `go_on` is whatever gets the party on, and during the parade it's a right answer.
+type Step = go_on | blunder | end_turn | reload
+type Steps = List<Step?> where it.size <= 16
+
+const guests: List<Text> = ["Ann", "Bo", "Cy"]
+
+// `turns` has the score of each turn whose parade has started, in the order of play.
+fn expect_standings(tab: BrowserTab, players: Int, turns: [Int]) {
+  var own = List.filled(players, List<Int>())
+  for at, points in turns { own[at % players].push(points) }
+  rows = List.filled_by(players, at => match (own[at].last(), own[at].max()) {
+    (some(latest), some(best)) => "{guests[at]} {latest} {best}"
+    else => "{guests[at]} – –"
+  })
+
+  expect standings(tab).map(row => row.words().list()[1..].join(" ")).sorted() == rows
+}
+
+test "whenever the page is reloaded, each friend keeps just their own scores, and gets one turn a round" (
+  steps: Steps,
+  is_pair: Bool,
+) {
+  set_time_limit(120s)
+  players = if is_pair { 2 } else { 3 }
+  tab = first_screen(guests[..players])
+  tab.click("Let’s play")
+  var turns = List<Int>()
+  for chosen in steps + [Step.reload] {
+    step = chosen else :go_on
+    if step == :reload {
+      tab.reload()
+      expect tab.is_visible("Go on with the party") == not turns.is_empty()
+      if not turns.is_empty() { expect_standings(tab, players, turns) }
+      tab.click(if turns.is_empty() { "Let’s play" } else { "Go on with the party" })
+      expect tab.is_visible("Your turn, {guests[turns.size % players]}")
+    } else if tab.is_visible("Start the parade") {
+      expect tab.is_visible("Your turn, {guests[turns.size % players]}")
+      tab.click("Start the parade")
+      turns.push(0)
+    } else if tab.count(css(".verdict")) == 1 {
+      expect_standings(tab, players, turns)
+      wait(1s)
+      tab.press("space")
+    } else if step == :end_turn {
+      tab.click("Pause")
+      tab.click("End my turn here")
+    } else if is_in_court(tab) {
+      tab.press("space")
+    } else if step == :blunder {
+      blunder(tab)
+    } else {
+      play_well(tab, 1)
+      turns[turns.size - 1] += 1
+    }
+  }
+}
