@@ -1,8 +1,8 @@
 // The state of the game, and the clock that drives it.
 import ./band
-import ./party { guest_list }
+import ./party { Party, guest_list }
 import ./ruling { ruling_on }
-import ./saved { Record }
+import ./saved { KeptParty, Record }
 import ./session { Session }
 import ./sound
 import ./tempo { Pace, news_delay }
@@ -34,13 +34,25 @@ fn fresh_seed() -> Int { Random.below(1 << 48) }
 fn now() -> Int { Clock.monotonic_micros() / 1000 }
 
 pub fn start_party() {
-  @session.start_party(guest_list(saved.settings.names), fresh_seed())
+  @session.start_party(Party(guest_list(saved.settings.names)), fresh_seed())
   @pace = saved.settings.pace
+}
+
+pub fn go_on_with(kept: KeptParty) {
+  @session.start_party(kept.party, fresh_seed())
+  @pace = kept.pace
+}
+
+// A reload can come at any moment, so this follows each change to the scores.
+fn keep_party() {
+  so_far = @session.party_so_far()
+  if saved.is_worth_keeping(so_far) { saved.keep_party(KeptParty { party: so_far, pace: @pace }) }
 }
 
 pub fn start_parade() {
   @session.start_parade()
   @is_new_record = false
+  keep_party()
 }
 
 pub fn press() {
@@ -57,6 +69,7 @@ pub fn leave_ruling() {
 pub fn finish_turn() {
   if not @session.finish_turn() { return }
   @interruption = none
+  keep_party()
   sound.play(band.fanfare)
   hold_attention()
 }
@@ -132,6 +145,7 @@ fn end_beat() {
   } else {
     @is_new_record =
       saved.offer_record(Record { pace: @pace, name: @player_name, score: @turn.score })
+    keep_party()
   }
 }
 

@@ -1,4 +1,5 @@
 // The friends who are taking turns, and how they stand.
+import json { Json }
 import unicode
 
 import ./rules { Rule, Subject }
@@ -7,6 +8,8 @@ import ./rules { Rule, Subject }
 pub type Party { pub readonly names: List<Text>, pub readonly scores: List<Int> = [] }
   claim not @names.is_empty()
   claim every score in @scores { score >= 0 }
+
+pub Party is Json
 
 // `best` and `latest` are none for someone who hasn't had a turn.
 pub data Standing { player: Int, place: Int, best: Int?, latest: Int? }

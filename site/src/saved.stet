@@ -2,6 +2,7 @@
 import json { Json }
 import storage
 
+import ./party { Party }
 import ./tempo { Pace }
 
 pub data Settings { names: List<Text> = [], pace: Pace = :march, has_sound: Bool = true }
@@ -10,13 +11,23 @@ Settings is Json
 pub data Record { pace: Pace, name: Text, score: Int }
 Record is Json
 
+pub data KeptParty { party: Party, pace: Pace } where is_worth_keeping(party)
+KeptParty is Json
+
+// It takes two or more people, and a parade that has started.
+pub fn is_worth_keeping(party: Party) -> Bool {
+  Set.of(party.names).size == party.names.size >= 2 and not party.scores.is_empty()
+}
+
 live settings_slot = storage.slot("settings", Settings {})
 
-// Records are saved during the parade, when a notice would cover the big button.
+// Records and parties are saved during the parade, when a notice would cover the big button.
 live records_slot = storage.slot("records", List<Record>(), shows_notice: false)
+live party_slot = storage.slot<KeptParty?>("party", none, shows_notice: false)
 
 pub live settings = @settings_slot.value
 pub live is_record_unsaved = @records_slot.has_failed
+pub live kept_party = @party_slot.value
 
 pub fn set_names(names: List<Text>) { @settings_slot.change(it => it.names = copy names) }
 
@@ -40,3 +51,5 @@ pub fn offer_record(offered: Record) -> Bool {
     is_best
   })
 }
+
+pub fn keep_party(take kept: KeptParty) { @party_slot.set(kept) }

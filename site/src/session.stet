@@ -43,10 +43,32 @@ fn lined_up(take party: Party, seed: Int) -> Session {
   Session { stage: :ready, player: party.player_up(), turn: Turn(party.opening(), seed), party }
 }
 
-pub fn Session.start_party(edit self, names: List<Text>, seed: Int) {
-  claim @stage == :ready and @party == Party(names)
+// The party as it would stand if the turn ended here, which is what a reload leaves.
+pub fn Session.party_so_far(self) -> Party {
+  claim result.names == @party.names
+  claim result.scores == @party.scores + (if @stage == :playing { [@turn.score] } else { [] })
 
-  self = lined_up(Party(names), seed)
+  // No score is lost, counted twice or given to another player.
+  claim every player in 0..@party.names.size {
+    result.turns_of(player)
+      == @party.turns_of(player)
+        + (if @stage == :playing and player == @player { [@turn.score] } else { [] })
+  }
+
+  // Nobody gets a second go at a parade that has started, or misses one that hasn't.
+  claim if @stage == :ready { result.player_up() == @player }
+  claim if @stage is :playing | :verdict { result.player_up() == (@player + 1) % @party.names.size }
+
+  var party = copy @party
+  if @stage == :playing { party.finish_turn(@turn.score) }
+  party
+}
+
+// The party may be a new one, or one that was kept.
+pub fn Session.start_party(edit self, party: Party, seed: Int) {
+  claim @stage == :ready and @party == party and @party_so_far() == party
+
+  self = lined_up(party, seed)
 }
 
 pub fn Session.start_parade(edit self) {
@@ -120,6 +142,9 @@ pub fn Session.finish_turn(edit self) -> Bool {
       and @party.names == old @party.names
       and @party.scores == old @party.scores + [@turn.score]
   }
+
+  // It makes no difference whether a reload comes before the verdict or after it.
+  claim @party_so_far() == old @party_so_far()
 
   // The score goes to the player who earned it, and nobody else's scores change.
   claim if result {

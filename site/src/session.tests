@@ -20,7 +20,7 @@ test "whatever is pressed and whenever, each friend is credited with just the po
   seed: u16,
 ) {
   var session = Session()
-  session.start_party(["Ada", "Bo", "Cy"], seed)
+  session.start_party(Party(["Ada", "Bo", "Cy"]), seed)
   var up = 0, points = 0, earned = List.filled(3, List<Int>())
   for chosen in steps + steps + steps {
     is_playing = session.stage == :playing

@@ -32,9 +32,11 @@ pub fn announce_news(parade: Parade) {
 
 pub fn call_to_order(outburst: Str) { interject(band.gavel, outburst, judge_pitch) }
 
-pub fn hush() { Speakers.hush() }
+pub fn hush() {
+  if saved.settings.has_sound { Speakers.hush() }
+}
 
 pub fn toggle() {
   saved.set_sound(not saved.settings.has_sound)
-  hush()
+  Speakers.hush()
 }

@@ -1,7 +1,4 @@
 // The screen after a turn, with the judge's verdict and how everyone stands.
-import fields
-import extra/data_table
-
 import ./dialogs
 import ./figures { Figure }
 import ./game
@@ -9,6 +6,7 @@ import ./party { Party }
 import ./portraits { Judge }
 import ./ruling { honor, ruling_on }
 import ./saved
+import ./standings { Standings, headline }
 import ./turn { Mistake }
 
 pub view Verdict() {
@@ -51,14 +49,6 @@ view Offense(mistake: Mistake) {
   </li>
 }
 
-fn headline(party: Party) -> Text {
-  if party.player_up() != 0 { return "Round {party.round()} so far" }
-  round = party.round() - 1
-  if party.names.size == 1 { return "After {round.with_noun("turn", "turns")}" }
-  leaders = party.standings().filter(row => row.place == 1).map(row => party.names[row.player])
-  "{leaders.join(" and ")} {if leaders.size == 1 { "leads" } else { "tie" }} after round {round}"
-}
-
 fn next_step(party: Party) -> Text {
   if party.names.size == 1 { return "Play again" }
   if party.player_up() == 0 {
@@ -66,31 +56,4 @@ fn next_step(party: Party) -> Text {
   } else {
     "Pass to {party.names[party.player_up()]}"
   }
-}
-
-data Row { place: Text, name: Text, latest: Text, best: Text }
-Row is fields.Fields
-
-fn figure(score: Int?) -> Text {
-  if score is some(number) { "{number}" } else { "–" }
-}
-
-view Standings(party: Party) {
-  live rows = party.standings().map(standing => Row {
-    place: figure(standing.best.map(_ => standing.place)),
-    name: party.names[standing.player],
-    latest: figure(standing.latest),
-    best: figure(standing.best),
-  })
-
-  live columns = [
-    data_table.column("place", "Place", sortable: false),
-    data_table.column("name", "Player", sortable: false),
-    data_table.column("latest", "Latest", sortable: false, numeric: true),
-    data_table.column("best", "Best", sortable: false, numeric: true),
-  ]
-  live table = data_table.table(@rows, row => row.name, @columns)
-
-  <data_table.Table table={@table} label="Standings" cards={false}/>
-  if @table.page_count > 1 { <data_table.Footer table={@table}/> }
 }

@@ -46,7 +46,39 @@ small { color: var(--muted-foreground); font-size: 0.8rem; }
 .record { max-width: 13rem; overflow: hidden; text-overflow: ellipsis; white-space: nowrap; }
 .segmented button[aria-pressed="true"] { background: var(--ink); color: white; }
 
+/* A kept party takes the demonstration's place. */
+.welcome.has-party { grid-template-rows: auto 1fr auto; }
+
+.kept {
+  --background: var(--paper);
+  display: flex;
+  flex-wrap: wrap;
+  place-content: center;
+  align-items: center;
+  gap: 1rem 3rem;
+  padding: 1rem;
+  background: linear-gradient(#bfe3f2, #eef8f6);
+}
+
+.summary { display: grid; flex: 0 1 18rem; gap: 0.6rem; overflow-wrap: anywhere; text-align: center; }
+.summary h2, .summary p { margin: 0; }
+.summary h2 { font-size: 1.5rem; }
+
+.standings {
+  flex: 1 1 18rem;
+  min-width: 0;
+  max-width: 30rem;
+  padding: 0.5rem 1rem;
+  border: 3px solid var(--ink);
+  border-radius: 1rem;
+  background: var(--paper);
+}
+
+.standings :global(table) { font-size: 1rem; }
+.standings :global(td) { white-space: normal; overflow-wrap: anywhere; }
+
 @media (orientation: portrait) {
+  .welcome.has-party { grid-template-rows: auto auto 1fr; }
   .welcome { grid-template-rows: auto auto 1fr 8.5rem; }
   header { padding-inline: 0.8rem; text-align: start; }
   header p { font-size: 0.95rem; }
@@ -66,6 +98,7 @@ small { color: var(--muted-foreground); font-size: 0.8rem; }
 
 @media (max-height: 520px) and (orientation: landscape) {
   .welcome { grid-template-rows: auto auto 1fr 8rem; }
+  .welcome.has-party { grid-template-rows: auto auto 1fr; }
 
   .sign-up {
     grid-row: 2;

@@ -4,24 +4,36 @@ import widgets/combobox { MultiSelect, Option }
 import ./demo { Demo }
 import ./game
 import ./party { guest_list }
-import ./saved
+import ./saved { KeptParty }
+import ./standings { Standings, headline }
 import ./tempo { Pace }
 import ./tools { HelpButton, SoundButton }
 
 pub view Welcome() {
-  <div class="welcome">
+  <div class="welcome" class.has-party={saved.kept_party is not none}>
     <header>
       <h1>"Unless Somebody " <span>"Shouts!"</span></h1>
       <p>"Press for anything red. Except after a duck. Unless it’s in a hat."</p>
       <div class="tools"><SoundButton/><HelpButton/></div>
     </header>
-    <Demo/>
+    if saved.kept_party is some(kept) { <PartyInProgress kept={kept}/> } else { <Demo/> }
     <section class="sign-up">
       <Players/>
       <PacePicker/>
       <button class="chunky" on.click={game.start_party()}>"Let’s play"</button>
     </section>
   </div>
+}
+
+view PartyInProgress(kept: KeptParty) {
+  <section class="kept">
+    <div class="summary">
+      <h2>{headline(kept.party)}</h2>
+      <p>"{kept.party.names[kept.party.player_up()]} is up next, at the {kept.pace.name}."</p>
+      <button class="chunky" on.click={game.go_on_with(kept)}>"Go on with the party"</button>
+    </div>
+    <div class="standings"><Standings party={kept.party}/></div>
+  </section>
 }
 
 view Players() {
