@@ -22,9 +22,7 @@ It's written in Stet, whose pages are experimental, and it has only been tried i
    animals", "Except the red ones!" means no press for a red cat, and its placard says so. Someone who
    only listens could go back to the first rule and press once. About one "Except…" in nine can be
    heard that way, and about one plain "Unless it's…" in eight has a similar second reading.
-2. **Should the standings outlast a reload?** A reload ends the party without asking. So does "Change
-   players or pace", for someone who's playing alone or before the first turn is finished.
-3. **Should "hats count double" also double newer rules?** It doesn't, so a newer "press once for
+2. **Should "hats count double" also double newer rules?** It doesn't, so a newer "press once for
    cats" means one press for a cat in a hat. That decides about one marcher in 27.
 
 ## The rules that it keeps
@@ -58,6 +56,9 @@ where its proof stops.
   home, had it stayed.** Putting that into the ruling's words is only tested.
 - **Friends take turns in the order listed, one each a round, and a round shares its opening. A turn
   starts from nothing, and when it's finished its score goes once to the player whose turn it was.**
+- **The party that's made ready for a reload has every finished turn, and the score so far of one
+  whose parade has started, once each and for the right player. Whoever is up in it has yet to start
+  their turn, and nobody is skipped.** Saving it at each point, and reading it back, are only tested.
 - **The standings list everyone once, with their own best and latest turn. They're ranked by the
   best, and equals share a place.**
 - **The beat never slows, apart from the band's holds. A beat with news in it is held at least 1.8
@@ -95,8 +96,17 @@ spoken and that the band plays without errors, but nobody has listened to either
   left of its time, with any second that's added, and the ring and the band go on from there. Presses
   so far still count, and a beat's news comes once. The pause says whether it adds a second. At a
   briefing or a ruling it says only that they'll wait.
-- The browser remembers the names, the pace, the sound and a record for each pace. A reload ends the
-  party, with its standings.
+- The browser remembers the names, the pace, the sound and a record for each pace.
+- It also keeps a party of two or more, from the start of its first parade. The first screen then has
+  its standings in place of the demonstration. "Go on with the party" leads to the briefing of whoever
+  is up, with the party's own names, pace and round. A turn whose parade had started counts as ended
+  there, with its score so far.
+- "Let's play" asks before it replaces a kept party, and wipes it on a yes. Playing alone replaces
+  nothing, so it doesn't ask. "Change players or pace" ends the party for good, and asks first if it
+  has two or more players and a finished turn.
+- With two tabs, the party that changed last is kept, and ending another party leaves it alone.
+- If a party can't be saved, play goes on and the verdict says so. A reload would then go back to the
+  last save that worked. If it can't be read, none is offered.
 - Names that differ only by case or spacing are one player, so two Sams need different names.
 - A record is saved as each point is scored, so it counts even if the turn is never finished.
 - Each marcher has a name tag, so nobody has to tell red from green by eye.
@@ -112,7 +122,7 @@ readers are in english.tests, player.tests and reporter.tests.
 | The spectators, and what's left to chance | spectator, crowd, amendments |
 | Words, time and music | wording, ruling, tempo, band |
 | State and sound | game, saved, sound, speakers |
-| Screens | app, welcome, demo, play, bench, verdict, dialogs, tools |
+| Screens | app, welcome, demo, play, bench, verdict, standings, dialogs, tools |
 | Drawings | road, placards, figures, portraits, town |
 
 The crowd may propose any amendment, and the parade refuses those that break a proved rule. So the

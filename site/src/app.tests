@@ -32,6 +32,9 @@ test "the button to go on needs no scrolling on any screen, even under seven pla
   tab.click("End my turn here")
   wait(1s)
   expect_to_fit(tab, "Pass to Bo")
+  tab.reload()
+  expect_to_fit(tab, "Go on with the party")
+  expect_to_fit(tab, "Let’s play")
 }
 
 test "every placard's words stay on its board, in a window of any width" {

@@ -3,6 +3,8 @@ import widgets/dialog { Dialog }
 import widgets/shortcuts { Command }
 
 import ./game
+import ./party { guest_list }
+import ./saved
 
 pub type Shortcut = pause | help | sound
 
@@ -70,6 +72,23 @@ view Help() {
     <shortcuts.Sheet commands={commands}/>
     <button class="chunky" on.click={game.resume()}>"Understood"</button>
   </Dialog>
+}
+
+// Someone who plays alone isn't kept, and so replaces nothing.
+pub action ask_to_start_party() {
+  skip if running
+
+  names = guest_list(saved.settings.names)
+  if names.size > 1 and saved.kept_party?.id is some(id) {
+    detail = "The last party’s standings will be wiped. Records are kept."
+    if not await dialog.confirm("Start a new party?", detail: detail, accept: "Start a new party") {
+      return
+    }
+
+    saved.forget_party(id)
+  }
+
+  game.start_party(names)
 }
 
 pub action ask_to_end_party() {

@@ -1,6 +1,6 @@
 // The state of the game, and the clock that drives it.
 import ./band
-import ./party { Party, guest_list }
+import ./party { Party }
 import ./ruling { ruling_on }
 import ./saved { KeptParty, Record }
 import ./session { Session }
@@ -13,6 +13,7 @@ const time_to_notice = 900ms
 pub type Interruption = pause | help
 
 var session = Session()
+var party_id = 0
 pub var interruption: Interruption? = none
 pub var pace = Pace.march
 pub var is_new_record = false
@@ -33,20 +34,22 @@ fn fresh_seed() -> Int { Random.below(1 << 48) }
 
 fn now() -> Int { Clock.monotonic_micros() / 1000 }
 
-pub fn start_party() {
-  @session.start_party(Party(guest_list(saved.settings.names)), fresh_seed())
+pub fn start_party(names: List<Text>) {
+  @session.start_party(Party(names), fresh_seed())
+  @party_id = fresh_seed()
   @pace = saved.settings.pace
 }
 
 pub fn go_on_with(kept: KeptParty) {
   @session.start_party(kept.party, fresh_seed())
+  @party_id = kept.id
   @pace = kept.pace
 }
 
 // A reload can come at any moment, so this follows each change to the scores.
 fn keep_party() {
   so_far = @session.party_so_far()
-  if saved.is_worth_keeping(so_far) { saved.keep_party(KeptParty { party: so_far, pace: @pace }) }
+  if saved.is_worth_keeping(so_far) { saved.keep_party(KeptParty { id: @party_id, party: so_far, pace: @pace }) }
 }
 
 pub fn start_parade() {
@@ -81,6 +84,7 @@ pub fn next_turn() {
 pub fn end_party() {
   @interruption = none
   @session.end_party()
+  saved.forget_party(@party_id)
 }
 
 pub fn interrupt(reason: Interruption) {

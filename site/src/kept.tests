@@ -122,3 +122,174 @@ test "whenever the page is reloaded, each friend keeps just their own scores, an
     }
   }
 }
+
+// Scores this many points and stops there, which is quicker than making three mistakes.
+fn short_turn(tab: BrowserTab, points: Int) {
+  tab.click("Start the parade")
+  play_well(tab, points)
+  tab.click("Pause")
+  tab.click("End my turn here")
+  wait(1s)
+}
+
+// Ann has scored 1 and Bo is up, and the page has been reloaded.
+fn with_a_kept_party() -> BrowserTab {
+  tab = first_screen(["Ann", "Bo"])
+  tab.click("Let’s play")
+  short_turn(tab, 1)
+  tab.reload()
+  tab
+}
+
+fn standings_after_reload(tab: BrowserTab) -> List<Text> {
+  tab.reload()
+  expect tab.is_visible("Go on with the party") == not standings(tab).is_empty()
+  standings(tab)
+}
+
+test "“Let’s play” asks before it replaces a kept party, and declining keeps it" {
+  tab = with_a_kept_party()
+  expect tab.is_visible("Bo is up next, at the gallop.")
+  tab.click("Let’s play")
+  tab.click("Cancel")
+  expect standings_after_reload(tab) == ["1 Ann 1 1", "– Bo – –"]
+  tab.click("Let’s play")
+  tab.click("Start a new party")
+  expect tab.is_visible("Your turn, Ann")
+  expect standings_after_reload(tab) == []
+}
+
+test "“Change players or pace” ends a party for good, once that's agreed" {
+  tab = with_a_kept_party()
+  for (reply, rows) in [("Cancel", 2), ("End the party", 0)] {
+    tab.click("Go on with the party")
+    tab.click("Pause")
+    tab.click("Change players or pace")
+    tab.click(reply)
+    expect standings_after_reload(tab).size == rows
+  }
+}
+
+test "a party that's ended in its first turn goes without a question, and for good" {
+  tab = first_screen(["Ann", "Bo"])
+  tab.click("Let’s play")
+  tab.click("Start the parade")
+  play_well(tab, 1)
+  tab.click("Pause")
+  tab.click("Change players or pace")
+  expect tab.is_visible("Let’s play") and not tab.is_visible("Go on with the party")
+  expect standings_after_reload(tab) == []
+}
+
+test "someone who plays alone is neither kept nor asked, and leaves a kept party as it was" {
+  _ = with_a_kept_party()
+  tab = first_screen(["Di"])
+  tab.click("Let’s play")
+  short_turn(tab, 2)
+  tab.click("Change players or pace")
+  expect standings_after_reload(tab) == ["1 Ann 1 1", "– Bo – –"]
+}
+
+test "of two tabs' parties, the one that changed last is kept, and ending the other leaves it" {
+  first = first_screen(["Ann", "Bo"])
+  first.click("Let’s play")
+  second = first_screen(["Cy", "Di"])
+  second.click("Let’s play")
+  onlooker = first_screen([])
+
+  // Both parades are on at once, and the one that started first scores last.
+  first.click("Start the parade")
+  first.click("Pause")
+  second.click("Start the parade")
+  play_well(second, 2)
+  second.click("Pause")
+  expect standings_after_reload(onlooker) == ["1 Cy 2 2", "– Di – –"]
+  first.click("Resume")
+  play_well(first, 1)
+  expect standings(onlooker) == ["1 Ann 1 1", "– Bo – –"]
+
+  second.click("Change players or pace")
+  expect standings_after_reload(first) == ["1 Ann 1 1", "– Bo – –"]
+}
+
+const unsaved = "This browser couldn’t save the party, so don’t reload the page."
+
+test "a party that can't be saved plays on, and the verdict says so until it has been saved" {
+  tab = first_screen(["Ann", "Bo"])
+  tab.click("Let’s play")
+  tab.set_storage_full(true)
+  short_turn(tab, 1)
+  expect tab.is_visible(unsaved)
+  tab.click("Pass to Bo")
+  tab.click("Start the parade")
+  play_well(tab, 2)
+  expect not tab.has_text(css("body"), "save")
+
+  tab.set_storage_full(false)
+  tab.click("Pause")
+  tab.click("End my turn here")
+  expect not tab.is_visible(unsaved)
+  expect standings_after_reload(tab) == ["1 Bo 2 2", "2 Ann 1 1"]
+}
+
+test "a party is ended for good even when the browser is full, and the next lone player isn't warned" {
+  tab = with_a_kept_party()
+  tab.click("Go on with the party")
+  tab.set_storage_full(true)
+  short_turn(tab, 2)
+  tab.click("Change players or pace")
+  tab.click("End the party")
+  expect not tab.is_visible("Go on with the party")
+  tab.click("Remove: Bo")
+  tab.click("Let’s play")
+  short_turn(tab, 0)
+  expect tab.is_visible("Play again") and not tab.is_visible(unsaved)
+  expect standings_after_reload(tab) == []
+}
+
+test "a party that can't be read isn't offered, and a new one starts without a question" {
+  readable = `{"id":7,"party":{"names":["Ann","Bo"],"scores":[5]},"pace":"march"}`
+  tab = first_screen(["Cy", "Di"])
+  tab.store(:local, "party", readable)
+  expect standings_after_reload(tab) == ["1 Ann 5 5", "– Bo – –"]
+
+  (good, bad) = each(
+    ("}", ""),
+    ("march", "sprint"),
+    ("[5]", "[-5]"),
+    ("[5]", "[]"),
+    ("[5]", "[1e99]"),
+    (`"Ann","Bo"`, ""),
+    (`"Ann","Bo"`, `"Ann"`),
+    ("Bo", "Ann"),
+  )
+  tab.store(:local, "party", readable.replace(good, bad))
+  expect standings_after_reload(tab) == []
+  tab.click("Let’s play")
+  short_turn(tab, 1)
+  expect standings_after_reload(tab) == ["1 Cy 1 1", "– Di – –"]
+}
+
+test "a tab that slept through another's turns goes on from the latest" {
+  tab = with_a_kept_party()
+  kept = tab.stored(:local, "party") else panic("no party was kept")
+  tab.hide()
+  tab.store(:local, "party", kept.replace("[1]", "[1,4]"), is_heard: false)
+  tab.show()
+  expect standings(tab) == ["1 Bo 4 4", "2 Ann 1 1"]
+  tab.click("Go on with the party")
+  expect tab.is_visible("Your turn, Ann")
+}
+
+test "a party that was never saved is still owned up to after a trip to another tab, and can be ended" {
+  tab = first_screen(["Ann", "Bo"])
+  tab.set_storage_full(true)
+  tab.click("Let’s play")
+  short_turn(tab, 1)
+  tab.hide()
+  tab.show()
+  expect tab.is_visible(unsaved)
+  tab.click("Change players or pace")
+  tab.click("End the party")
+  expect tab.is_visible("Let’s play") and not tab.is_visible("Go on with the party")
+}

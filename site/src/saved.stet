@@ -11,7 +11,8 @@ Settings is Json
 pub data Record { pace: Pace, name: Text, score: Int }
 Record is Json
 
-pub data KeptParty { party: Party, pace: Pace } where is_worth_keeping(party)
+// `id` tells it from a party that another tab is playing.
+pub data KeptParty { id: Int, party: Party, pace: Pace } where is_worth_keeping(party)
 KeptParty is Json
 
 // It takes two or more people, and a parade that has started.
@@ -19,15 +20,18 @@ pub fn is_worth_keeping(party: Party) -> Bool {
   Set.of(party.names).size == party.names.size >= 2 and not party.scores.is_empty()
 }
 
+const party_key = "party"
+
 live settings_slot = storage.slot("settings", Settings {})
 
 // Records and parties are saved during the parade, when a notice would cover the big button.
 live records_slot = storage.slot("records", List<Record>(), shows_notice: false)
-live party_slot = storage.slot<KeptParty?>("party", none, shows_notice: false)
+live party_slot = storage.slot<KeptParty?>(party_key, none, shows_notice: false)
 
 pub live settings = @settings_slot.value
 pub live is_record_unsaved = @records_slot.has_failed
 pub live kept_party = @party_slot.value
+pub live is_party_unsaved = @party_slot.has_failed
 
 pub fn set_names(names: List<Text>) { @settings_slot.change(it => it.names = copy names) }
 
@@ -53,3 +57,19 @@ pub fn offer_record(offered: Record) -> Bool {
 }
 
 pub fn keep_party(take kept: KeptParty) { @party_slot.set(kept) }
+
+pub fn forget_party(id: Int) {
+  if @kept_party?.id != id { return }
+
+  // A browser that's full may refuse the slot's write, but it always lets a key go.
+  _ = Storage.set(:local, party_key, none)
+  @party_slot.set(none)
+}
+
+// A tab that the browser froze has missed other tabs' turns, and going on from there would lose them.
+task catch_up {
+  loop {
+    await Window.wait_for(["visibilitychange"])
+    @party_slot.read_again()
+  }
+}

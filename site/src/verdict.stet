@@ -19,6 +19,9 @@ pub view Verdict() {
         <p class="rosette">"A new record for the {game.pace.name}!"</p>
         if saved.is_record_unsaved { <p class="honor">"This browser couldn’t save it."</p> }
       }
+      if game.party.names.size > 1 and saved.is_party_unsaved {
+        <p class="honor">"This browser couldn’t save the party, so don’t reload the page."</p>
+      }
       <button
         class="chunky"
         disabled={not game.may_move_on}

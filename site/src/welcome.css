@@ -54,7 +54,7 @@ small { color: var(--muted-foreground); font-size: 0.8rem; }
   display: flex;
   flex-wrap: wrap;
   place-content: center;
-  align-items: center;
+  align-items: start;
   gap: 1rem 3rem;
   padding: 1rem;
   background: linear-gradient(#bfe3f2, #eef8f6);
@@ -99,6 +99,11 @@ small { color: var(--muted-foreground); font-size: 0.8rem; }
 @media (max-height: 520px) and (orientation: landscape) {
   .welcome { grid-template-rows: auto auto 1fr 8rem; }
   .welcome.has-party { grid-template-rows: auto auto 1fr; }
+  .has-party header p { display: none; }
+  .has-party .sign-up { column-gap: 0.7rem; }
+  .has-party .players { flex: 1 1 10rem; max-width: 27rem; }
+  .kept { column-gap: 1rem; padding-block: 0.5rem; }
+  .standings { padding-block: 0; }
 
   .sign-up {
     grid-row: 2;

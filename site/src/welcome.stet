@@ -2,6 +2,7 @@
 import widgets/combobox { MultiSelect, Option }
 
 import ./demo { Demo }
+import ./dialogs
 import ./game
 import ./party { guest_list }
 import ./saved { KeptParty }
@@ -20,7 +21,7 @@ pub view Welcome() {
     <section class="sign-up">
       <Players/>
       <PacePicker/>
-      <button class="chunky" on.click={game.start_party()}>"Let’s play"</button>
+      <button class="chunky" on.click={dialogs.ask_to_start_party()}>"Let’s play"</button>
     </section>
   </div>
 }
