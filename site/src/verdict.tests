@@ -198,3 +198,15 @@ test "friends can still play when the browser can't save" {
   take_turn(tab, 1)
   expect standings(tab) == ["1 Ada 1 1", "– Bo – –"]
 }
+
+test "Space still works the verdict's button after the help was opened in its first second" {
+  tab = party_of([])
+  tab.click("Start the parade")
+  tab.click("Pause")
+  tab.click("End my turn here")
+  tab.press("?")
+  wait(2s)
+  tab.click("Understood")
+  tab.press("space")
+  expect tab.is_visible("Start the parade")
+}
