@@ -59,7 +59,8 @@ test "the Space that starts the parade isn't a press, and holding it down is onl
 
 type Screen = welcome | briefing | parade | pause | ruling | last_ruling | verdict
 
-fn go_to(tab: BrowserTab, screen: Screen) {
+// Stops as soon as the screen appears, when its button may still be disabled.
+fn arrive_at(tab: BrowserTab, screen: Screen) {
   if screen == :welcome { return }
   tab.click("Let’s play")
   if screen == :briefing { return }
@@ -71,13 +72,16 @@ fn go_to(tab: BrowserTab, screen: Screen) {
 
     // Five presses are wrong in any parade, so every tab shows the same tally.
     answer(tab, 5)
+    if screen == :ruling or (screen == :last_ruling and mistakes == 2) { return }
     wait(1s)
-    if screen == :ruling { return }
   }
 
-  if screen == :last_ruling { return }
   tab.click("Hear the verdict")
-  wait(1s)
+}
+
+fn go_to(tab: BrowserTab, screen: Screen) {
+  arrive_at(tab, screen)
+  if screen is :ruling | :last_ruling | :verdict { wait(1s) }
 }
 
 // The controls, the presses and the settings, once the key has been down for over a second.
@@ -96,6 +100,34 @@ test "on every screen, a key that's held down does just what one press of it doe
   screen = each(Screen.all)
   key = each("space", "enter", "p", "m", "?")
   expect after_holding(key, screen, 3) == after_holding(key, screen, 0)
+}
+
+test "whenever a dialog is opened and closed, Space and Enter still work the screen's button" {
+  set_time_limit(120s)
+  (screen, opener, next) = each(
+    (Screen.briefing, "?", ".press"),
+    (Screen.briefing, "p", ".press"),
+    (Screen.parade, "?", ".tally"),
+    (Screen.parade, "p", ".tally"),
+    (Screen.ruling, "?", ".press"),
+    (Screen.ruling, "p", ".press"),
+    (Screen.last_ruling, "?", ".verdict"),
+    (Screen.last_ruling, "p", ".verdict"),
+    (Screen.verdict, "?", ".notice"),
+  )
+  (opened_after, open_for) = each((0s, 100ms), (0s, 2s), (1s, 2s))
+  key = each("space", "enter")
+  tab = open_tab("/")
+  arrive_at(tab, screen)
+  wait(opened_after)
+  tab.press(opener)
+  wait(open_for)
+  expect tab.count(css("dialog")) == 1
+  tab.press("escape")
+  wait(1s)
+  expect tab.count(css(next)) == 0
+  tab.press(key)
+  expect tab.count(css(next)) == 1
 }
 
 test "on a phone, a double click on “Start the parade” isn't also a press" {
