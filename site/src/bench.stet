@@ -49,7 +49,7 @@ view Court(ruling: Ruling) {
     <button
       class="chunky"
       disabled={not game.may_move_on}
-      autofocus={game.may_move_on}
+      autofocus={game.may_take_focus}
       on.click={game.leave_ruling()}
     >
       if game.turn.is_over() { "Hear the verdict" } else { "Carry on" }

@@ -27,6 +27,9 @@ pub live stopwatch = @session.stopwatch
 pub live time_at_line = tempo.time_at_line(@turn, @pace) + @stopwatch.time_added()
 pub live may_move_on = not hold_attention.running
 
+// The button that moves on can't take the focus while it's disabled, or behind a dialog.
+pub live may_take_focus = @may_move_on and @interruption is none
+
 // A turn can be left at any moment, so the record never lags behind the score.
 tested claim @turn.score <= (saved.record_at(@pace)?.score else 0)
 

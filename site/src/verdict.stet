@@ -25,7 +25,7 @@ pub view Verdict() {
       <button
         class="chunky"
         disabled={not game.may_move_on}
-        autofocus={game.may_move_on}
+        autofocus={game.may_take_focus}
         on.click={game.next_turn()}
       >
         {next_step(game.party)}
