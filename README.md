@@ -22,8 +22,6 @@ It's written in Stet, whose pages are experimental, and it has only been tried i
    animals", "Except the red ones!" means no press for a red cat, and its placard says so. Someone who
    only listens could go back to the first rule and press once. About one "Except…" in nine can be
    heard that way, and about one plain "Unless it's…" in eight has a similar second reading.
-2. **Should "hats count double" also double newer rules?** It doesn't, so a newer "press once for
-   cats" means one press for a cat in a hat. That decides about one marcher in 27.
 
 ## The rules that it keeps
 
@@ -54,6 +52,9 @@ where its proof stops.
 - **The judge finds that a shout came too late, or that an owner hadn't yet left, just when that
   change would have made the presses right. Failing those, the same goes for the last rule to go
   home, had it stayed.** Putting that into the ruling's words is only tested.
+- **The judge finds a "count double" too old to apply just when it fits the marcher, is older than the
+  deciding rule, and the player pressed exactly twice what was owed.** That the ruling then quotes it
+  is only tested.
 - **Friends take turns in the order listed, one each a round, and a round shares its opening. A turn
   starts from nothing, and when it's finished its score goes once to the player whose turn it was.**
 - **The party that's made ready for a reload has every finished turn, and the score so far of one
@@ -83,8 +84,9 @@ spoken and that the band plays without errors, but nobody has listened to either
 
 ## Where the brief was silent
 
-- "Count double" is a rule like any other, so a newer "press once" beats it. Twice nothing is nothing.
-  With only one doubling, no marcher needs more than four presses.
+- "Count double" is a rule like any other, so it doesn't reach newer rules: a newer "press once for
+  cats" means one press for a cat in a hat. Twice nothing is nothing. With only one doubling, no
+  marcher needs more than four presses.
 - A short shout is about the marchers on the placard just before it. "Except…" means keep still,
   whatever older placards say. "Unless it's…" brings back one press. If a placard says "press twice"
   or "count double", it could be taken to bring back more, so it ends "…, then press once!"

@@ -49,6 +49,28 @@ pub fn weigh(rules: [Rule], seen: Sighting) -> (List<Rule>, List<Rule>) {
   )
 }
 
+// The "count double" that the player seems to have obeyed, though it doesn't reach newer rules.
+pub fn outdated_doubling(mistake: Mistake) -> Rule? {
+  spec seen = mistake.parade.at_line()
+  spec posted = mistake.parade.rules
+  claim every rule: Rule {
+    (result == rule) == (mistake.presses == 2 * presses_for(posted, seen)
+      and rule.effect == :double
+      and rule.subject.covers(seen)
+      and any at in 0..posted.size {
+        posted[at] == rule and any later in at + 1..posted.size { posted[later].decides(seen) }
+      })
+  }
+
+  // The judge never calls a placard too old while upholding it.
+  claim every at, rule in posted { if result == rule { lost(posted, at, seen) and not stands(posted, at, seen) } }
+
+  parade = mistake.parade
+  if mistake.presses != 2 * parade.presses_due() { return none }
+  at = try decider(parade.rules, parade.at_line())
+  parade.rules[..at].first_where(rule => rule.doubles(parade.at_line()))
+}
+
 // The presses may have been right under rules that had just changed, or were about to.
 pub fn mistiming(mistake: Mistake) -> Mistiming? {
   spec seen = mistake.parade.at_line()

@@ -92,7 +92,14 @@ fn Notes.finding(self, presses: Int) -> Text {
 
 fn speaker(rule: Rule) -> Text { capitalized(rule.owner.title) }
 
-fn Notes.grounds(self) -> Text {
+// A "count double" that fits, but that reading back never reached.
+fn Notes.too_old(self, presses: Int) -> Rule? {
+  if presses != 2 * @owed_under(@posted()) { return none }
+  reached = @read_back(@posted())
+  @posted().first_where(rule => rule.effect == :double and @fits(rule) and not reached.has(rule))
+}
+
+fn Notes.grounds(self, presses: Int) -> Text {
   upheld = @read_back(@posted())
   if upheld.is_empty() {
     is_mentioned = @arriving is some(rule) and @fits(rule)
@@ -104,7 +111,14 @@ fn Notes.grounds(self) -> Text {
   }
 
   var words = "{speaker(upheld[0])} said “{command(upheld[0])}”"
-  if @overruled().last() is some(loser) { words += ", which overrules {loser.owner.title}" }
+  if @overruled().last() is some(loser) and @too_old(presses) != loser {
+    words += ", which overrules {loser.owner.title}"
+  }
+
+  if @too_old(presses) is some(doubler) {
+    words += ". {speaker(doubler)}’s “{command(doubler)}” is too old to apply"
+  }
+
   for doubler in upheld[1..] { words += ". {speaker(doubler)} doubles it" }
   if @owed_under(@posted()) == 0 and upheld.any(rule => rule.effect == :double) {
     words += ", but twice nothing is nothing"
@@ -149,7 +163,7 @@ fn report_on(opening: Rule, seed: Int) -> List<Text> {
       expect (mistake is none) == (presses == due)
       ruling = ruling_on(mistake else continue)
       expect ruling.finding == notes.finding(presses)
-      expect ruling.grounds == notes.grounds() + notes.remark(presses)
+      expect ruling.grounds == notes.grounds(presses) + notes.remark(presses)
       expect ruling.upheld == notes.read_back(notes.posted()).map(rule => rule.owner)
       expect ruling.overruled == notes.overruled().map(rule => rule.owner)
       expect "{ruling.finding} {ruling.grounds}".words().list().size <= 60
@@ -181,6 +195,7 @@ test "the reporter meets every kind of ruling" {
     "doubles it.",
     "doubles it, but twice nothing",
     "double”, but twice nothing",
+    "too old",
     "too late",
     "not yet left",
     "took home",

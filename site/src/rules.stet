@@ -45,7 +45,7 @@ pub table number_named(effect: Effect) -> Presses? {
 
 pub fn Rule.decides(self, seen: Sighting) -> Bool { @effect != :double and @subject.covers(seen) }
 
-fn Rule.doubles(self, seen: Sighting) -> Bool { @effect == :double and @subject.covers(seen) }
+pub fn Rule.doubles(self, seen: Sighting) -> Bool { @effect == :double and @subject.covers(seen) }
 
 // The position of the newest rule that names a number for this marcher. Here and below, rules run
 // from the oldest to the newest.

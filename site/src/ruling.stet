@@ -1,6 +1,6 @@
 // What the judge says about a mistake.
 import ./parade { Parade }
-import ./reasons { Mistiming, lost, mistiming, stands, weigh }
+import ./reasons { Mistiming, lost, mistiming, outdated_doubling, stands, weigh }
 import ./rules { Rule }
 import ./spectator { Spectator }
 import ./turn { Mistake }
@@ -48,7 +48,7 @@ pub fn ruling_on(mistake: Mistake) -> Ruling {
   var sentences = if upheld.is_empty() {
     lack_of_grounds(parade)
   } else {
-    grounds(upheld, overruled)
+    grounds(upheld, overruled, outdated_doubling(mistake))
   }
 
   if mistiming(mistake) is some(slip) { sentences += " {remark(slip)}" }
@@ -100,7 +100,7 @@ fn lack_of_grounds(parade: Parade) -> Text {
   }
 }
 
-fn grounds(upheld: [Rule], overruled: [Rule]) -> Text {
+fn grounds(upheld: [Rule], overruled: [Rule], outdated: Rule?) -> Text {
   require not upheld.is_empty()
 
   winner = upheld[0]
@@ -109,7 +109,14 @@ fn grounds(upheld: [Rule], overruled: [Rule]) -> Text {
   }
 
   var sentence = "{who(winner)} said “{command(winner)}”"
-  if overruled.last() is some(loser) { sentence += ", which overrules {whom(loser)}" }
+  if overruled.last() is some(loser) and outdated != loser {
+    sentence += ", which overrules {whom(loser)}"
+  }
+
+  if outdated is some(rule) {
+    sentence += ". {who(rule)}’s “{command(rule)}” is too old to apply"
+  }
+
   doubler = upheld.get(1) else return "{sentence}."
   aside = if winner.effect == :keep_still { ", but twice nothing is nothing" } else { "" }
   "{sentence}. {who(doubler)} doubles it{aside}."

@@ -1,6 +1,6 @@
 import ./helpers { a, except_after_a_duck, hats_double, play_right, press_for_red, twice_for_cats }
 import ./marcher { Marcher }
-import ./rules { presses_for }
+import ./rules { Subject, presses_for }
 import ./turn { Departure, Turn }
 
 const boot = a(:green, :boot)
@@ -56,6 +56,45 @@ test "a doubling is cited with the rule that it doubles" {
   expect ruling.finding == "A blue cat in a hat is owed precisely 4 presses. You pressed twice."
   expect ruling.grounds == "Colonel Bluster said “press twice for cats”. Little Tibbs doubles it."
   expect ruling.upheld == [:bluster, :tibbs]
+}
+
+test "a doubling that's older than the deciding rule is quoted, just when twice the number was pressed" {
+  pig = a(:yellow, :pig)
+  yellow_pigs = Subject { color: :yellow, sort: :only(:pig) }
+
+  // A shout has to change an answer, so the Colonel asks for pigs until the Farmer has shouted.
+  var parade = Parade(press_for_red, [boot, a(:red, :cat), a(:blue, :pig), pig, boot])
+  for rule in [
+    Rule { owner: :tibbs, subject: Subject { sort: :animal }, effect: :double },
+    Rule { owner: :bluster, subject: Subject { sort: :only(:pig) }, effect: :once },
+    Rule { owner: :mudge, subject: yellow_pigs, effect: :keep_still },
+    Rule { owner: :zelda, subject: Subject { after: :sort(:only(:pig)) }, effect: :once },
+  ] {
+    expect parade.shout(rule)
+    parade.step(pig)
+  }
+
+  expect parade.send_home(2)
+  for _ in 0..2 { parade.step(pig) }
+
+  finding = "A yellow pig, coming after a yellow pig, is owed precisely one press."
+  said = "Madame Zelda said “press once for anything after a pig”, which overrules Farmer Mudge."
+  expect spoken(Mistake { parade, presses: 2 })
+    == "{finding} You pressed twice. {said} Little Tibbs’s “animals count double” is too old to apply."
+  expect spoken(Mistake { parade, presses: 0 }) == "{finding} You did not stir. {said}"
+  expect ruling_on(Mistake { parade, presses: 4 }).grounds == said
+}
+
+test "a doubling that's too old isn't also named as overruled" {
+  parade = parade_with(
+    [hats_double, twice_for_cats],
+    [boot, a(:red, :pig, has_hat: true), a(:blue, :cat, has_hat: true)],
+  )
+  said = "Colonel Bluster said “press twice for cats”"
+  expect ruling_on(Mistake { parade, presses: 4 }).grounds
+    == "{said}. Little Tibbs’s “hats count double” is too old to apply."
+  expect ruling_on(Mistake { parade, presses: 1 }).grounds
+    == "{said}, which overrules Little Tibbs."
 }
 
 test "twice nothing is nothing" {
