@@ -16,13 +16,6 @@ It's written in Stet, whose pages are experimental, and it has only been tried i
     stet test           # runs the tests, some of them in Chromium
     stet release        # writes the site to site/dist
 
-## Questions for the owner
-
-1. **Should "Except…" say "then keep still"?** After "Press for anything red" and "Press twice for
-   animals", "Except the red ones!" means no press for a red cat, and its placard says so. Someone who
-   only listens could go back to the first rule and press once. About one "Except…" in nine can be
-   heard that way, and about one plain "Unless it's…" in eight has a similar second reading.
-
 ## The rules that it keeps
 
 The words in bold are proved, for every parade and whatever the crowd proposes. Each item then says
@@ -87,9 +80,10 @@ spoken and that the band plays without errors, but nobody has listened to either
 - "Count double" is a rule like any other, so it doesn't reach newer rules: a newer "press once for
   cats" means one press for a cat in a hat. Twice nothing is nothing. With only one doubling, no
   marcher needs more than four presses.
-- A short shout is about the marchers on the placard just before it. "Except…" means keep still,
-  whatever older placards say. "Unless it's…" brings back one press. If a placard says "press twice"
-  or "count double", it could be taken to bring back more, so it ends "…, then press once!"
+- A short shout is about the marchers on the placard just before it. "Except…" always means keep
+  still, even where an older placard asks for a press, and "Unless it's…" brings back one press. "How
+  to play" says both. If a placard says "press twice" or "count double", an "Unless" could be taken to
+  bring back more, so it ends "…, then press once!"
 - A marcher is judged when its ring runs out. The band holds the beat while there's news to read.
 - For 0.3 seconds after the parade starts or goes on, the big button takes no taps or clicks, since
   one could be the second half of a double tap. Keys always count.

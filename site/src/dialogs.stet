@@ -67,6 +67,9 @@ view Help() {
       </li>
     </ol>
     <p>
+      "“Except…” always means keep still, even where an older placard asks for a press. “Unless it’s…” brings back one press."
+    </p>
+    <p>
       "Ducks, cats, pigs and snails are animals, and the rest are objects. “After a duck” means that a duck is the one just ahead."
     </p>
     <shortcuts.Sheet commands={commands}/>

@@ -95,3 +95,13 @@ test "a pause during a ruling says nothing of the marcher's beat" {
   tab.press("p")
   expect tab.texts(css("dialog p")) == ["The ruling will wait for you."]
 }
+
+test "the instructions say what “Except…” and “Unless it’s…” mean" {
+  tab = open_tab("/")
+  tab.click("How to play")
+  expect tab.has_text(
+    css("dialog"),
+    "“Except…” always means keep still, even where an older placard asks for a press.",
+  )
+  expect tab.has_text(css("dialog"), "“Unless it’s…” brings back one press.")
+}
