@@ -117,7 +117,7 @@ readers are in english.tests, player.tests and reporter.tests.
 | The proved rules | marcher, rules, parade, turn, shorthand, reasons, party, stopwatch, session |
 | The spectators, and what's left to chance | spectator, crowd, amendments |
 | Words, time and music | wording, ruling, tempo, band |
-| State and sound | game, saved, sound, speakers |
+| State and sound | game, seeds, saved, sound, speakers |
 | Screens | app, welcome, demo, play, bench, verdict, standings, dialogs, tools |
 | Drawings | road, placards, figures, portraits, town |
 

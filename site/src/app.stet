@@ -5,12 +5,13 @@ import widgets/tooltips { Tooltips }
 import ./dialogs { Dialogs, commands }
 import ./game
 import ./play { Play }
+import ./seeds { RandomSeeds, Seeds }
 import ./sound
 import ./speakers { BrowserSpeakers, Speakers }
 import ./verdict { Verdict }
 import ./welcome { Welcome }
 
-with Speakers = BrowserSpeakers {}
+with Speakers = BrowserSpeakers {}, Seeds = RandomSeeds {}
 
 var listener = shortcuts.Listener()
 

@@ -3,6 +3,7 @@ import ./band
 import ./party { Party }
 import ./ruling { ruling_on }
 import ./saved { KeptParty, Record }
+import ./seeds { Seeds }
 import ./session { Session }
 import ./sound
 import ./tempo { Pace, news_delay }
@@ -33,18 +34,16 @@ pub live may_take_focus = @may_move_on and @interruption is none
 // A turn can be left at any moment, so the record never lags behind the score.
 tested claim @turn.score <= (saved.record_at(@pace)?.score else 0)
 
-fn fresh_seed() -> Int { Random.below(1 << 48) }
-
 fn now() -> Int { Clock.monotonic_micros() / 1000 }
 
 pub fn start_party(names: List<Text>) {
-  @session.start_party(Party(names), fresh_seed())
-  @party_id = fresh_seed()
+  @session.start_party(Party(names), Seeds.fresh())
+  @party_id = Seeds.fresh()
   @pace = saved.settings.pace
 }
 
 pub fn go_on_with(kept: KeptParty) {
-  @session.start_party(kept.party, fresh_seed())
+  @session.start_party(kept.party, Seeds.fresh())
   @party_id = kept.id
   @pace = kept.pace
 }
@@ -81,7 +80,7 @@ pub fn finish_turn() {
 }
 
 pub fn next_turn() {
-  if @may_move_on { @session.next_turn(fresh_seed()) }
+  if @may_move_on { @session.next_turn(Seeds.fresh()) }
 }
 
 pub fn end_party() {
