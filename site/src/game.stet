@@ -51,7 +51,9 @@ pub fn go_on_with(kept: KeptParty) {
 // A reload can come at any moment, so this follows each change to the scores.
 fn keep_party() {
   so_far = @session.party_so_far()
-  if saved.is_worth_keeping(so_far) { saved.keep_party(KeptParty { id: @party_id, party: so_far, pace: @pace }) }
+  if saved.is_worth_keeping(so_far) {
+    saved.keep_party(KeptParty { id: @party_id, party: so_far, pace: @pace })
+  }
 }
 
 pub fn start_parade() {

@@ -54,16 +54,19 @@ pub fn outdated_doubling(mistake: Mistake) -> Rule? {
   spec seen = mistake.parade.at_line()
   spec posted = mistake.parade.rules
   claim every rule: Rule {
-    (result == rule) == (mistake.presses == 2 * presses_for(posted, seen)
-      and rule.effect == :double
-      and rule.subject.covers(seen)
-      and any at in 0..posted.size {
-        posted[at] == rule and any later in at + 1..posted.size { posted[later].decides(seen) }
-      })
+    (result == rule)
+      == (mistake.presses == 2 * presses_for(posted, seen)
+        and rule.effect == :double
+        and rule.subject.covers(seen)
+        and any at in 0..posted.size {
+          posted[at] == rule and any later in at + 1..posted.size { posted[later].decides(seen) }
+        })
   }
 
   // The judge never calls a placard too old while upholding it.
-  claim every at, rule in posted { if result == rule { lost(posted, at, seen) and not stands(posted, at, seen) } }
+  claim every at, rule in posted {
+    if result == rule { lost(posted, at, seen) and not stands(posted, at, seen) }
+  }
 
   parade = mistake.parade
   if mistake.presses != 2 * parade.presses_due() { return none }

@@ -66,7 +66,8 @@ pub fn forget_party(id: Int) {
   @party_slot.set(none)
 }
 
-// A tab that the browser froze has missed other tabs' turns, and going on from there would lose them.
+// A tab that the browser froze has missed other tabs' turns, and going on from there would lose
+// them.
 task catch_up {
   loop {
     await Window.wait_for(["visibilitychange"])
