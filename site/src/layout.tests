@@ -31,24 +31,57 @@ fn is_in_view(box: BoundingBox, width: Int, height: Int) -> Bool {
     and box.y + box.height <= F64(height)
 }
 
-test "on a small phone on its side, the big button and a long ruling are in view"
-    with Seeds = FixedSeed { seed: 2374 } {
-  set_time_limit(120s)
-  tab = crowded_parade(44)
-  tab.resize(568, 320)
-  expect is_in_view(tab.bounding_box("Press"), 568, 320)
-  answer(tab, 2)
-  for part in ["Carry on", css(".grounds"), css(".is-arriving .note")] {
-    expect is_in_view(tab.bounding_box(part), 568, 320)
+const windows: List<(Int, Int)> = [
+  (568, 320), (640, 360), (667, 375), (844, 390), (700, 540), (1024, 600), (1280, 640),
+  (1920, 1000), (320, 568), (360, 640), (390, 800), (820, 1100),
+]
+
+fn expect_a_clear_view(tab: BrowserTab) {
+  for (width, height) in windows {
+    tab.resize(width, height)
+    for box in tab.bounding_boxes(
+      css(".bench button, .words, .board, .note, .bubble, [aria-current=true] .name")
+    ) {
+      expect is_in_view(box, width, height)
+    }
+
+    // Each tag is on its own placard and no other, and neither a tag nor the shout hides a word.
+    tags = tab.bounding_boxes(css(".note"))
+    boards = tab.bounding_boxes(css(".board"))
+    words = tab.bounding_boxes(css(".subject, .effect"))
+    bubble = tab.bounding_box(css(".bubble"))
+    for at, own in tab.bounding_boxes(css(".board:has(.note)")) {
+      expect boards.filter(board => board.overlaps(tags[at])) == [own]
+      expect not words.any(box => box.overlaps(tags[at]))
+    }
+
+    expect not (tags + words).any(box => box.overlaps(bubble))
+    expect not tab.overflows_horizontally(css("html, .note, .subject, .effect"))
   }
 }
 
-test "on a small upright phone, a tag stays off the placard above its own"
-    with Seeds = FixedSeed { seed: 2374 } {
+fn expect_a_clear_parade_and_ruling(marchers: Int, presses: Int) {
+  tab = crowded_parade(marchers)
+  expect tab.is_visible("Press")
+  expect_a_clear_view(tab)
+  answer(tab, presses)
+  expect tab.is_visible("Carry on") and tab.count(css(".note")) >= 4
+  expect_a_clear_view(tab)
+}
+
+// These three are the worst that were found in 2,500 parades.
+test "all is in clear view with the longest ruling" with Seeds = FixedSeed { seed: 378 } {
   set_time_limit(120s)
-  tab = crowded_parade(44)
-  answer(tab, 2)
-  tab.resize(360, 640)
-  tag = tab.bounding_box(css(".is-upheld .note"))
-  expect tab.bounding_boxes(css(".board")).count(board => board.overlaps(tag)) == 1
+  expect_a_clear_parade_and_ruling(60, 2)
+}
+
+test "all is in clear view with a long ruling and five tags" with Seeds = FixedSeed { seed: 2374 } {
+  set_time_limit(120s)
+  expect_a_clear_parade_and_ruling(44, 2)
+}
+
+test "all is in clear view with the longest placard and shout"
+    with Seeds = FixedSeed { seed: 1202 } {
+  set_time_limit(120s)
+  expect_a_clear_parade_and_ruling(51, 4)
 }
