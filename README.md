@@ -105,6 +105,9 @@ spoken and that the band plays without errors, but nobody has listened to either
   last save that worked. If it can't be read, none is offered.
 - Names that differ only by case or spacing are one player, so two Sams need different names.
 - A record is saved as each point is scored, so it counts even if the turn is never finished.
+- The big button, a whole ruling and every placard's tag are in view without scrolling, down to 568x320
+  and 320x568. The road shrinks to make room, and the smallest screens do without the judge's picture.
+  A tag has its own place on its placard. "Upheld" is teal, and "From the next one" is yellow.
 - Each marcher has a name tag, so nobody has to tell red from green by eye.
 
 ## The code

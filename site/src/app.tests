@@ -5,7 +5,9 @@ import ./player { blunder, play_well }
 // These use the real speakers, since a page that's being reloaded can't reach a test's fake.
 with test_tabs
 
-const windows: List<(Int, Int)> = [(1920, 1000), (1280, 640), (820, 1100), (360, 640), (844, 390)]
+const windows: List<(Int, Int)> = [
+  (1920, 1000), (1280, 640), (820, 1100), (360, 640), (844, 390), (568, 320),
+]
 
 fn expect_to_fit(tab: BrowserTab, lowest: Str) {
   for (width, height) in windows {

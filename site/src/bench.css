@@ -53,3 +53,18 @@ h2, p { margin: 0; }
   .judge { width: 5rem; border-bottom-width: 4px; }
   .hint { display: none; }
 }
+
+/* On the smallest screens the ruling's words need the judge's place. */
+@media (max-height: 380px) and (orientation: landscape), (max-height: 600px) and (orientation: portrait) {
+  .judge { display: none; }
+  .court .words { display: block; }
+  .court h2, .court p { display: inline; margin-inline-end: 0.3em; }
+  .court h2 { font-size: 1em; }
+}
+
+@media (max-height: 380px) and (orientation: landscape) {
+  .bench { min-height: 4.8rem; padding-inline: 0.6rem 0.9rem; }
+  .notice { gap: 0.8rem; }
+  .court .chunky { max-width: 7rem; height: auto; padding-inline: 0.6rem; white-space: normal; }
+  .bench .press { height: 3.3rem; }
+}

@@ -1,5 +1,5 @@
 // What's in view on a crowded screen.
-import test_tabs { BoundingBox, BrowserTab, css, open_tab, wait }
+import test_tabs { BoundingBox, BrowserTab, css, open_blank_tab, wait }
 
 import ./player { Silence, answer, play_well }
 import ./seeds { Seeds }
@@ -15,7 +15,9 @@ FixedSeed is Seeds {
 
 // Plays up to a shout that puts up the seventh placard.
 fn crowded_parade(marchers: Int) -> BrowserTab {
-  tab = open_tab("/")
+  tab = open_blank_tab()
+  if each(true, false) { tab.add_touch_screen() }
+  tab.visit("/")
   tab.click("Let’s play")
   tab.click("Start the parade")
   play_well(tab, marchers)

@@ -52,8 +52,8 @@ p { margin: 0; }
 
 .board {
   position: relative;
-  display: grid;
-  grid-template: 1fr auto / minmax(0, 1fr);
+  display: flex;
+  flex-direction: column;
   gap: 0.3rem;
   min-height: 6.4rem;
   padding: 0.55rem 0.4rem 0.4rem;
@@ -67,7 +67,7 @@ p { margin: 0; }
 
 .placard:nth-child(even) .board { rotate: 1.2deg; }
 
-.subject { align-self: center; font: 700 clamp(0.85rem, 1.4vw, 1.25rem) / 1.2 var(--font-heading); }
+.subject { margin-block: auto; font: 700 clamp(0.85rem, 1.4vw, 1.25rem) / 1.2 var(--font-heading); }
 
 mark {
   padding-inline: 0.2em;
@@ -96,23 +96,24 @@ mark.coat-green { background: #1b8040; }
 .effect-twice::before { content: "●● " / ""; }
 .effect-double::before { content: "×2 " / ""; }
 
+/* A tag has room of its own on the board, so that it can't cover words or stray onto another. */
 .note {
-  position: absolute;
-  top: -0.85rem;
-  left: 50%;
-  padding: 0 0.5rem;
-  translate: -50% 0;
+  order: -1;
+  align-self: center;
+  padding: 0.1em 0.5rem;
   border: 2px solid var(--ink);
-  border-radius: 1rem;
-  background: var(--paper);
+  border-radius: 0.7rem;
+  background: var(--tag, var(--paper));
   font-size: 0.75rem;
   font-weight: 800;
-  line-height: 1.35;
-  white-space: nowrap;
+  line-height: 1.1;
+  text-align: center;
 }
 
-.is-arriving .board, .is-upheld .board { box-shadow: 0 0 0 5px var(--gold); }
-.is-arriving .note, .is-upheld .note { background: var(--gold); }
+.is-arriving { --tag: var(--gold); }
+.is-upheld { --tag: #0b6b78; }
+.is-upheld .note { color: white; }
+.is-arriving .board, .is-upheld .board { box-shadow: 0 0 0 var(--halo, 5px) var(--tag); }
 .is-leaving .board { border-style: dashed; background: #ece8e2; }
 .is-overruled .subject, .is-overruled .effect { text-decoration: line-through 2px; opacity: 0.6; }
 
@@ -150,7 +151,7 @@ mark.coat-green { background: #1b8040; }
 
 /* In an upright window the placards are a list, with the newest nearest to the road. */
 @media (orientation: portrait) {
-  .stands { grid-template-rows: minmax(3.6rem, 1fr) auto auto; }
+  .stands { --halo: 2px; grid-template-rows: minmax(3.6rem, 1fr) auto auto; }
 
   .placards {
     flex-direction: column;
@@ -173,7 +174,7 @@ mark.coat-green { background: #1b8040; }
 
   .board, .placard:nth-child(even) .board {
     flex: 1;
-    grid-template: auto / 1fr auto;
+    flex-direction: row;
     align-items: center;
     min-height: 2.1rem;
     padding: 0.1rem 0.25rem 0.1rem 0.5rem;
@@ -182,22 +183,13 @@ mark.coat-green { background: #1b8040; }
     text-align: left;
   }
 
-  .is-arriving .board, .is-upheld .board { box-shadow: 0 0 0 3px var(--gold); }
-  .subject { font-size: 0.9rem; }
+  .subject { flex: 1; order: -2; font-size: 0.9rem; line-height: 1.1; }
   .effect { font-size: 0.7rem; white-space: nowrap; }
   .holder { width: 1.7rem; margin: 0; }
   .owner { inset: auto; width: 1px; height: 1px; overflow: hidden; clip-path: inset(50%); }
-
-  .note {
-    z-index: 1;
-    top: -0.65rem;
-    right: 0.6rem;
-    left: auto;
-    translate: none;
-    border-width: 1px;
-    font-size: 0.65rem;
-  }
-
+  .note { max-width: 4.6rem; padding-inline: 0.3rem; border-width: 1px; font-size: 0.7rem; }
+  .bubble { bottom: clamp(0.5rem, 50% - 1.9rem, 1rem); padding-inline: 0.5rem 0.8rem; border-width: 2px; font-size: 1rem; }
+  .face { width: 1.9rem; }
   .banner { justify-content: center; padding-top: 0; background: var(--velvet); color: white; }
   .banner span:first-child { display: none; }
   .banner span:last-child::after { content: " ↓" / ""; }
@@ -205,16 +197,25 @@ mark.coat-green { background: #1b8040; }
 
 /* A phone on its side has room only for the boards. */
 @media (max-height: 520px) and (orientation: landscape) {
-  .stands { grid-template-rows: minmax(2.8rem, 1fr) auto auto; }
+  .stands { --halo: 2px; grid-template-rows: minmax(2.8rem, 1fr) auto auto; }
   .placard { padding: 0 0.15rem 0.3rem; }
   .placard::before, .holder, .owner { display: none; }
-  .board { min-height: 5rem; padding: 0.4rem 0.2rem 0.2rem; border-width: 2px; }
+  .board { gap: 0.15rem; min-height: 5rem; padding: 0.2rem; border-width: 2px; }
+  .subject { line-height: 1.1; }
+  .note { padding-inline: 0.3rem; border-width: 1px; font-size: 0.7rem; }
   .effect { padding-inline: 0; line-height: 1.1; }
   .effect::before { display: none; }
   .banner { padding-top: 0; background: var(--velvet); color: white; }
   .bubble { bottom: 0.4rem; border-width: 2px; font-size: 1.1rem; }
   .bubble small { display: inline; margin-inline-start: 0.6em; }
   .face { width: 1.5rem; }
+}
+
+@media (max-height: 380px) and (orientation: landscape) {
+  .stands { grid-template-rows: minmax(2.3rem, 1fr) auto auto; }
+  .placards { padding-inline: 0.15rem; }
+  .bubble { padding-block: 0; box-shadow: none; font-size: 1rem; rotate: none; }
+  .banner { border-bottom: none; line-height: 1rem; }
 }
 
 @media (prefers-reduced-motion: no-preference) {

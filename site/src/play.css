@@ -1,7 +1,9 @@
+/* The road gives up some of its height when the placards and a ruling need it. */
 .play {
+  --road: clamp(9.5rem, 27dvh, 22rem);
   display: grid;
-  grid-template: auto 1fr clamp(9.5rem, 27dvh, 22rem) auto / minmax(0, 1fr);
-  min-height: 100dvh;
+  grid-template: min-content minmax(min-content, 1fr) minmax(3rem, var(--road)) min-content / minmax(0, 1fr);
+  height: 100dvh;
 }
 
 header {
@@ -45,12 +47,12 @@ h1 { margin-inline-end: auto; color: var(--gold); font-size: 1.15rem; }
 .gavels .used { border: none; background: var(--gold); color: var(--ink); opacity: 1; }
 
 @media (orientation: portrait) {
-  .play { grid-template-rows: auto 1fr clamp(8.5rem, 20dvh, 16rem) auto; }
+  .play { --road: clamp(8.5rem, 20dvh, 16rem); }
   header { gap: 0.5rem; padding-inline: 0.6rem; }
   h1 { position: absolute; width: 1px; overflow: hidden; clip-path: inset(50%); }
 }
 
 @media (max-height: 520px) and (orientation: landscape) {
-  .play { grid-template-rows: auto 1fr 8rem auto; }
+  .play { --road: 8rem; }
   header { min-height: 2.5rem; }
 }

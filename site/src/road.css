@@ -1,8 +1,8 @@
 .road {
   --line: 30%;
   --gap: 15.5%;
-  --size: min(12.5cqw, 54cqh);
-  --feet: 19%;
+  --size: min(12.5cqw, 54cqh, (100cqh - 1.3rem) * 0.68);
+  --feet: max(19%, 1.3rem);
   --stride: 320ms;
   position: relative;
   container-type: size;
@@ -92,7 +92,7 @@ ol { margin: 0; padding: 0; list-style: none; }
   top: 0;
   left: -4%;
   width: 1.8em;
-  font-size: calc(var(--size) * 0.14);
+  font-size: max(var(--size) * 0.14, 0.55rem);
   background: var(--paper);
 }
 
@@ -104,11 +104,11 @@ ol { margin: 0; padding: 0; list-style: none; }
   left: calc(var(--line) + var(--size) * 0.42);
   width: 2em;
   background: var(--gold);
-  font-size: calc(var(--size) * 0.21);
+  font-size: max(var(--size) * 0.21, 0.75rem);
 }
 
 @media (orientation: portrait) {
-  .road { --line: 29%; --gap: 20.5%; --size: min(18.5cqw, 54cqh); --feet: 27%; }
+  .road { --line: 29%; --gap: 20.5%; --size: min(18.5cqw, 54cqh, (100cqh - 2.2rem) * 0.75); --feet: max(27%, 2.2rem); }
   .line svg { bottom: calc(var(--feet) - var(--size) * 0.08); width: calc(var(--size) * 1.4); }
   .name { max-width: 19.5cqw; padding-inline: 0.35em; font-size: 0.72rem; }
 }

@@ -80,3 +80,7 @@ li {
   .scroll { gap: 0.5rem; padding: 1rem; }
   .judge { width: 5rem; border-bottom-width: 4px; }
 }
+
+@media (max-height: 380px) and (orientation: landscape) {
+  .judge { display: none; }
+}
