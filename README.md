@@ -86,7 +86,7 @@ spoken and that the band plays without errors, but nobody has listened to either
   bring back more, so it ends "…, then press once!"
 - A marcher is judged when its ring runs out. The band holds the beat while there's news to read.
 - For 0.3 seconds after the parade starts or goes on, the big button takes no taps or clicks, since
-  one could be the second half of a double tap. Keys always count.
+  one could be the second half of a double tap. The marcher's time runs meanwhile. Keys always count.
 - Everyone in a round gets the same opening instruction but a different parade, so going last is no help.
 - Leaving the tab pauses the game. After a pause or the help, the marcher at the line gets what was
   left of its time, with any second that's added, and the ring and the band go on from there. Presses

@@ -83,6 +83,7 @@ pub fn Session.start_stopwatch(edit self, now: Int) {
   claim @stopwatch.stops == old @stopwatch.stops
   claim @stopwatch.time_added() == old @stopwatch.time_added()
   claim @stopwatch.time_used(now) == old @stopwatch.time_used(now)
+  claim if @stage == :playing and not @turn.is_halted { @stopwatch.started_at is not none }
 
   if @stage == :playing and not @turn.is_halted { @stopwatch.start(now) }
 }
@@ -90,6 +91,12 @@ pub fn Session.start_stopwatch(edit self, now: Int) {
 pub fn Session.stop_stopwatch(edit self, now: Int) {
   claim identical(self, Session { ..old self, stopwatch: @stopwatch })
   claim if @stage == :ready or @turn.is_halted { identical(self, old self) }
+  claim every later: Int { @stopwatch.time_used(later) == old @stopwatch.time_used(now) }
+  claim if old @stopwatch.started_at is not none {
+    @stopwatch.stops == old @stopwatch.stops + 1
+      and @stopwatch.time_added()
+        == old @stopwatch.time_added() + (if old @stopwatch.stops < 3 { 1000 } else { 0 })
+  }
 
   @stopwatch.stop(now)
 }
