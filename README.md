@@ -9,6 +9,9 @@ Type your friends' names, or none, and pick a pace. **Space** or the big button 
 **M** turns the sound on or off, and **?** explains the rules. Each marcher you get right is a point,
 and players are ranked by their best turn.
 
+Turn on "Friends shout", and the friends who are waiting choose the shouts from three cards, by **1**,
+**2**, **3** or a tap. One whose placard trips the player up earns a catch.
+
 It's written in Stet, whose pages are experimental, and it has only been tried in Chromium.
 
     stet run --watch    # serves it at http://127.0.0.1:8080
@@ -74,6 +77,33 @@ placards and name tags, and shares no code with the rules, gets 90 marchers righ
 turns, a listener who goes by the words of each shout agrees with its placard, and a reporter checks
 the finding and the grounds for every wrong answer of up to five presses. The tests check what's
 spoken and that the band plays without errors, but nobody has listened to either.
+
+## When friends shout
+
+The switch is off at first, and is remembered. A party keeps the setting that it began with. Someone
+who plays alone, or a party that was saved before there was a switch, plays without it.
+
+- Shouts and farewells come when they otherwise would. Each shout goes to the next waiting friend on
+  the list, starting each turn with the one after the player, and never to the player.
+- The parade stands still for the cards, as the marcher of that beat reaches the line. Each card is
+  an amendment that the crowd could shout just then. No two give the next four marchers the same
+  answers, and there are three unless three such can't be found. If the crowd could shout an
+  "Except…" or an "Unless it's…", one of them is that.
+- The card that's picked is exactly what's posted, and its placard bears the friend's name. No choice
+  changes the answer, the presses or the time of the marcher at the line, whose time starts at the pick.
+- Space and Enter neither pick nor press meanwhile, and the cards ignore taps for their first second.
+- After eight seconds, at any pace, the crowd shouts the first card, for nobody, and that friend has
+  missed their go.
+- A pause, the help or leaving the tab freezes the countdown and keeps the cards, and nothing can be
+  picked. That adds no second, and uses none of the player's three. The turn can be ended there.
+- A friend catches the player when a mistake would have been right without one placard of theirs
+  that's in force. If several qualify, the newest gets the catch. A mistake earns one catch at most,
+  and never for the player.
+- The standings have each player's catches, which don't affect the ranking. A catch is kept from the
+  moment of its ruling, and no reload loses it, repeats it or moves it.
+- These turns set no record.
+- The friend's name, the countdown, the cards, the placards and the next four marchers are in view
+  without scrolling, down to 568x320 and 320x568, and so is a ruling with a catch.
 
 ## Where the brief was silent
 
