@@ -106,6 +106,17 @@ fn Parade.has_room_for(self, rule: Rule) -> Bool {
     and not (is_doubled and rule.effect == :double)
 }
 
+// Whether `shout` would take this rule.
+pub fn Parade.would_post(self, rule: Rule) -> Bool {
+  if not @is_open_to_news() or not @has_room_for(rule) { return false }
+  amended = @rules + [rule]
+  for places in 1..=soon {
+    if presses_for(amended, @coming(places)) != presses_for(@rules, @coming(places)) { return true }
+  }
+
+  false
+}
+
 // Posts the rule from the next marcher on, if it changes the answer for one that's coming soon.
 pub fn Parade.shout(edit self, rule: Rule) -> Bool {
   claim @presses_due() == old @presses_due()
@@ -119,6 +130,7 @@ pub fn Parade.shout(edit self, rule: Rule) -> Bool {
   spec may_join =
     pile.size <= most_placards and has_one_placard_each(pile) and has_one_doubling_at_most(pile)
   claim result == (old @is_open_to_news() and may_join and changes_an_answer)
+  claim result == old @would_post(rule)
   claim if not result { identical(self, old self) }
   claim if result {
     @news == :shout(rule)
