@@ -2,6 +2,7 @@
 import random { Rng }
 
 import ./amendments { Style, details_of }
+import ./cards
 import ./marcher { Color, Kind, Marcher, Trait }
 import ./parade { Parade, most_placards, soon }
 import ./rules { Rule, Subject }
@@ -71,7 +72,9 @@ pub fn Crowd.has_something_to_say(self, parade: Parade) -> Bool {
 }
 
 // The pile is allowed to grow as the parade goes on.
-fn placards_allowed(position: Int) -> Int { min(4 + position / 14, most_placards) }
+fn is_pile_full(parade: Parade) -> Bool {
+  parade.rules.size >= min(4 + parade.position / 14, most_placards)
+}
 
 // Somebody shouts or goes home, if it's time.
 pub fn Crowd.speak(edit self, edit parade: Parade) {
@@ -82,11 +85,15 @@ pub fn Crowd.speak(edit self, edit parade: Parade) {
   claim if not old @has_something_to_say(parade) { identical(parade, old parade) }
 
   if not @has_something_to_say(parade) { return }
-  if parade.rules.size >= placards_allowed(parade.position) {
-    @go_home(edit parade)
-  } else {
-    @shout(edit parade)
-  }
+  if is_pile_full(parade) { @go_home(edit parade) } else { @shout(edit parade) }
+}
+
+// What a friend may choose from. It's empty unless somebody would shout in this beat.
+pub fn Crowd.offer_cards(edit self, parade: Parade) -> List<Rule> {
+  claim every card in result { parade.would_post(card) }
+
+  if not @has_something_to_say(parade) or is_pile_full(parade) { return [] }
+  cards.deal(@ideas_in_order(parade), parade)
 }
 
 fn Crowd.go_home(edit self, edit parade: Parade) {
@@ -99,20 +106,27 @@ fn Crowd.go_home(edit self, edit parade: Parade) {
 }
 
 fn Crowd.shout(edit self, edit parade: Parade) {
-  owner = @waiting.first() else panic("there are more spectators than placards")
-  for rule in @ideas_in_order(parade, owner) {
-    if parade.shout(rule) {
-      _ = @waiting.remove(0)
-      @next_news_at = parade.position + @rng.between(4, 5)
-      return
-    }
+  if @ideas_in_order(parade).first_where(idea => parade.would_post(idea)) is some(rule) {
+    @post(edit parade, rule)
   }
+}
+
+// The spectator who's next shouts this rule.
+pub fn Crowd.post(edit self, edit parade: Parade, rule: Rule) {
+  proved require parade.would_post(rule)
+  claim parade.news == :shout(rule) and parade.position == old parade.position
+  claim parade.rules == old parade.rules and parade.marchers == old parade.marchers
+
+  _ = parade.shout(rule)
+  _ = @waiting.remove(0)
+  @next_news_at = parade.position + @rng.between(4, 5)
 }
 
 // A chain of exceptions is the most fun, so that's usually tried first. Within a style, the least
 // familiar subjects come first, or the placards and the marchers dressed for them would soon all be
 // red.
-fn Crowd.ideas_in_order(edit self, parade: Parade, owner: Spectator) -> List<Rule> {
+fn Crowd.ideas_in_order(edit self, parade: Parade) -> List<Rule> {
+  owner = @waiting.first() else panic("there are more spectators than placards")
   var styles = Style.all.list()
   @rng.shuffle(edit styles)
   if @rng.chance(0.6) { styles.sort_by(style => style == :exception_to_older) }

@@ -16,7 +16,8 @@ pub data Subject {
 
 pub type Effect = keep_still | once | twice | double
 
-pub data Rule { key owner: Spectator, subject: Subject, effect: Effect }
+// `friend` is the player who picked it, if one did, as a position in the party's names.
+pub data Rule { key owner: Spectator, subject: Subject, effect: Effect, friend: Int? = none }
 
 pub fn Subject.covers(self, seen: Sighting) -> Bool {
   spec color_fits = @color is none or @color == seen.marcher.color

@@ -1,4 +1,5 @@
 // One player's turn, which lasts until their third mistake.
+import ./cards { are_alike }
 import ./crowd { Crowd }
 import ./parade { Parade }
 import ./rules { Rule, presses_for }
@@ -20,6 +21,9 @@ pub type Turn {
   pub readonly mistakes: List<Mistake> = [],
   pub readonly is_halted: Bool = false,  // The parade stops for each ruling.
   last_departure: Departure? = none,
+  pub readonly friends: List<Int>,      // Those who take it in turns to shout, if any do.
+  pub readonly goes: Int = 0,           // That the friends have had, or missed.
+  pub readonly cards: List<Rule> = [],  // The parade stands still while there are any.
 }
   // Each marcher is judged once, as a point or as a mistake.
   claim @score + @mistakes.size == @parade.position + (if @is_halted { 1 } else { 0 })
@@ -30,18 +34,35 @@ pub type Turn {
     @mistakes.last() is some(mistake) and mistake.parade == @parade and mistake.presses == @presses
   }
   claim if @last_departure is some(gone) { gone.placard <= @parade.rules.size }
+  // Cards come before any press. Each can be posted, and no two give the same answers.
+  claim @goes >= 0 and @cards.size <= 3
+  claim @cards.is_empty() or (not @friends.is_empty() and not @is_halted and @presses == 0)
+  claim every card in @cards { @parade.would_post(card) }
+  claim every later, card in @cards {
+    every earlier in 0..later { not are_alike(@cards[earlier], card, @parade) }
+  }
 
-pub fn Turn.new(opening: Rule, seed: Int) -> Turn {
+pub fn Turn.new(opening: Rule, seed: Int, friends: List<Int> = []) -> Turn {
   claim result.score == 0 and result.presses == 0 and result.mistakes.is_empty()
   claim result.parade.rules == [opening] and result.parade.news == :quiet
   claim result.last_departure is none
+  claim result.friends == friends and result.goes == 0 and result.cards.is_empty()
 
   var crowd = Crowd(seed)
   parade = crowd.line_up(opening)
-  Turn { crowd, parade }
+  Turn { crowd, parade, friends }
 }
 
 pub fn Turn.is_over(self) -> Bool { @mistakes.size == mistakes_allowed }
+
+pub fn Turn.has_cards(self) -> Bool { not @cards.is_empty() }
+
+pub fn Turn.is_standing_still(self) -> Bool { @is_halted or @has_cards() }
+
+// The friend whose cards are on show.
+pub fn Turn.chooser(self) -> Int? {
+  if @has_cards() { @friends[@goes % @friends.size] } else { none }
+}
 
 // The mistake that the parade has stopped for.
 pub fn Turn.under_review(self) -> Mistake? {
@@ -53,9 +74,9 @@ pub fn Turn.under_review(self) -> Mistake? {
 
 pub fn Turn.press(edit self) {
   claim identical(self, Turn { ..old self, presses: @presses })
-  claim @presses == old @presses + (if @is_halted { 0 } else { 1 })
+  claim @presses == old @presses + (if @is_standing_still() { 0 } else { 1 })
 
-  if not @is_halted { @presses += 1 }
+  if not @is_standing_still() { @presses += 1 }
 }
 
 // Whether this beat has a shout or a farewell in it, or is about to.
@@ -71,12 +92,66 @@ pub fn Turn.hear_crowd(edit self) {
   claim @score == old @score and @mistakes == old @mistakes
   claim @parade.rules == old @parade.rules and @parade.marchers == old @parade.marchers
   claim @is_halted == old @is_halted and @last_departure == old @last_departure
-  claim if @is_halted or not old @parade.is_open_to_news() { @parade == old @parade }
+  claim @friends == old @friends and @goes == old @goes and @cards == old @cards
+  claim if @is_standing_still() or not old @parade.is_open_to_news() { @parade == old @parade }
 
   // News never comes in a beat that wasn't held for it.
   claim if not old @has_news() { @parade == old @parade }
 
-  if not @is_halted { @crowd.speak(edit @parade) }
+  if not @is_standing_still() { @crowd.speak(edit @parade) }
+}
+
+// Whether this is the earlier turn, after its friend's go has ended with this shout.
+pub spec fn Turn.has_posted(self, rule: Rule, earlier: Turn) -> Bool {
+  @parade.news == :shout(rule)
+    and @parade.next_rules == earlier.parade.rules + [rule]
+    and @parade.rules == earlier.parade.rules
+    and @parade.position == earlier.parade.position
+    and @parade.marchers == earlier.parade.marchers
+    and identical(self, Turn {
+      ..earlier,
+      crowd: @crowd,
+      parade: @parade,
+      goes: earlier.goes + 1,
+      cards: [],
+    })
+}
+
+// The friend picks the card at this position, if there is one.
+pub fn Turn.pick(edit self, at: Int) {
+  claim if old @cards.get(at) is some(card) {
+    @has_posted(Rule { ..card, friend: old @chooser() }, old self)
+  } else {
+    identical(self, old self)
+  }
+
+  // No choice changes what the marcher at the line is owed, or has had.
+  claim @parade.presses_due() == old @parade.presses_due() and @presses == old @presses
+
+  card = @cards.get(at) else return
+  @post(Rule { ..card, friend: @chooser() })
+}
+
+// The crowd shouts the first card, for nobody.
+pub fn Turn.miss_go(edit self) {
+  claim if old @cards.first() is some(card) {
+    @has_posted(Rule { ..card, friend: none }, old self)
+  } else {
+    identical(self, old self)
+  }
+
+  claim @parade.presses_due() == old @parade.presses_due() and @presses == old @presses
+
+  card = @cards.first() else return
+  @post(Rule { ..card, friend: none })
+}
+
+fn Turn.post(edit self, rule: Rule) {
+  proved require @has_cards() and @parade.would_post(rule)
+
+  @cards = []
+  @goes += 1
+  @crowd.post(edit @parade, rule)
 }
 
 // The rule that went home most recently, once the marcher at the line has left it.
@@ -88,15 +163,18 @@ spec fn Turn.departure_after_step(self) -> Departure? {
 // Judges the marcher at the line. Only the exact number of presses lets the parade go on.
 pub fn Turn.end_beat(edit self) {
   spec is_right = old @presses == presses_for(old @parade.rules, old @parade.at_line())
-  claim if old @is_halted { identical(self, old self) }
-  claim if @is_halted { @parade == old @parade } else { @parade.follows(old @parade) }
+  spec is_marching = not old @is_standing_still()
+  spec moves_on = is_marching and is_right
+  claim if not is_marching { identical(self, old self) }
+  claim if moves_on { @parade.follows(old @parade) } else { @parade == old @parade }
   claim @last_departure
-    == (if @is_halted { old @last_departure } else { old @departure_after_step() })
-  claim if not old @is_halted and is_right {
+    == (if moves_on { old @departure_after_step() } else { old @last_departure })
+  claim @friends == old @friends and @goes == old @goes
+  claim if moves_on {
     @score == old @score + 1 and @mistakes == old @mistakes and not @is_halted and @presses == 0
   }
 
-  claim if not old @is_halted and not is_right {
+  claim if is_marching and not is_right {
     @score == old @score
       and @under_review() is some(mistake)
       and mistake.parade == old @parade
@@ -105,7 +183,7 @@ pub fn Turn.end_beat(edit self) {
       and @mistakes == old @mistakes + [mistake]
   }
 
-  if @is_halted { return }
+  if @is_standing_still() { return }
   if @presses == @parade.presses_due() {
     @move_on()
   } else {
@@ -117,6 +195,7 @@ pub fn Turn.end_beat(edit self) {
 // Goes on after a ruling, unless that was the last.
 pub fn Turn.carry_on(edit self) {
   claim @score == old @score and @mistakes == old @mistakes
+  claim @friends == old @friends and @goes == old @goes
   claim if old @is_halted and not @is_over() {
     not @is_halted
       and @presses == 0
@@ -131,7 +210,7 @@ pub fn Turn.carry_on(edit self) {
 
 // The marcher at the line leaves it, and earns a point unless it has just had a ruling.
 fn Turn.move_on(edit self) {
-  require not @is_over()
+  require not @is_over() and not @has_cards()
 
   if @parade.news is :farewell(placard) {
     @last_departure = Departure { rule: @parade.rules[placard], placard }
@@ -141,4 +220,5 @@ fn Turn.move_on(edit self) {
   if not @is_halted { @score += 1 }
   @presses = 0
   @is_halted = false
+  if not @friends.is_empty() { @cards = @crowd.offer_cards(@parade) }
 }
