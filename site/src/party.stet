@@ -5,7 +5,11 @@ import unicode
 import ./rules { Rule, Subject }
 
 // The turns go round in order, so the list of scores also says whose turn it is.
-pub type Party { pub readonly names: List<Text>, pub readonly scores: List<Int> = [] }
+pub type Party {
+  pub readonly names: List<Text>,
+  pub readonly scores: List<Int> = [],
+  pub readonly friends_shout: Bool = false,
+}
   claim not @names.is_empty()
   claim every score in @scores { score >= 0 }
 
@@ -30,18 +34,33 @@ pub fn guest_list(typed: [Text]) -> List<Text> {
   names
 }
 
-// With no names, it's a party of one.
-pub fn Party.new(names: List<Text>) -> Party {
+// With no names, it's a party of one, which has no friends to shout.
+pub fn Party.new(names: List<Text>, friends_shout: Bool = false) -> Party {
   claim result.scores.is_empty() and result.player_up() == 0 and result.round() == 1
   claim names.is_empty() or result.names == names
+  claim result.friends_shout == (friends_shout and names.size > 1)
 
-  Party { names: if names.is_empty() { ["You"] } else { names } }
+  Party {
+    friends_shout: friends_shout and names.size > 1,
+    names: if names.is_empty() { ["You"] } else { names },
+  }
 }
 
 pub fn Party.player_up(self) -> Int { @scores.size % @names.size }
 
 // Rounds count from 1.
 pub fn Party.round(self) -> Int { @scores.size / @names.size + 1 }
+
+// Who shouts during this player's turn, in order. It's nobody if that's left to the crowd.
+pub fn Party.shouters(self, player: Int) -> List<Int> {
+  require 0 <= player < @names.size
+  claim result.size == (if @friends_shout { @names.size - 1 } else { 0 })
+  claim every at, friend in result { friend == (player + 1 + at) % @names.size }
+  claim every friend in result { 0 <= friend < @names.size and friend != player }
+
+  if not @friends_shout { return [] }
+  List.filled_by(@names.size - 1, at => (player + 1 + at) % @names.size)
+}
 
 // The scores that are this player's, oldest first.
 pub spec fn Party.turns_of(self, player: Int) -> [Int] { dealt(@scores, @names.size, player) }
@@ -57,6 +76,7 @@ spec fn dealt(scores: [Int], players: Int, player: Int) -> [Int] {
 
 pub fn Party.finish_turn(edit self, score: Size) {
   claim @names == old @names and @scores == old @scores + [score]
+  claim @friends_shout == old @friends_shout
 
   // The score goes to the player who was up, and to nobody else.
   claim every player in 0..@names.size {

@@ -48,3 +48,10 @@ test "blank and repeated names are dropped, and nobody at all is a party of one"
   expect guest_list([" Zoë ", "", "ZOË", "Bo", "  "]) == ["Zoë", "Bo"]
   expect Party([]).names == ["You"]
 }
+
+test "the friends shout in the order listed, from the one after the player, and only if that's on" {
+  party = Party(["Ann", "Bo", "Cy"], friends_shout: true)
+  expect party.shouters(0) == [1, 2] and party.shouters(1) == [2, 0] and party.shouters(2) == [0, 1]
+  expect Party(["Ann", "Bo"]).shouters(0).is_empty()
+  expect not Party(["Ann"], friends_shout: true).friends_shout
+}

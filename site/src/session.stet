@@ -1,13 +1,15 @@
 // The party and the turn on the screen. They're one value, so that no handler can give a turn's
 // score to the wrong player, or count it twice.
+import ./countdown { Countdown }
 import ./party { Party }
+import ./rules { Rule }
 import ./stopwatch { Stopwatch }
 import ./turn { Turn }
 
 pub type Stage = welcome | ready | playing | verdict
 
 // What can happen during a turn.
-pub type Move = press | hear_crowd | end_beat | carry_on
+pub type Move = press | pick(card: Int) | hear_crowd | end_beat | carry_on
 
 pub type Session {
   pub readonly stage: Stage,
@@ -15,6 +17,7 @@ pub type Session {
   pub readonly player: Int,  // Whose turn is on the screen.
   pub readonly turn: Turn,
   pub readonly stopwatch: Stopwatch = Stopwatch(),
+  pub readonly countdown: Countdown = Countdown(),
 }
   claim 0 <= @player < @party.names.size
   // Only the player who's up ever plays, and under the opening instruction of their round.
@@ -26,8 +29,15 @@ pub type Session {
     @turn.score == 0 and @turn.presses == 0 and @turn.mistakes.is_empty()
   }
   claim if @stage == :ready { @stopwatch == Stopwatch() }
-  // No time runs during a ruling, so a stop there adds nothing and uses nothing up.
-  claim if @turn.is_halted { @stopwatch.started_at is none }
+  // No time runs during a ruling or the cards, so a stop there adds nothing and uses nothing up.
+  claim if @turn.is_standing_still() { @stopwatch.started_at is none }
+  // The party's waiting friends do the shouting, starting each turn with the one after the player.
+  claim @turn.friends == @party.shouters(@player)
+  claim if @stage == :ready { @turn.goes == 0 and not @turn.has_cards() }
+  // The marcher at the line has all of its time ahead of it until a card is chosen.
+  claim if @turn.is_standing_still() { @stopwatch.marched == 0 and @stopwatch.time_added() == 0 }
+  // Each friend's countdown starts from the top.
+  claim @turn.has_cards() or @countdown == Countdown()
   // The score in a verdict is the latest of the player that it names, and the next on the list is
   // up.
   claim if @stage == :verdict { @party.turns_of(@player).last() == @turn.score }
@@ -40,12 +50,14 @@ pub fn Session.new() -> Session {
 }
 
 fn lined_up(take party: Party, seed: Int) -> Session {
-  Session { stage: :ready, player: party.player_up(), turn: Turn(party.opening(), seed), party }
+  player = party.player_up()
+  turn = Turn(party.opening(), seed, friends: party.shouters(player))
+  Session { stage: :ready, player, turn, party }
 }
 
 // The party as it would stand if the turn ended here, which is what a reload leaves.
 pub fn Session.party_so_far(self) -> Party {
-  claim result.names == @party.names
+  claim result.names == @party.names and result.friends_shout == @party.friends_shout
   claim result.scores == @party.scores + (if @stage == :playing { [@turn.score] } else { [] })
 
   // No score is lost, counted twice or given to another player.
@@ -83,14 +95,16 @@ pub fn Session.start_stopwatch(edit self, now: Int) {
   claim @stopwatch.stops == old @stopwatch.stops
   claim @stopwatch.time_added() == old @stopwatch.time_added()
   claim @stopwatch.time_used(now) == old @stopwatch.time_used(now)
-  claim if @stage == :playing and not @turn.is_halted { @stopwatch.started_at is not none }
+  claim if @stage == :playing and not @turn.is_standing_still() {
+    @stopwatch.started_at is not none
+  }
 
-  if @stage == :playing and not @turn.is_halted { @stopwatch.start(now) }
+  if @stage == :playing and not @turn.is_standing_still() { @stopwatch.start(now) }
 }
 
 pub fn Session.stop_stopwatch(edit self, now: Int) {
   claim identical(self, Session { ..old self, stopwatch: @stopwatch })
-  claim if @stage == :ready or @turn.is_halted { identical(self, old self) }
+  claim if @stage == :ready or @turn.is_standing_still() { identical(self, old self) }
   claim every later: Int { @stopwatch.time_used(later) == old @stopwatch.time_used(now) }
   claim if old @stopwatch.started_at is not none {
     @stopwatch.stops == old @stopwatch.stops + 1
@@ -101,23 +115,70 @@ pub fn Session.stop_stopwatch(edit self, now: Int) {
   @stopwatch.stop(now)
 }
 
+// Starts the countdown or brings it up to date. Once it has run out, the friend has missed their
+// go.
+pub fn Session.run_countdown(edit self, now: Int) {
+  spec is_choosing = (old @stage) == :playing and old @turn.has_cards()
+  spec left = old @countdown.left_at(now)
+  claim identical(self, Session { ..old self, turn: @turn, countdown: @countdown })
+  claim if not is_choosing { identical(self, old self) }
+  claim if is_choosing and left > 0 {
+    identical(@turn, old @turn)
+      and every later: Int { @countdown.left_at(later) == left - (later - now) }
+  }
+
+  claim if is_choosing and left <= 0 {
+    @turn.has_posted(Rule { ..old @turn.cards[0], friend: none }, old @turn)
+  }
+
+  if @stage != :playing or not @turn.has_cards() { return }
+  @countdown.run(now)
+  if @countdown.left <= 0 {
+    @turn.miss_go()
+    @countdown = Countdown()
+  }
+}
+
+pub fn Session.freeze_countdown(edit self, now: Int) {
+  claim identical(self, Session { ..old self, countdown: @countdown })
+  claim every later: Int { @countdown.left_at(later) == old @countdown.left_at(now) }
+
+  @countdown.freeze(now)
+}
+
 pub fn Session.play(edit self, move: Move) {
-  claim identical(self, Session { ..old self, turn: @turn, stopwatch: @stopwatch })
+  claim identical(self, Session {
+    ..old self,
+    turn: @turn,
+    stopwatch: @stopwatch,
+    countdown: @countdown,
+  })
+
   claim if @stage != :playing { identical(self, old self) }
 
   // A point is earned by the right answer when the beat ends, and in no other way.
-  spec is_right = not old @turn.is_halted and old @turn.presses == old @turn.parade.presses_due()
+  spec is_right =
+    not old @turn.is_standing_still() and old @turn.presses == old @turn.parade.presses_due()
   claim @turn.score
     == old @turn.score + (if @stage == :playing and move == :end_beat and is_right { 1 } else { 0 })
 
   // Every press counts once, and nothing but a wrong number at the beat's end is a mistake.
-  spec is_marching = (old @stage) == :playing and not old @turn.is_halted
+  spec is_marching = (old @stage) == :playing and not old @turn.is_standing_still()
   claim if is_marching and move != :end_beat {
     @turn.presses == old @turn.presses + (if move == :press { 1 } else { 0 })
       and @turn.parade.presses_due() == old @turn.parade.presses_due()
   }
 
   claim if is_marching { @turn.is_halted == (move == :end_beat and not is_right) }
+
+  // While there are cards, the only move that counts is to pick one, and that's what is posted.
+  claim if @stage == :playing and old @turn.has_cards() {
+    if move is :pick(at) and old @turn.cards.get(at) is some(card) {
+      @turn.has_posted(Rule { ..card, friend: old @turn.chooser() }, old @turn)
+    } else {
+      identical(self, old self)
+    }
+  }
 
   // Each marcher is timed from nothing, and no move gives the turn its three stops again.
   claim @stopwatch.stops == old @stopwatch.stops
@@ -130,6 +191,10 @@ pub fn Session.play(edit self, move: Move) {
   if @stage != :playing { return }
   match move {
     :press => @turn.press()
+    :pick(card) => {
+      @turn.pick(card)
+      if not @turn.has_cards() { @countdown = Countdown() }
+    }
     :hear_crowd => @turn.hear_crowd()
     :end_beat => {
       @turn.end_beat()

@@ -50,3 +50,41 @@ test "whatever is pressed and whenever, each friend is credited with just the po
     }
   }
 }
+
+fn at_first_cards() -> Session {
+  var session = Session()
+  session.start_party(Party(["Ann", "Bo", "Cy"], friends_shout: true), 7)
+  session.start_parade()
+  for _ in 0..3 { answer(edit session, session.turn.parade.presses_due()) }
+  session
+}
+
+test "the countdown runs for eight seconds, not counting a freeze, and then the crowd shouts the first card" {
+  var session = at_first_cards()
+  first = copy session.turn.cards[0]
+  for (now, seconds, takes_taps) in [(100, 8, false), (1099, 8, false), (1100, 7, true)] {
+    session.run_countdown(now)
+    expect session.countdown.seconds_left() == seconds
+    expect session.countdown.takes_taps() == takes_taps
+  }
+
+  session.freeze_countdown(5350)
+  session.run_countdown(60_000)
+  expect session.countdown.seconds_left() == 3 and session.countdown.time_to_next_second() == 750
+  session.run_countdown(62_749)
+  expect session.turn.chooser() == 1
+  session.run_countdown(62_750)
+  expect session.turn.parade.news == :shout(first) and first.friend is none
+}
+
+test "a turn that's ended at the cards leaves nothing of them for the next" {
+  var session = at_first_cards()
+  for now in [0, 5000] { session.run_countdown(now) }
+  expect session.finish_turn()
+  session.run_countdown(9000)
+  expect session.turn.parade.news == :quiet
+  session.next_turn(7)
+  session.start_parade()
+  for _ in 0..3 { answer(edit session, session.turn.parade.presses_due()) }
+  expect session.turn.chooser() == 2 and session.countdown.seconds_left() == 8
+}
