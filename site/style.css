@@ -7,6 +7,7 @@
   --paper: #fffaf0;
   --velvet: #7a2048;
   --gold: #ffcf56;
+  --friend: #5b34b8;
   --font-size: 1rem;
   --radius: 10px;
   --font-heading: Rockwell, "Roboto Slab", Georgia, "DejaVu Serif", serif;

@@ -30,8 +30,19 @@ fn key_down(event: KeyEvent) {
     some(:pause) => if is_on_parade() { game.interrupt(:pause) }
     some(:sound) => sound.toggle()
     some(:help) => game.interrupt(:help)
-    none => if is_on_parade() { work_big_button(event) }
+    none => if game.is_choosing {
+      work_cards(event)
+    } else if is_on_parade() {
+      work_big_button(event)
+    }
   }
+}
+
+// The player may still be pressing Space, which mustn't click whatever has the focus.
+fn work_cards(event: KeyEvent) {
+  if event.key == " " { event.prevent_default() }
+  if event.ctrl or event.alt or event.meta { return }
+  if event.key.to_int() is some(number) { game.pick(number - 1) }
 }
 
 // On parade, Space does whatever the big button does, wherever the focus is.

@@ -1,4 +1,5 @@
 // The strip below the road, which has the player's button, or the judge.
+import ./choice { Cards }
 import ./game
 import ./portraits { Judge }
 import ./ruling { Ruling }
@@ -13,6 +14,8 @@ pub view Bench(ruling: Ruling?) {
       <Briefing/>
     } else if ruling is some(found) {
       <Court ruling={found}/>
+    } else if game.turn.has_cards() {
+      <Cards/>
     } else {
       <PressButton/>
     }

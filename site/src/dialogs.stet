@@ -38,6 +38,10 @@ view Pause() {
 fn what_follows_the_pause() -> Str {
   if game.stage == :ready { return "The parade will wait for you to start it." }
   if game.turn.is_halted { return "The ruling will wait for you." }
+  if game.turn.has_cards() {
+    return "The same cards will be waiting, and the countdown will go on from where it stopped."
+  }
+
   if game.stopwatch.has_last_stop_added_time() {
     "The marcher at the line will get what was left of its time, and one second more. Your presses so far still count."
   } else {
@@ -71,6 +75,10 @@ view Help() {
     </p>
     <p>
       "Ducks, cats, pigs and snails are animals, and the rest are objects. “After a duck” means that a duck is the one just ahead."
+    </p>
+    <p>
+      <strong>"With “Friends shout” on,"</strong>
+      " the waiting friends take turns to choose each shout. They have eight seconds to pick a card, by 1, 2, 3 or a tap. A mistake that would have been right without a friend’s placard is a catch for that friend. These turns set no record."
     </p>
     <shortcuts.Sheet commands={commands}/>
     <button class="chunky" on.click={game.resume()}>"Understood"</button>

@@ -105,3 +105,11 @@ test "the instructions say what “Except…” and “Unless it’s…” mean"
   )
   expect tab.has_text(css("dialog"), "“Unless it’s…” brings back one press.")
 }
+
+test "the instructions explain “Friends shout”" {
+  tab = open_tab("/")
+  tab.click("How to play")
+  for words in ["With “Friends shout” on", "eight seconds", "a catch", "no record"] {
+    expect tab.has_text(css("dialog"), words)
+  }
+}

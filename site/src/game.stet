@@ -23,7 +23,12 @@ pub live stage = @session.stage
 pub live party = @session.party
 pub live turn = @session.turn
 pub live player_name = @party.names[@session.player]
-pub live is_marching = @stage == :playing and not @turn.is_halted and @interruption is none
+
+pub live is_marching =
+  @stage == :playing and not @turn.is_standing_still() and @interruption is none
+
+pub live is_choosing = @stage == :playing and @turn.has_cards() and @interruption is none
+pub live countdown = @session.countdown
 pub live stopwatch = @session.stopwatch
 pub live time_at_line = tempo.time_at_line(@turn, @pace) + @stopwatch.time_added()
 pub live may_move_on = not hold_attention.running
@@ -32,12 +37,12 @@ pub live may_move_on = not hold_attention.running
 pub live may_take_focus = @may_move_on and @interruption is none
 
 // A turn can be left at any moment, so the record never lags behind the score.
-tested claim @turn.score <= (saved.record_at(@pace)?.score else 0)
+tested claim @party.friends_shout or @turn.score <= (saved.record_at(@pace)?.score else 0)
 
 fn now() -> Int { Clock.monotonic_micros() / 1000 }
 
 pub fn start_party(names: List<Text>) {
-  @session.start_party(Party(names), Seeds.fresh())
+  @session.start_party(Party(names, friends_shout: saved.settings.friends_shout), Seeds.fresh())
   @party_id = Seeds.fresh()
   @pace = saved.settings.pace
 }
@@ -68,6 +73,12 @@ pub fn press() {
   sound.play(band.knock(@turn.presses))
 }
 
+pub fn pick(card: Int) {
+  if not @is_choosing { return }
+  @session.play(:pick(card))
+  sound.announce_news(@turn.parade)
+}
+
 pub fn leave_ruling() {
   if not @may_move_on { return }
   if @turn.is_over() { finish_turn() } else { @session.play(:carry_on) }
@@ -93,18 +104,32 @@ pub fn end_party() {
 
 pub fn interrupt(reason: Interruption) {
   @session.stop_stopwatch(now())
+  @session.freeze_countdown(now())
   @interruption = reason
   sound.hush()
 }
 
 pub fn resume() { @interruption = none }
 
-// Nobody should be ruled against while they're looking at another window.
+// Nobody should be ruled against, or miss their go, while they're looking at another window.
 task pause_when_away {
-  run while @is_marching
+  run while @is_marching or @is_choosing
 
   await Window.wait_for(["blur", "visibilitychange"])
   interrupt(:pause)
+}
+
+task count_down {
+  run while @is_choosing
+
+  await next_draw()
+  @session.run_countdown(now())
+  while @turn.has_cards() {
+    await sleep(Duration.from_ms(@countdown.time_to_next_second()))
+    @session.run_countdown(now())
+  }
+
+  sound.announce_news(@turn.parade)
 }
 
 task keep_time {
@@ -151,8 +176,9 @@ fn end_beat() {
     sound.call_to_order(ruling_on(mistake).outburst)
     hold_attention()
   } else {
-    @is_new_record =
-      saved.offer_record(Record { pace: @pace, name: @player_name, score: @turn.score })
+    // The cards give a player time to think.
+    @is_new_record = not @party.friends_shout
+      and saved.offer_record(Record { pace: @pace, name: @player_name, score: @turn.score })
     keep_party()
   }
 }

@@ -96,6 +96,16 @@ mark.coat-green { background: #1b8040; }
 .effect-twice::before { content: "●● " / ""; }
 .effect-double::before { content: "×2 " / ""; }
 
+.friend {
+  overflow: hidden;
+  color: var(--friend);
+  font-size: 0.95rem;
+  font-weight: 800;
+  line-height: 1.15;
+  text-overflow: ellipsis;
+  white-space: nowrap;
+}
+
 /* A tag has room of its own on the board, so that it can't cover words or stray onto another. */
 .note {
   order: -1;

@@ -31,13 +31,14 @@ fn on_show(parade: Parade) -> List<Rule> {
   if parade.news is :shout(_) { parade.next_rules } else { parade.rules }
 }
 
-pub view Stands(parade: Parade, ruling: Ruling?) {
+// `names` are the party's. Any children go where a shout would.
+pub view Stands(parade: Parade, ruling: Ruling?, names: [Text] = [], children: view()) {
   <div class="stands">
     <Town/>
-    <div class="calls" role="status"><Call parade={parade}/></div>
+    <div class="calls" role="status"><Call parade={parade}/>children()</div>
     <ol class="placards" aria-label="The rules, oldest first">
       for rule in on_show(parade) {
-        <Placard rule={rule} standing={standing_of(rule.owner, parade, ruling)}/>
+        <Placard rule={rule} standing={standing_of(rule.owner, parade, ruling)} names={names}/>
       }
     </ol>
     <p class="banner"><span>"Older"</span><span>"Newer rules win"</span></p>
@@ -61,11 +62,12 @@ view Call(parade: Parade) {
   }
 }
 
-view Placard(rule: Rule, standing: Standing) {
+view Placard(rule: Rule, standing: Standing, names: [Text]) {
   <li class="placard is-{standing.name}">
     <div class="board">
       <p class="subject"><SubjectWords subject={rule.subject}/></p>
       <p class="effect effect-{rule.effect.name}">{effect_phrase(rule.effect)}</p>
+      if rule.friend is some(friend) { <p class="friend">{names[friend]}</p> }
       if standing != :posted { <p class="note">{standing.note}</p> }
     </div>
     <div class="holder"><Portrait who={rule.owner} is_shouting={standing == :arriving}/></div>

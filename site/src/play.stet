@@ -2,6 +2,7 @@
 import icons { Icon }
 
 import ./bench { Bench }
+import ./choice { Chooser }
 import ./game
 import ./placards { Stands }
 import ./road { Road }
@@ -24,7 +25,9 @@ pub view Play() {
         <PauseButton/>
       </div>
     </header>
-    <Stands parade={game.turn.parade} ruling={@ruling}/>
+    <Stands parade={game.turn.parade} ruling={@ruling} names={game.party.names}>
+      if game.turn.chooser() is some(friend) { <Chooser name={game.party.names[friend]}/> }
+    </Stands>
     <Road
       turn={game.turn}
       time_at_line={if game.is_marching { game.time_at_line } else { none }}

@@ -90,3 +90,19 @@ pub fn take_turn(tab: BrowserTab, points: Int) {
 
   test_tabs.wait(1s)
 }
+
+pub fn cards(tab: BrowserTab) -> List<Text> { tab.texts(css(".choice .cry")) }
+
+// Plays well until a friend has cards, and returns that friend's name.
+pub fn play_to_cards(tab: BrowserTab) -> Text {
+  while cards(tab).is_empty() { play_well(tab, 1) }
+  tab.texts(css(".chooser .who"))[0]
+}
+
+// Plays well, while the friends pick the first card each time.
+pub fn play_with_friends(tab: BrowserTab, marchers: Int) {
+  for _ in 0..marchers {
+    tab.press("1")
+    play_well(tab, 1)
+  }
+}

@@ -5,7 +5,13 @@ import storage
 import ./party { Party }
 import ./tempo { Pace }
 
-pub data Settings { names: List<Text> = [], pace: Pace = :march, has_sound: Bool = true }
+pub data Settings {
+  names: List<Text> = [],
+  pace: Pace = :march,
+  has_sound: Bool = true,
+  friends_shout: Bool = false,
+}
+
 Settings is Json
 
 pub data Record { pace: Pace, name: Text, score: Int }
@@ -38,6 +44,8 @@ pub fn set_names(names: List<Text>) { @settings_slot.change(it => it.names = cop
 pub fn set_pace(pace: Pace) { @settings_slot.change(it => it.pace = pace) }
 
 pub fn set_sound(is_on: Bool) { @settings_slot.change(it => it.has_sound = is_on) }
+
+pub fn set_friends_shout(is_on: Bool) { @settings_slot.change(it => it.friends_shout = is_on) }
 
 pub fn record_at(pace: Pace) -> Record? {
   @records_slot.value.first_where(record => record.pace == pace)

@@ -21,6 +21,7 @@ pub view Welcome() {
     <section class="sign-up">
       <Players/>
       <PacePicker/>
+      <FriendsSwitch/>
       <button class="chunky" on.click={dialogs.ask_to_start_party()}>"Let’s play"</button>
     </section>
   </div>
@@ -70,4 +71,16 @@ view PacePicker() {
       }
     </small>
   </div>
+}
+
+view FriendsSwitch() {
+  <label class="friends">
+    <input
+      type="checkbox"
+      role="switch"
+      checked={saved.settings.friends_shout}
+      on.change={saved.set_friends_shout(checked)}
+    />
+    "Friends shout"
+  </label>
 }
