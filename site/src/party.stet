@@ -9,9 +9,11 @@ pub type Party {
   pub readonly names: List<Text>,
   pub readonly scores: List<Int> = [],
   pub readonly friends_shout: Bool = false,
+  pub readonly catches: List<Int> = [],  // The player who made each.
 }
   claim not @names.is_empty()
   claim every score in @scores { score >= 0 }
+  claim every catcher in @catches { 0 <= catcher < @names.size }
 
 pub Party is Json
 
@@ -36,6 +38,7 @@ pub fn guest_list(typed: [Text]) -> List<Text> {
 
 // With no names, it's a party of one, which has no friends to shout.
 pub fn Party.new(names: List<Text>, friends_shout: Bool = false) -> Party {
+  claim result.catches.is_empty()
   claim result.scores.is_empty() and result.player_up() == 0 and result.round() == 1
   claim names.is_empty() or result.names == names
   claim result.friends_shout == (friends_shout and names.size > 1)
@@ -74,9 +77,13 @@ spec fn dealt(scores: [Int], players: Int, player: Int) -> [Int] {
   dealt(earlier, players, player) + (if earlier.size % players == player { [latest] } else { [] })
 }
 
-pub fn Party.finish_turn(edit self, score: Size) {
+pub fn Party.catches_by(self, player: Int) -> Int { @catches.count(catcher => catcher == player) }
+
+// `catches` has the friend who made each of the turn's.
+pub fn Party.finish_turn(edit self, score: Size, catches: [Int] = []) {
+  require catches.all(catcher => 0 <= catcher < @names.size)
   claim @names == old @names and @scores == old @scores + [score]
-  claim @friends_shout == old @friends_shout
+  claim @friends_shout == old @friends_shout and @catches == old @catches + catches
 
   // The score goes to the player who was up, and to nobody else.
   claim every player in 0..@names.size {
@@ -92,6 +99,7 @@ pub fn Party.finish_turn(edit self, score: Size) {
   }
 
   @scores.push(score)
+  @catches.extend(catches)
 }
 
 const openings: List<Subject> = [
@@ -106,7 +114,7 @@ const openings: List<Subject> = [
 
 // Everyone in a round starts from the same instruction.
 pub fn Party.opening(self) -> Rule {
-  claim result.owner == :mayor and result.effect == :once
+  claim result.owner == :mayor and result.effect == :once and result.friend is none
 
   Rule { owner: :mayor, subject: openings[(@round() - 1) % openings.size], effect: :once }
 }

@@ -55,3 +55,12 @@ test "the friends shout in the order listed, from the one after the player, and 
   expect Party(["Ann", "Bo"]).shouters(0).is_empty()
   expect not Party(["Ann"], friends_shout: true).friends_shout
 }
+
+test "catches add up over the turns, and don't part equals" {
+  var party = Party(["Ann", "Bo", "Cy"], friends_shout: true)
+  party.finish_turn(6, catches: [1, 2, 1])
+  party.finish_turn(6, catches: [2])
+  party.finish_turn(2, catches: [1])
+  expect [0, 1, 2].map(player => party.catches_by(player)) == [0, 3, 2]
+  expect party.standings().map(row => (row.player, row.place)) == [(0, 1), (1, 1), (2, 3)]
+}

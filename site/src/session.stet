@@ -67,12 +67,16 @@ pub fn Session.party_so_far(self) -> Party {
         + (if @stage == :playing and player == @player { [@turn.score] } else { [] })
   }
 
+  // Nor is a catch, and nobody earns one in their own turn.
+  claim result.catches == @party.catches + (if @stage == :playing { @turn.catches } else { [] })
+  claim result.catches_by(@player) == @party.catches_by(@player)
+
   // Nobody gets a second go at a parade that has started, or misses one that hasn't.
   claim if @stage == :ready { result.player_up() == @player }
   claim if @stage is :playing | :verdict { result.player_up() == (@player + 1) % @party.names.size }
 
   var party = copy @party
-  if @stage == :playing { party.finish_turn(@turn.score) }
+  if @stage == :playing { party.finish_turn(@turn.score, catches: @turn.catches) }
   party
 }
 
@@ -213,6 +217,7 @@ pub fn Session.finish_turn(edit self) -> Bool {
     @stage == :verdict
       and @party.names == old @party.names
       and @party.scores == old @party.scores + [@turn.score]
+      and @party.catches == old @party.catches + @turn.catches
   }
 
   // It makes no difference whether a reload comes before the verdict or after it.
@@ -227,7 +232,7 @@ pub fn Session.finish_turn(edit self) -> Bool {
   }
 
   if @stage != :playing { return false }
-  @party.finish_turn(@turn.score)
+  @party.finish_turn(@turn.score, catches: @turn.catches)
   @stage = :verdict
   true
 }

@@ -1,5 +1,6 @@
 // One player's turn, which lasts until their third mistake.
 import ./cards { are_alike }
+import ./catches { catcher }
 import ./crowd { Crowd }
 import ./parade { Parade }
 import ./rules { Rule, presses_for }
@@ -21,9 +22,10 @@ pub type Turn {
   pub readonly mistakes: List<Mistake> = [],
   pub readonly is_halted: Bool = false,  // The parade stops for each ruling.
   last_departure: Departure? = none,
-  pub readonly friends: List<Int>,      // Those who take it in turns to shout, if any do.
-  pub readonly goes: Int = 0,           // That the friends have had, or missed.
-  pub readonly cards: List<Rule> = [],  // The parade stands still while there are any.
+  pub readonly friends: List<Int>,       // Those who take it in turns to shout, if any do.
+  pub readonly goes: Int = 0,            // That the friends have had, or missed.
+  pub readonly catches: List<Int> = [],  // The friend who made each.
+  pub readonly cards: List<Rule> = [],   // The parade stands still while there are any.
 }
   // Each marcher is judged once, as a point or as a mistake.
   claim @score + @mistakes.size == @parade.position + (if @is_halted { 1 } else { 0 })
@@ -41,8 +43,16 @@ pub type Turn {
   claim every later, card in @cards {
     every earlier in 0..later { not are_alike(@cards[earlier], card, @parade) }
   }
+  // A placard bears only a waiting friend's name, and each mistake earns one of them a catch at
+  // most.
+  claim every rule in @parade.rules + @parade.next_rules {
+    if rule.friend is some(friend) { @friends.has(friend) }
+  }
+  claim @catches == @mistakes.filter_map(mistake => catcher(mistake))
+  claim @catches.size <= @mistakes.size and every friend in @catches { @friends.has(friend) }
 
 pub fn Turn.new(opening: Rule, seed: Int, friends: List<Int> = []) -> Turn {
+  require opening.friend is none
   claim result.score == 0 and result.presses == 0 and result.mistakes.is_empty()
   claim result.parade.rules == [opening] and result.parade.news == :quiet
   claim result.last_departure is none
@@ -187,7 +197,9 @@ pub fn Turn.end_beat(edit self) {
   if @presses == @parade.presses_due() {
     @move_on()
   } else {
-    @mistakes.push(Mistake { parade: @parade, presses: @presses, last_departure: @last_departure })
+    mistake = Mistake { parade: @parade, presses: @presses, last_departure: @last_departure }
+    if catcher(mistake) is some(friend) { @catches.push(friend) }
+    @mistakes.push(mistake)
     @is_halted = true
   }
 }
