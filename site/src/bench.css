@@ -20,6 +20,16 @@ h2, p { margin: 0; }
 .finding { font-weight: 700; }
 .grounds { font-family: var(--font-heading); font-size: 0.95em; font-style: italic; }
 
+.catch { color: var(--friend); font-weight: 800; white-space: nowrap; }
+
+.catch span {
+  display: inline-block;
+  max-width: min(20em, 40vw);
+  overflow: hidden;
+  text-overflow: ellipsis;
+  vertical-align: bottom;
+}
+
 .bench .press {
   width: min(30rem, 100vw - 2rem);
   height: 5.2rem;

@@ -48,6 +48,9 @@ view Court(ruling: Ruling) {
       <h2>{ruling.outburst}</h2>
       <p class="finding">{ruling.finding}</p>
       <p class="grounds">{ruling.grounds}</p>
+      if ruling.catcher is some(friend) {
+        <p class="catch">"Caught by " <span>{game.party.names[friend]}</span> "!"</p>
+      }
     </div>
     <button
       class="chunky"

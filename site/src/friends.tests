@@ -1,15 +1,21 @@
 // What the browser keeps when friends shout. These use the real speakers, turned off, since a page
 // that's being reloaded can't reach a test's fake.
-import test_tabs { BrowserTab, css, open_tab, wait }
+import test_tabs { BrowserTab, css, open_blank_tab, open_tab, wait }
 
-import ./player { cards, play_to_cards, play_well, play_with_friends }
+import ./player {
+  answer, cards, catchable_answer, expected_catcher, is_in_court, play_to_cards, play_well,
+  play_with_friends, presses_owed, score, standings,
+}
 
 with test_tabs
 
-fn first_screen(names: Str) -> BrowserTab {
-  tab = open_tab("/")
-  tab.click("Sound")
-  tab.paste("Who’s playing?", names)
+const guests: List<Text> = ["Ann", "Bo", "Cy"]
+
+fn first_screen(names: [Text]) -> BrowserTab {
+  tab = open_blank_tab()
+  listed = names.map(name => "\"{name}\"").join(",")
+  tab.store(:local, "settings", `{"has_sound":false,"names":[` + listed + "]}")
+  tab.visit("/")
   tab
 }
 
@@ -21,7 +27,7 @@ fn end_turn(tab: BrowserTab) {
 
 test "the switch is off at first and is remembered, and a party keeps the setting that it began with" {
   began_on = each(true, false)
-  tab = first_screen("Ann, Bo, Cy,")
+  tab = first_screen(guests)
   expect not tab.is_checked("Friends shout")
   if began_on { tab.click("Friends shout") }
   tab.click("Let’s play")
@@ -46,11 +52,11 @@ test "a party and settings that were saved before there was a switch go on as th
   tab.click("Start the parade")
   play_well(tab, 6)
   end_turn(tab)
-  expect tab.is_visible("A new record for the march!")
+  expect tab.is_visible("A new record for the march!") and not tab.is_visible("Catches")
 }
 
 test "a turn with friends shouting sets no record, but playing alone with the switch on does" {
-  tab = first_screen("Ann, Bo,")
+  tab = first_screen(guests[..2])
   tab.store(:local, "records", `[{"pace":"march","name":"Di","score":5}]`)
   tab.click("Friends shout")
   tab.click("Let’s play")
@@ -58,6 +64,7 @@ test "a turn with friends shouting sets no record, but playing alone with the sw
   play_with_friends(tab, 12)
   end_turn(tab)
   expect tab.texts(css("h1")) == ["Ann scored 12"] and tab.count(css(".rosette")) == 0
+  expect tab.is_visible("Catches")
   tab.reload()
   expect tab.is_visible("Record: 5 (Di)") and tab.is_checked("Friends shout")
 
@@ -70,7 +77,127 @@ test "a turn with friends shouting sets no record, but playing alone with the sw
   }
 
   end_turn(tab)
-  expect tab.count(css(".rosette")) == 1
+  expect tab.count(css(".rosette")) == 1 and not tab.is_visible("Catches")
   tab.reload()
   expect tab.is_visible("Record: 8 (Ann)")
+}
+
+fn started(names: [Text]) -> BrowserTab {
+  tab = first_screen(names)
+  tab.click("Friends shout")
+  tab.click("Let’s play")
+  tab.click("Start the parade")
+  tab
+}
+
+// Only Bo's placard is up before the eighth marcher, and it may change the seventh's answer.
+fn with_a_catch_at_six() -> BrowserTab {
+  tab = started(guests)
+  play_with_friends(tab, 6)
+  while catchable_answer(tab) is none {
+    tab.click("Pause")
+    tab.click("Change players or pace")
+    tab.click("Let’s play")
+    tab.click("Start the parade")
+    play_with_friends(tab, 6)
+  }
+
+  answer(tab, catchable_answer(tab) else panic("the loop found one"))
+  tab
+}
+
+test "a catch outlasts two reloads at its ruling, and doesn't part equals" {
+  tab = with_a_catch_at_six()
+  expect tab.texts(css(".court .catch")) == ["Caught by Bo!"]
+  for _ in 0..2 {
+    tab.reload()
+    expect standings(tab) == ["1 Ann 6 6 0", "– Bo – – 1", "– Cy – – 0"]
+  }
+
+  tab.click("Friends shout")
+  tab.click("Go on with the party")
+  tab.click("Start the parade")
+  expect play_to_cards(tab) == "Cy"
+  play_with_friends(tab, 3)
+  end_turn(tab)
+  expect standings(tab) == ["1 Ann 6 6 0", "1 Bo 6 6 1", "– Cy – – 0"]
+}
+
+test "the verdict repeats each ruling with its catch, or without one" {
+  tab = with_a_catch_at_six()
+  caught = tab.texts(css(".finding, .grounds, .catch")).join(" ")
+  wait(1s)
+  tab.click("Carry on")
+  tab.press("1")
+  answer(tab, 5)
+  uncaught = tab.texts(css(".finding, .grounds, .catch")).join(" ")
+  end_turn(tab)
+  expect tab.texts(css("li")) == [caught, uncaught]
+  expect caught.ends_with(". Caught by Bo!") and not uncaught.contains("Caught")
+  expect standings(tab) == ["1 Ann 6 6 0", "– Bo – – 1", "– Cy – – 0"]
+}
+
+// An episode is some marchers, a shout, a mistake that's a catch if it can be, and then its sequel.
+type Sequel = carry_on | end_turn | reload_at_ruling | reload_at_cards | reload_at_verdict
+data Episode { marchers: u8, misses_a_go: Bool, sequel: Sequel }
+type Episodes = List<Episode> where it.size <= 4
+
+fn expect_catches(tab: BrowserTab, catchers: [Text]) {
+  for row in standings(tab) {
+    cells = row.words().list()
+    expect cells[4] == "{catchers.count(name => name == cells[1])}"
+  }
+
+  expect standings(tab).size == 3
+}
+
+test "each ruling names the friend that the placards point to, and no reload loses, repeats or moves a catch" (
+  episodes: Episodes,
+) {
+  set_time_limit(120s)
+  tab = started(guests)
+  var catchers = List<Text>()
+  for episode in episodes {
+    play_with_friends(tab, Int(episode.marchers % 8))
+    _ = play_to_cards(tab)
+    if episode.misses_a_go { wait(8s) }
+    play_with_friends(tab, 1)
+    for _ in 0..3 {
+      if catchable_answer(tab) is none { play_with_friends(tab, 1) }
+    }
+
+    tab.press("1")
+    presses = catchable_answer(tab) else (if presses_owed(tab) == 0 { 1 } else { 0 })
+    expected = expected_catcher(tab, presses)
+    answer(tab, presses)
+    expect tab.texts(css(".catch")).first() == expected.map(name => "Caught by {name}!")
+    expect expected != tab.texts(css(".player"))[0]
+    if expected is some(name) { catchers.push(name) }
+
+    wait(1s)
+    if episode.sequel is :carry_on | :reload_at_cards and tab.is_visible("Carry on") {
+      tab.click("Carry on")
+      if episode.sequel == :carry_on { continue }
+      _ = play_to_cards(tab)
+    }
+
+    if episode.sequel is :end_turn | :reload_at_verdict { end_turn(tab) }
+    if episode.sequel != :end_turn { tab.reload() }
+    expect_catches(tab, catchers)
+    tab.click(css(".honors .chunky, .summary .chunky"))
+    tab.click("Start the parade")
+  }
+
+  tab.reload()
+  expect_catches(tab, catchers)
+}
+
+test "a party with a catch for somebody who isn't in it can't be read" {
+  tab = first_screen(guests)
+  for (catcher, rows) in [(1, 2), (2, 0), (-1, 0)] {
+    party = `{"names":["Ann","Bo"],"scores":[5],"friends_shout":true,"catches":[` + "{catcher}]}"
+    tab.store(:local, "party", `{"id":7,"pace":"march","party":` + party + "}")
+    tab.reload()
+    expect standings(tab).size == rows
+  }
 }

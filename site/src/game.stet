@@ -53,7 +53,7 @@ pub fn go_on_with(kept: KeptParty) {
   @pace = kept.pace
 }
 
-// A reload can come at any moment, so this follows each change to the scores.
+// A reload can come at any moment, so this follows each change to the scores or the catches.
 fn keep_party() {
   so_far = @session.party_so_far()
   if saved.is_worth_keeping(so_far) {
@@ -173,7 +173,9 @@ fn hear_crowd() {
 fn end_beat() {
   @session.play(:end_beat)
   if @turn.under_review() is some(mistake) {
-    sound.call_to_order(ruling_on(mistake).outburst)
+    ruling = ruling_on(mistake)
+    if ruling.catcher is not none { keep_party() }
+    sound.call_to_order(ruling.outburst)
     hold_attention()
   } else {
     // The cards give a player time to think.

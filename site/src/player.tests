@@ -32,9 +32,11 @@ pub fn fitting_placards(tab: BrowserTab) -> List<Placard> {
   fitting
 }
 
-pub fn presses_owed(tab: BrowserTab) -> Int {
+pub fn presses_owed(tab: BrowserTab) -> Int { presses_under(fitting_placards(tab)) }
+
+fn presses_under(placards: [Placard]) -> Int {
   var owed = 0
-  for placard in fitting_placards(tab) {
+  for placard in placards {
     owed = match placard.effect {
       "keep still" => 0
       "press once" => 1
@@ -51,9 +53,9 @@ pub fn score(tab: BrowserTab) -> Int {
   tab.texts(css(".score strong"))[0].to_int() else panic("no score shows")
 }
 
-// Each row has a place, a name, and the latest and the best score.
+// Each row has a place, a name, and the latest and the best score, and then any catches.
 pub fn standings(tab: BrowserTab) -> List<Text> {
-  tab.texts(css("tbody td")).chunks(4).map(cells => cells.join(" "))
+  tab.texts(css("tbody td")).chunks(max(tab.count(css("thead th")), 1)).map(cells => cells.join(" "))
 }
 
 pub fn is_in_court(tab: BrowserTab) -> Bool { tab.count(css(".court")) == 1 }
@@ -105,4 +107,21 @@ pub fn play_with_friends(tab: BrowserTab, marchers: Int) {
     tab.press("1")
     play_well(tab, 1)
   }
+}
+
+// Who would catch the player for this wrong number of presses, going by the names on the placards.
+pub fn expected_catcher(tab: BrowserTab, presses: Int) -> Text? {
+  fitting = fitting_placards(tab)
+  for placard in reverse fitting {
+    name = tab.texts(css(".placard:nth-child({placard.at + 1}) .friend")).first() else continue
+    if presses_under(fitting.filter(other => other != placard)) == presses { return name }
+  }
+
+  none
+}
+
+// A wrong number of presses that some friend would catch, if there is one.
+pub fn catchable_answer(tab: BrowserTab) -> Int? {
+  owed = presses_owed(tab)
+  [0, 1, 2, 4].first_where(presses => presses != owed and expected_catcher(tab, presses) is not none)
 }

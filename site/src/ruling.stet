@@ -1,4 +1,5 @@
 // What the judge says about a mistake.
+import ./catches { catcher }
 import ./parade { Parade }
 import ./reasons { Mistiming, lost, mistiming, outdated_doubling, stands, weigh }
 import ./rules { Rule }
@@ -12,6 +13,7 @@ pub data Ruling {
   grounds: Text,               // Why it was owed.
   upheld: List<Spectator>,     // The owners of the placards that gave the answer.
   overruled: List<Spectator>,  // The owners of those that fit the marcher, but lost.
+  catcher: Int?,               // The friend who gets the credit.
 }
 
 const outbursts: List<Text> = [
@@ -58,6 +60,7 @@ pub fn ruling_on(mistake: Mistake) -> Ruling {
     grounds: sentences,
     upheld: upheld.map(rule => rule.owner),
     overruled: overruled.map(rule => rule.owner),
+    catcher: catcher(mistake),
   }
 }
 

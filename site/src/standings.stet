@@ -12,7 +12,7 @@ pub fn headline(party: Party) -> Text {
   "{leaders.join(" and ")} {if leaders.size == 1 { "leads" } else { "tie" }} after round {round}"
 }
 
-data Row { place: Text, name: Text, latest: Text, best: Text }
+data Row { place: Text, name: Text, latest: Text, best: Text, catches: Text }
 Row is fields.Fields
 
 fn figure(score: Int?) -> Text {
@@ -25,6 +25,7 @@ pub view Standings(party: Party) {
     name: party.names[standing.player],
     latest: figure(standing.latest),
     best: figure(standing.best),
+    catches: "{party.catches_by(standing.player)}",
   })
 
   live columns = [
@@ -32,7 +33,8 @@ pub view Standings(party: Party) {
     data_table.column("name", "Player", sortable: false),
     data_table.column("latest", "Latest", sortable: false, numeric: true),
     data_table.column("best", "Best", sortable: false, numeric: true),
-  ]
+    data_table.column("catches", "Catches", sortable: false, numeric: true),
+  ].filter(column => party.friends_shout or column.field != "catches")
   live table = data_table.table(@rows, row => row.name, @columns)
 
   <data_table.Table table={@table} label="Standings" cards={false}/>

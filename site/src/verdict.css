@@ -61,6 +61,7 @@ li {
   line-height: 1.35;
 }
 
+.catch { color: var(--friend); overflow-wrap: anywhere; }
 .accused { flex: none; width: 3.6rem; }
 
 .honors { gap: 1rem; }

@@ -48,7 +48,14 @@ view Offense(mistake: Mistake) {
 
   <li>
     <div class="accused"><Figure marcher={mistake.parade.at_line().marcher}/></div>
-    <p><strong>{@ruling.finding}</strong> " {@ruling.grounds}"</p>
+    <p>
+      <strong>{@ruling.finding}</strong>
+      " {@ruling.grounds}"
+      if @ruling.catcher is some(friend) {
+        " "
+        <strong class="catch">"Caught by {game.party.names[friend]}!"</strong>
+      }
+    </p>
   </li>
 }
 
