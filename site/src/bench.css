@@ -72,6 +72,14 @@ h2, p { margin: 0; }
   .court h2 { font-size: 1em; }
 }
 
+/* The friends' names and a catch take room too, so with those the judge goes sooner. */
+@media (max-width: 800px) and (max-height: 680px) {
+  .among-friends .judge { display: none; }
+  .among-friends .words { display: block; }
+  .among-friends h2, .among-friends p { display: inline; margin-inline-end: 0.3em; }
+  .among-friends h2 { font-size: 1em; }
+}
+
 @media (max-height: 380px) and (orientation: landscape) {
   .bench { min-height: 4.8rem; padding-inline: 0.6rem 0.9rem; }
   .notice { gap: 0.8rem; }

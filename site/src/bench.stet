@@ -42,7 +42,7 @@ view Briefing() {
 }
 
 view Court(ruling: Ruling) {
-  <section class="notice court">
+  <section class="notice court" class.among-friends={game.party.friends_shout}>
     <div class="judge"><Judge/></div>
     <div class="words" role="alert">
       <h2>{ruling.outburst}</h2>

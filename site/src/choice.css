@@ -54,11 +54,13 @@ h2 {
   min-height: 6.5rem;
   padding: 0.2em 0.6em;
   background: white;
-  font-size: 1.45rem;
+  font-size: min(1.45rem, 2.2vw);
   line-height: 1.15;
   text-align: start;
   white-space: normal;
 }
+
+.hand .choice:hover { background: #f3eeff; }
 
 .numeral {
   flex: none;
@@ -68,4 +70,23 @@ h2 {
   color: white;
   line-height: 1.6;
   text-align: center;
+}
+
+@media (orientation: portrait) {
+  .hand { flex-direction: column; gap: 0.6rem; width: min(34rem, 100vw - 1.6rem); }
+  .hand .choice { flex: none; min-height: 3.3rem; font-size: 1.1rem; }
+}
+
+@media (max-height: 600px) and (orientation: portrait) {
+  .hand { gap: 0.5rem; }
+  .hand .choice { min-height: 2.9rem; font-size: 1rem; }
+}
+
+@media (max-height: 520px) and (orientation: landscape) {
+  .hand { gap: 0.4rem; width: calc(100vw - 1.5rem); padding-bottom: 3px; }
+  .hand .choice { gap: 0.4em; min-height: 3.8rem; padding-inline: 0.4em; font-size: 1rem; }
+}
+
+@media (max-height: 600px) {
+  .hand .choice { border-width: 2px; box-shadow: 0 3px 0 var(--ink); }
 }

@@ -10,7 +10,7 @@
 /* The street is blurred, so that a pause isn't free time to read the placards. */
 .interval::backdrop { background: rgb(43 33 64 / 0.6); backdrop-filter: blur(14px); }
 
-.help { width: min(38rem, 100vw - 1.5rem); max-width: none; }
+.help { width: min(46rem, 100vw - 1.5rem); max-width: none; }
 
 h2, p, ol, button { margin: 0; }
 h2 { color: var(--velvet); font-size: 1.5rem; outline: none; }

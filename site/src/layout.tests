@@ -1,7 +1,7 @@
 // What's in view on a crowded screen.
 import test_tabs { BoundingBox, BrowserTab, css, open_blank_tab, wait }
 
-import ./player { Silence, answer, play_well }
+import ./player { Silence, answer, cards, play_well }
 import ./seeds { Seeds }
 import ./speakers { Speakers }
 
@@ -50,7 +50,7 @@ fn expect_a_clear_view(tab: BrowserTab) {
     // Each tag is on its own placard and no other, and neither a tag nor the shout hides a word.
     tags = tab.bounding_boxes(css(".note"))
     boards = tab.bounding_boxes(css(".board"))
-    words = tab.bounding_boxes(css(".subject, .effect"))
+    words = tab.bounding_boxes(css(".subject, .effect, .friend"))
     bubble = tab.bounding_box(css(".bubble"))
     for at, own in tab.bounding_boxes(css(".board:has(.note)")) {
       expect boards.filter(board => board.overlaps(tags[at])) == [own]
@@ -86,4 +86,91 @@ test "all is in clear view with the longest placard and shout"
     with Seeds = FixedSeed { seed: 1202 } {
   set_time_limit(120s)
   expect_a_clear_parade_and_ruling(51, 4)
+}
+
+// The friends pick by this key every time.
+fn parade_with_friends(key: Str, marchers: Int) -> BrowserTab {
+  tab = open_blank_tab()
+  if each(true, false) { tab.add_touch_screen() }
+  tab.visit("/")
+  tab.paste(
+    "Who’s playing?",
+    "Ann, Bartholomew Featherstonehaugh-Cholmondeley, Wilhelmina Wommersley-Mainwaring,",
+  )
+  tab.click("Friends shout")
+  tab.click("Let’s play")
+  tab.click("Start the parade")
+  for _ in 0..marchers {
+    tab.press(key)
+    play_well(tab, 1)
+  }
+
+  tab
+}
+
+fn expect_a_clear_choice(key: Str, marchers: Int) {
+  tab = parade_with_friends(key, marchers)
+  wait(1s)
+  expect tab.count(css(".placard")) == 6 and cards(tab).size == 3
+  coming = ".walker:not(.passed, [aria-current=true])"
+  for (width, height) in windows {
+    tab.resize(width, height)
+    boxes = tab.bounding_boxes(
+      css("header, .chooser h2, .countdown, .choice, .board, {coming} .figure, {coming} .name")
+    )
+    expect boxes.size == 20
+    for at, box in boxes {
+      expect is_in_view(box, width, height)
+      expect not boxes[..at].any(other => other.overlaps(box))
+    }
+
+    expect tab.bounding_boxes(css(".friend")).count(box => box.width > 40.0 and box.height > 9.0)
+      == 5
+    expect not tab.overflows_horizontally(css("html, .chooser h2, .choice, .subject, .effect"))
+  }
+}
+
+fn expect_a_clear_catch(key: Str, marchers: Int, presses: Int) {
+  tab = parade_with_friends(key, marchers)
+  tab.press(key)
+  answer(tab, presses)
+  expect tab.count(css(".placard")) == 7 and tab.count(css(".catch")) == 1
+  expect_a_clear_view(tab)
+  expect not tab.overflows_horizontally(css(".words"))
+}
+
+// These are among the worst that were found in 15,000 parades with friends shouting.
+test "all is in clear view with the three longest cards" with Seeds = FixedSeed { seed: 2253 } {
+  set_time_limit(120s)
+  expect_a_clear_choice("1", 45)
+}
+
+test "all is in clear view with long cards and the longest name tags"
+    with Seeds = FixedSeed { seed: 2221 } {
+  set_time_limit(120s)
+  expect_a_clear_choice("3", 50)
+}
+
+test "all is in clear view with a catch in a long ruling" with Seeds = FixedSeed { seed: 3646 } {
+  set_time_limit(120s)
+  expect_a_clear_catch("2", 50, 2)
+}
+
+test "all is in clear view with a catch under the tallest placards"
+    with Seeds = FixedSeed { seed: 2093 } {
+  set_time_limit(120s)
+  expect_a_clear_catch("1", 59, 0)
+}
+
+test "the switch and its words are in view, and clear of the other controls" {
+  tab = open_blank_tab()
+  if each(true, false) { tab.add_touch_screen() }
+  tab.visit("/")
+  for (width, height) in windows {
+    tab.resize(width, height)
+    switch = tab.bounding_box(css(".friends"))
+    others = tab.bounding_boxes(css(".sign-up button, .players, #pace-label"))
+    expect is_in_view(switch, width, height) and not others.any(box => box.overlaps(switch))
+    expect not tab.overflows_horizontally(css(".friends"))
+  }
 }

@@ -195,6 +195,13 @@ mark.coat-green { background: #1b8040; }
 
   .subject { flex: 1; order: -2; font-size: 0.9rem; line-height: 1.1; }
   .effect { font-size: 0.7rem; white-space: nowrap; }
+
+  /* A friend's name goes under the effect, where it takes no width from the subject. */
+  .board:has(.friend) { display: grid; grid-template-columns: 1fr auto auto; row-gap: 0; }
+  .board:has(.friend) :is(.subject, .note) { grid-row: 1 / 3; }
+  .board:has(.friend) .effect { grid-area: 1 / 3; padding-block: 0; line-height: 1.1; }
+  .friend { grid-area: 2 / 3; width: 0; min-width: 100%; font-size: 0.8rem; line-height: 1.1; text-align: center; }
+
   .holder { width: 1.7rem; margin: 0; }
   .owner { inset: auto; width: 1px; height: 1px; overflow: hidden; clip-path: inset(50%); }
   .note { max-width: 4.6rem; padding-inline: 0.3rem; border-width: 1px; font-size: 0.7rem; }
@@ -215,6 +222,7 @@ mark.coat-green { background: #1b8040; }
   .note { padding-inline: 0.3rem; border-width: 1px; font-size: 0.7rem; }
   .effect { padding-inline: 0; line-height: 1.1; }
   .effect::before { display: none; }
+  .friend { font-size: 0.8rem; line-height: 1.1; }
   .banner { padding-top: 0; background: var(--velvet); color: white; }
   .bubble { bottom: 0.4rem; border-width: 2px; font-size: 1.1rem; }
   .bubble small { display: inline; margin-inline-start: 0.6em; }

@@ -37,6 +37,8 @@ pub view Standings(party: Party) {
   ].filter(column => party.friends_shout or column.field != "catches")
   live table = data_table.table(@rows, row => row.name, @columns)
 
-  <data_table.Table table={@table} label="Standings" cards={false}/>
+  <div class.has-catches={party.friends_shout}>
+    <data_table.Table table={@table} label="Standings" cards={false}/>
+  </div>
   if @table.page_count > 1 { <data_table.Footer table={@table}/> }
 }

@@ -41,6 +41,8 @@ h1 span {
 .players, .pace { display: grid; gap: 0.25rem; align-self: start; min-width: 0; }
 .players { flex: 0 1 27rem; grid-template-columns: minmax(0, 1fr); }
 .pace { justify-items: start; }
+.start { display: grid; gap: 0.4rem; align-self: start; }
+.friends { gap: 0.4rem; min-height: 0; white-space: nowrap; }
 label, #pace-label { font: 700 1rem / 1.4 var(--font-heading); }
 small { color: var(--muted-foreground); font-size: 0.8rem; }
 .record { max-width: 13rem; overflow: hidden; text-overflow: ellipsis; white-space: nowrap; }
@@ -77,6 +79,11 @@ small { color: var(--muted-foreground); font-size: 0.8rem; }
 .standings :global(table) { font-size: 1rem; }
 .standings :global(td) { white-space: normal; overflow-wrap: anywhere; }
 
+/* Here the controls are at the bottom, where a second row would be out of view. */
+@media (min-height: 521px) and (orientation: landscape) {
+  .players { flex: 1 1 10rem; max-width: 27rem; }
+}
+
 @media (orientation: portrait) {
   .welcome.has-party { grid-template-rows: auto auto 1fr; }
   .welcome { grid-template-rows: auto auto 1fr 8.5rem; }
@@ -93,7 +100,11 @@ small { color: var(--muted-foreground); font-size: 0.8rem; }
   }
 
   .players { flex-basis: 100%; }
-  .sign-up .chunky { flex: 1; padding-inline: 0.6rem; }
+
+  /* The switch is wider than the button, and reaches over the free end of the pace's heading. */
+  .start { flex: 1 1 7rem; grid-template-columns: minmax(0, 1fr); }
+  .friends { justify-self: end; width: max-content; max-width: none; }
+  .sign-up .chunky { padding-inline: 0.6rem; }
 }
 
 @media (max-height: 520px) and (orientation: landscape) {

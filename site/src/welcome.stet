@@ -21,8 +21,10 @@ pub view Welcome() {
     <section class="sign-up">
       <Players/>
       <PacePicker/>
-      <FriendsSwitch/>
-      <button class="chunky" on.click={dialogs.ask_to_start_party()}>"Let’s play"</button>
+      <div class="start">
+        <FriendsSwitch/>
+        <button class="chunky" on.click={dialogs.ask_to_start_party()}>"Let’s play"</button>
+      </div>
     </section>
   </div>
 }
