@@ -112,6 +112,8 @@ fn doublings(parade: Parade, owner: Spectator) -> List<Rule> {
 }
 
 pub fn ideas(style: Style, parade: Parade, owner: Spectator) -> List<Rule> {
+  claim every idea in result { idea.friend is none }
+
   newest = parade.rules.size - 1
   match style {
     :exception_to_newest => exceptions(parade.rules[newest], parade, owner)

@@ -6,11 +6,15 @@ import ./shorthand { shorthand }
 pub const most_cards = 3
 
 // Whether it would make no difference to the next four marchers which of the two was posted.
-pub fn are_alike(a: Rule, b: Rule, parade: Parade) -> Bool {
-  claim result == every places in 1..=4 {
+pub spec fn are_alike(a: Rule, b: Rule, parade: Parade) -> Bool {
+  every places in 1..=4 {
     presses_for(parade.rules + [a], parade.coming(places))
       == presses_for(parade.rules + [b], parade.coming(places))
   }
+}
+
+fn give_same_answers(a: Rule, b: Rule, parade: Parade) -> Bool {
+  claim result == are_alike(a, b, parade)
 
   (with_a, with_b) = (parade.rules + [a], parade.rules + [b])
   for places in 1..=soon {
@@ -51,11 +55,26 @@ pub fn deal(ideas: [Rule], parade: Parade) -> List<Rule> {
     cards.push(short)
   }
 
-  for idea in ideas {
+  spec shorts = cards
+  for at, idea in ideas {
+    invariant cards.size <= 3 and every card in shorts { cards.has(card) }
+    invariant every card in cards { ideas.has(card) and parade.would_post(card) }
+    invariant every later, card in cards {
+      every earlier in 0..later { not are_alike(cards[earlier], card, parade) }
+    }
+
+    invariant cards.size == 3 or every passed in ideas[..at] {
+      if parade.would_post(passed) {
+        any card in cards { are_alike(card, passed, parade) }
+      }
+    }
+
     if cards.size < most_cards
         and parade.would_post(idea)
-        and not cards.any(card => are_alike(card, idea, parade)) {
+        and not cards.any(card => give_same_answers(card, idea, parade)) {
+      prove are_alike(idea, idea, parade)
       cards.push(idea)
+      prove cards.has(idea)
     }
   }
 

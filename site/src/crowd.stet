@@ -84,6 +84,9 @@ pub fn Crowd.speak(edit self, edit parade: Parade) {
   claim if not old parade.is_open_to_news() { identical(parade, old parade) }
   claim if not old @has_something_to_say(parade) { identical(parade, old parade) }
 
+  // The crowd's own shouts bear no friend's name.
+  claim every rule in parade.next_rules { rule.friend is none or (old parade.next_rules).has(rule) }
+
   if not @has_something_to_say(parade) { return }
   if is_pile_full(parade) { @go_home(edit parade) } else { @shout(edit parade) }
 }
@@ -126,6 +129,8 @@ pub fn Crowd.post(edit self, edit parade: Parade, rule: Rule) {
 // familiar subjects come first, or the placards and the marchers dressed for them would soon all be
 // red.
 fn Crowd.ideas_in_order(edit self, parade: Parade) -> List<Rule> {
+  claim every idea in result { idea.friend is none }
+
   owner = @waiting.first() else panic("there are more spectators than placards")
   var styles = Style.all.list()
   @rng.shuffle(edit styles)

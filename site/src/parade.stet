@@ -117,6 +117,11 @@ pub fn Parade.would_post(self, rule: Rule) -> Bool {
   false
 }
 
+// Whose name is on a placard makes no difference to the parade.
+pub proof fn any_friend_may_post(parade: Parade, rule: Rule, friend: Int?) {
+  claim parade.would_post(Rule { ..rule, friend }) == parade.would_post(rule)
+}
+
 // Posts the rule from the next marcher on, if it changes the answer for one that's coming soon.
 pub fn Parade.shout(edit self, rule: Rule) -> Bool {
   claim @presses_due() == old @presses_due()

@@ -55,7 +55,9 @@ pub fn score(tab: BrowserTab) -> Int {
 
 // Each row has a place, a name, and the latest and the best score, and then any catches.
 pub fn standings(tab: BrowserTab) -> List<Text> {
-  tab.texts(css("tbody td")).chunks(max(tab.count(css("thead th")), 1)).map(cells => cells.join(" "))
+  tab.texts(css("tbody td"))
+    .chunks(max(tab.count(css("thead th")), 1))
+    .map(cells => cells.join(" "))
 }
 
 pub fn is_in_court(tab: BrowserTab) -> Bool { tab.count(css(".court")) == 1 }
@@ -123,5 +125,7 @@ pub fn expected_catcher(tab: BrowserTab, presses: Int) -> Text? {
 // A wrong number of presses that some friend would catch, if there is one.
 pub fn catchable_answer(tab: BrowserTab) -> Int? {
   owed = presses_owed(tab)
-  [0, 1, 2, 4].first_where(presses => presses != owed and expected_catcher(tab, presses) is not none)
+  [0, 1, 2, 4].first_where(
+    presses => presses != owed and expected_catcher(tab, presses) is not none
+  )
 }

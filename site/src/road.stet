@@ -12,7 +12,11 @@ const trailing = 3
 pub view Road(turn: Turn, time_at_line: Int?, marched: Int = 0) {
   live position = turn.parade.position
 
-  <div class="road" class.marching={time_at_line is not none} class.looking-ahead={turn.has_cards()}>
+  <div
+    class="road"
+    class.marching={time_at_line is not none}
+    class.looking-ahead={turn.has_cards()}
+  >
     <div class="line" class.halted={turn.is_halted}>
       <svg viewBox="-50 -50 100 100" aria-hidden="true">
         <circle class="spotlight" r="46"/>

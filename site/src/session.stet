@@ -33,6 +33,10 @@ pub type Session {
   claim if @turn.is_standing_still() { @stopwatch.started_at is none }
   // The party's waiting friends do the shouting, starting each turn with the one after the player.
   claim @turn.friends == @party.shouters(@player)
+  claim if @turn.chooser() is some(friend) {
+    friend == (@player + 1 + @turn.goes % (@party.names.size - 1)) % @party.names.size
+      and friend != @player
+  }
   claim if @stage == :ready { @turn.goes == 0 and not @turn.has_cards() }
   // The marcher at the line has all of its time ahead of it until a card is chosen.
   claim if @turn.is_standing_still() { @stopwatch.marched == 0 and @stopwatch.time_added() == 0 }

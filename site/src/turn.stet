@@ -2,7 +2,7 @@
 import ./cards { are_alike }
 import ./catches { catcher }
 import ./crowd { Crowd }
-import ./parade { Parade }
+import ./parade { Parade, any_friend_may_post }
 import ./rules { Rule, presses_for }
 
 pub const mistakes_allowed = 3
@@ -139,7 +139,7 @@ pub fn Turn.pick(edit self, at: Int) {
   claim @parade.presses_due() == old @parade.presses_due() and @presses == old @presses
 
   card = @cards.get(at) else return
-  @post(Rule { ..card, friend: @chooser() })
+  @post(card, @chooser())
 }
 
 // The crowd shouts the first card, for nobody.
@@ -153,15 +153,16 @@ pub fn Turn.miss_go(edit self) {
   claim @parade.presses_due() == old @parade.presses_due() and @presses == old @presses
 
   card = @cards.first() else return
-  @post(Rule { ..card, friend: none })
+  @post(card, none)
 }
 
-fn Turn.post(edit self, rule: Rule) {
-  proved require @has_cards() and @parade.would_post(rule)
+fn Turn.post(edit self, card: Rule, friend: Int?) {
+  proved require @cards.has(card) and (friend is none or friend == @chooser())
 
+  proof any_friend_may_post(@parade, card, friend)
   @cards = []
   @goes += 1
-  @crowd.post(edit @parade, rule)
+  @crowd.post(edit @parade, Rule { ..card, friend })
 }
 
 // The rule that went home most recently, once the marcher at the line has left it.
