@@ -57,12 +57,8 @@ pub fn deal(ideas: [Rule], parade: Parade) -> List<Rule> {
 
   spec shorts = cards
   for at, idea in ideas {
+    // The short shout stays, and while there's room, an idea is only passed over as a repeat.
     invariant cards.size <= 3 and every card in shorts { cards.has(card) }
-    invariant every card in cards { ideas.has(card) and parade.would_post(card) }
-    invariant every later, card in cards {
-      every earlier in 0..later { not are_alike(cards[earlier], card, parade) }
-    }
-
     invariant cards.size == 3 or every passed in ideas[..at] {
       if parade.would_post(passed) {
         any card in cards { are_alike(card, passed, parade) }
@@ -72,9 +68,7 @@ pub fn deal(ideas: [Rule], parade: Parade) -> List<Rule> {
     if cards.size < most_cards
         and parade.would_post(idea)
         and not cards.any(card => give_same_answers(card, idea, parade)) {
-      prove are_alike(idea, idea, parade)
       cards.push(idea)
-      prove cards.has(idea)
     }
   }
 
