@@ -42,3 +42,13 @@ test "there are two cards when the next four marchers are all the same, and none
   expect deal(ideas, parade).map(card => card.effect) == [:once, :twice]
   expect deal([], parade).is_empty()
 }
+
+test "no card says “count double” while a placard does" {
+  cat = a(:red, :cat, has_hat: true)
+  var parade = Parade(press_for_red, List.filled(5, cat))
+  red_doubles = Rule { owner: :zelda, subject: Subject { color: :red }, effect: :double }
+  expect deal([red_doubles], parade) == [red_doubles]
+  expect parade.shout(hats_double)
+  parade.step(cat)
+  expect deal([red_doubles], parade).is_empty()
+}

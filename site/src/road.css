@@ -116,7 +116,6 @@ ol { margin: 0; padding: 0; list-style: none; }
 /* A friend who's choosing needs to see all four of the marchers to come, so the view moves along. */
 .road.looking-ahead { --line: 11%; --gap: 19.8%; }
 .looking-ahead .name { max-width: 19.4cqw; padding-inline: 0.25em; }
-.looking-ahead .passed { visibility: hidden; }
 
 @media (prefers-reduced-motion: no-preference) {
   .line { transition: left 260ms ease-out; }
