@@ -39,7 +39,7 @@ where its proof stops.
   marcher, if it's taken to mean what "Where the brief was silent" says below. Its words are only
   tested, as is that a shout gets shortened at all.
 - **A rule stays until its owner goes home, and the opening instruction stays for the whole turn.**
-- **Each press counts once. The exact number scores a point, and any other stops the parade as a
+- **Each press on the march counts once. The exact number scores a point, and any other stops the parade as a
   mistake. No marcher is judged twice, and a turn never goes past its third mistake.** Which taps
   and keys are presses is only tested.
 - **Every mistake has a ruling. It upholds just the placards that fit and that no newer number beats,
@@ -62,10 +62,10 @@ where its proof stops.
   seconds longer.** That it quickens, when else it's held, and that the page keeps to it, are only
   tested.
 - **A stop neither uses a marcher's time nor gives any back. The first three stops of a turn each add
-  one second, so all of its marchers together gain three at most. A stop at a briefing or a ruling
-  adds nothing and uses none of the three, and each turn has its own.** That the pause, the help and
-  leaving the tab each stop the stopwatch, and that the judge, the ring and the band go by it, are
-  only tested.
+  one second, so all of its marchers together gain three at most. A stop at a briefing, a ruling or
+  the cards adds nothing and uses none of the three, and each turn has its own.** That the pause, the
+  help and leaving the tab each stop the stopwatch, and that the judge, the ring and the band go by
+  it, are only tested.
 
 No proof covers what's drawn, or which control does what. Those are only tested, along with
 tidying the names, the records and the other saved settings. So is the crowd's taste: a placard has
@@ -83,27 +83,44 @@ spoken and that the band plays without errors, but nobody has listened to either
 The switch is off at first, and is remembered. A party keeps the setting that it began with. Someone
 who plays alone, or a party that was saved before there was a switch, plays without it.
 
-- Shouts and farewells come when they otherwise would. Each shout goes to the next waiting friend on
-  the list, starting each turn with the one after the player, and never to the player.
-- The parade stands still for the cards, as the marcher of that beat reaches the line. Each card is
-  an amendment that the crowd could shout just then. No two give the next four marchers the same
-  answers, and there are three unless three such can't be found. If the crowd could shout an
-  "Except…" or an "Unless it's…", one of them is that.
-- The card that's picked is exactly what's posted, and its placard bears the friend's name. No choice
-  changes the answer, the presses or the time of the marcher at the line, whose time starts at the pick.
-- Space and Enter neither pick nor press meanwhile, and the cards ignore taps for their first second.
-- After eight seconds, at any pace, the crowd shouts the first card, for nobody, and that friend has
-  missed their go.
-- A pause, the help or leaving the tab freezes the countdown and keeps the cards, and nothing can be
-  picked. That adds no second, and uses none of the player's three. The turn can be ended there.
-- A friend catches the player when a mistake would have been right without one placard of theirs
-  that's in force. If several qualify, the newest gets the catch. A mistake earns one catch at most,
-  and never for the player.
-- The standings have each player's catches, which don't affect the ranking. A catch is kept from the
-  moment of its ruling, and no reload loses it, repeats it or moves it.
-- These turns set no record.
+- **Each friend's go is followed by the next one's on the list, starting each turn with the friend after
+  the player, and the player never gets cards.** That every shout comes by cards, and that shouts and
+  farewells come when they otherwise would, are only tested.
+- **Every card can be posted, and no two give the next four marchers the same answers. Of the ideas
+  that they're dealt from, there are three cards unless three such can't be found, and one is an
+  "Except…" or an "Unless it's…" if any that could be posted is.** That those ideas are all that the
+  crowd could shout just then is only tested, and so are the cards' words.
+- **The card that's picked is exactly what's posted, with that friend's name. Until then no press
+  counts, nothing is judged, and none of the marcher's time is used. No choice changes its answer or
+  its presses.** That it then gets its usual time is only tested. So is that Space and Enter don't
+  pick, and that the cards ignore taps for their first second.
+- **Each countdown starts at eight seconds, and loses no time while it's frozen. If it runs out, the
+  crowd shouts the first card, for nobody, and that friend has missed their go. A stop at the cards
+  keeps them, adds no second, and uses none of the player's three.** That the page's timer goes by
+  the countdown, that the pause, the help and leaving the tab each freeze it, and that nothing can
+  be picked meanwhile, are only tested. The turn can be ended there.
+- **A friend catches the player just when a mistake would have been right without one placard of
+  theirs that's in force. If several qualify, the newest gets the catch. A mistake earns one catch at
+  most, and never for the player.** Naming that friend in the ruling and the verdict is only tested.
+- **The party that's made ready for a reload has each catch once, for the friend who made it, from
+  the moment of its ruling. Catches don't affect the ranking.** Saving it then, reading it back and
+  the "Catches" column are only tested.
+- These turns set no record. That's only tested.
 - The friend's name, the countdown, the cards, the placards and the next four marchers are in view
-  without scrolling, down to 568x320 and 320x568, and so is a ruling with a catch.
+  without scrolling, down to 568x320 and 320x568, and so is a ruling with a catch. That's tested on
+  some of the worst of 15,000 parades.
+
+The ticket left these open:
+
+- An "Except…" or an "Unless it's…" is the first card whenever there is one, so it's what the countdown
+  chooses. The other cards follow the crowd's taste.
+- The spectator shouts at the pick, without the usual 0.4 seconds' wait.
+- The keys pick at once. A tap counts by when the finger landed, and the cards' first second is the
+  countdown's, so a stop neither uses it up nor brings it back.
+- A newer placard that the countdown chose doesn't take a catch from an older one that qualifies.
+- The view of the road moves along while there are cards, to show all four of the marchers to come.
+- A name that's too long for a placard, the heading over the cards or a ruling ends in "…". The
+  verdict has it whole. Windows up to 800x680 do without the judge's picture in these turns' rulings.
 
 ## Where the brief was silent
 
@@ -122,11 +139,11 @@ who plays alone, or a party that was saved before there was a switch, plays with
   left of its time, with any second that's added, and the ring and the band go on from there. Presses
   so far still count, and a beat's news comes once. The pause says whether it adds a second. At a
   briefing or a ruling it says only that they'll wait.
-- The browser remembers the names, the pace, the sound and a record for each pace.
+- The browser remembers the names, the pace, the sound, "Friends shout" and a record for each pace.
 - It also keeps a party of two or more, from the start of its first parade. The first screen then has
   its standings in place of the demonstration. "Go on with the party" leads to the briefing of whoever
-  is up, with the party's own names, pace and round. A turn whose parade had started counts as ended
-  there, with its score so far.
+  is up, with the party's own names, pace, setting and round. A turn whose parade had started counts
+  as ended there, with its score so far.
 - "Let's play" asks before it replaces a kept party, and wipes it on a yes. Playing alone replaces
   nothing, so it doesn't ask. "Change players or pace" ends the party for good, and asks first if it
   has two or more players and a finished turn.
@@ -134,7 +151,8 @@ who plays alone, or a party that was saved before there was a switch, plays with
 - If a party can't be saved, play goes on and the verdict says so. A reload would then go back to the
   last save that worked. If it can't be read, none is offered.
 - Names that differ only by case or spacing are one player, so two Sams need different names.
-- A record is saved as each point is scored, so it counts even if the turn is never finished.
+- A record is saved as each point is scored, so it counts even if the turn is never finished. That
+  isn't so when friends shout.
 - The big button, a whole ruling and every placard's tag are in view without scrolling, down to 568x320
   and 320x568. The road shrinks to make room, and the smallest screens do without the judge's picture.
   A tag has its own place on its placard. "Upheld" is teal, and "From the next one" is yellow.
@@ -147,11 +165,11 @@ readers are in english.tests, player.tests and reporter.tests.
 
 | Part | Files |
 |-|-|
-| The proved rules | marcher, rules, parade, turn, shorthand, reasons, party, stopwatch, session |
+| The proved rules | marcher, rules, parade, turn, shorthand, reasons, party, stopwatch, session, cards, countdown, catches |
 | The spectators, and what's left to chance | spectator, crowd, amendments |
 | Words, time and music | wording, ruling, tempo, band |
 | State and sound | game, seeds, saved, sound, speakers |
-| Screens | app, welcome, demo, play, bench, verdict, standings, dialogs, tools |
+| Screens | app, welcome, demo, play, bench, choice, verdict, standings, dialogs, tools |
 | Drawings | road, placards, figures, portraits, town |
 
 The crowd may propose any amendment, and the parade refuses those that break a proved rule. So the
