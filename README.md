@@ -12,6 +12,8 @@ and players are ranked by their best turn.
 Turn on "Friends shout", and the friends who are waiting choose the shouts from three cards, by **1**,
 **2**, **3** or a tap. One whose placard trips the player up earns a catch.
 
+A guest who arrives late joins by "Add a player", on any verdict, and the standings are kept.
+
 It's written in Stet, whose pages are experimental, and it has only been tried in Chromium.
 
     stet run --watch    # serves it at http://127.0.0.1:8080
@@ -110,7 +112,7 @@ who plays alone, or a party that was saved before there was a switch, plays with
   without scrolling, down to 568x320 and 320x568, and so is a ruling with a catch. That's tested on
   some of the worst of 15,000 parades.
 
-The ticket left these open:
+The ticket left these open, and the owner has agreed to them:
 
 - An "Except…" or an "Unless it's…" is the first card whenever there is one, so it's what the countdown
   chooses. The other cards follow the crowd's taste.
@@ -121,6 +123,20 @@ The ticket left these open:
 - The view of the road moves along while there are cards, to show all four of the marchers to come.
 - A name that's too long for a placard, the heading over the cards or a ruling ends in "…". The
   verdict has it whole. Windows up to 800x680 do without the judge's picture in these turns' rulings.
+
+## When a latecomer joins
+
+The verdict of a party of two or more has "Add a player", which asks for one name. Enter or "Add"
+confirms it, and Escape or "Cancel" changes nothing.
+
+- The name is tidied as on the first screen. One that's empty, or in the party already but for case or
+  spacing, is refused with a reason, and changes nothing. Keys typed into it do nothing else.
+- The latecomer is listed once, at the end, and plays last in the round of the turn on that verdict,
+  even if that turn would have ended it. The verdict shows this at once, and its big button gets the focus.
+- They start with no turns and no catches, and shout in their place from the next turn.
+- They outlast a reload from the moment that they're added. "Who's playing?" stays as it was typed.
+- "Add a player" and the big button are in view without scrolling, down to 568x320 and 320x568, and so
+  are the name, a refusal and both buttons.
 
 ## Where the brief was silent
 
