@@ -105,7 +105,7 @@ pub action ask_to_start_party() {
 pub action ask_to_end_party() {
   skip if running
 
-  has_standings = game.party.names.size > 1 and not game.party.scores.is_empty()
+  has_standings = game.party.names.size > 1 and not game.party.rounds.is_empty()
   detail = "The standings will be wiped. Records are kept."
   if not has_standings
       or await dialog.confirm("End this party?", detail: detail, accept: "End the party") {

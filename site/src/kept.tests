@@ -270,6 +270,30 @@ test "a party that can't be read isn't offered, and a new one starts without a q
   expect standings_after_reload(tab) == ["1 Cy 1 1", "– Di – –"]
 }
 
+test "a party that was saved with its scores in one list goes on as it stood" {
+  tab = first_screen([])
+  party = `{"names":["Ann","Bo","Cy"],"scores":[5,2,7,1],"friends_shout":true,"catches":[2,0,2]}`
+  tab.store(:local, "party", `{"id":7,"pace":"march","party":` + party + "}")
+  expect standings_after_reload(tab) == ["1 Cy 7 7 2", "2 Ann 1 5 1", "3 Bo 2 2 0"]
+  expect tab.is_visible("Round 2 so far")
+  tab.click("Go on with the party")
+  expect tab.is_visible("Your turn, Bo")
+  short_turn(tab, 0)
+  expect standings_after_reload(tab) == ["1 Cy 7 7 2", "2 Ann 1 5 1", "3 Bo 0 2 0"]
+  expect tab.is_visible("Cy is up next, at the march.")
+}
+
+test "a party can't be read if a round is empty, or has a score that can't be anyone's" {
+  tab = with_a_kept_party()
+  kept = tab.stored(:local, "party") else panic("no party was kept")
+  for (rounds, rows) in [
+    ("[[1,4],[2]]", 2), ("[]", 0), ("[[1,4],[]]", 0), ("[[1,4,2]]", 0), ("[[-1]]", 0),
+  ] {
+    tab.store(:local, "party", kept.replace("[[1]]", rounds))
+    expect standings_after_reload(tab).size == rows
+  }
+}
+
 test "a tab that slept through another's turns goes on from the latest" {
   tab = with_a_kept_party()
   kept = tab.stored(:local, "party") else panic("no party was kept")

@@ -4,18 +4,45 @@ import unicode
 
 import ./rules { Rule, Subject }
 
-// The turns go round in order, so the list of scores also says whose turn it is.
+// Each round has its scores in the order of the names, so they also say whose turn it is.
 pub type Party {
   pub readonly names: List<Text>,
-  pub readonly scores: List<Int> = [],
+  pub readonly rounds: List<List<Int>> = [],
   pub readonly friends_shout: Bool = false,
   pub readonly catches: List<Int> = [],  // The player who made each.
+}
+  claim not @names.is_empty()
+  claim every scores in @rounds { 1 <= scores.size <= @names.size }
+  claim every scores in @rounds {
+    every score in scores { score >= 0 }
+  }
+  claim every catcher in @catches { 0 <= catcher < @names.size }
+
+pub Party is Json {
+  version = 2
+
+  fn upgrade(take old: PartyV1) -> Party {
+    Party {
+      rounds: old.scores.chunks(old.names.size).map(scores => copy scores),
+      names: old.names,
+      friends_shout: old.friends_shout,
+      catches: old.catches,
+    }
+  }
+}
+
+// A party as it used to be saved, with every round's scores in one list.
+type PartyV1 {
+  names: List<Text>,
+  scores: List<Int> = [],
+  friends_shout: Bool = false,
+  catches: List<Int> = [],
 }
   claim not @names.is_empty()
   claim every score in @scores { score >= 0 }
   claim every catcher in @catches { 0 <= catcher < @names.size }
 
-pub Party is Json
+pub PartyV1 is Json
 
 // `best` and `latest` are none for someone who hasn't had a turn.
 pub data Standing { player: Int, place: Int, best: Int?, latest: Int? }
@@ -39,7 +66,7 @@ pub fn guest_list(typed: [Text]) -> List<Text> {
 // With no names, it's a party of one, which has no friends to shout.
 pub fn Party.new(names: List<Text>, friends_shout: Bool = false) -> Party {
   claim result.catches.is_empty()
-  claim result.scores.is_empty() and result.player_up() == 0 and result.round() == 1
+  claim result.rounds.is_empty() and result.player_up() == 0 and result.round() == 1
   claim names.is_empty() or result.names == names
   claim result.friends_shout == (friends_shout and names.size > 1)
 
@@ -49,10 +76,14 @@ pub fn Party.new(names: List<Text>, friends_shout: Bool = false) -> Party {
   }
 }
 
-pub fn Party.player_up(self) -> Int { @scores.size % @names.size }
+pub fn Party.player_up(self) -> Int {
+  if @rounds.last() is some(scores) and scores.size < @names.size { scores.size } else { 0 }
+}
 
 // Rounds count from 1.
-pub fn Party.round(self) -> Int { @scores.size / @names.size + 1 }
+pub fn Party.round(self) -> Int {
+  @rounds.size + (if @player_up() == 0 { 1 } else { 0 })
+}
 
 // Who shouts during this player's turn, in order. It's nobody if that's left to the crowd.
 pub fn Party.shouters(self, player: Int) -> List<Int> {
@@ -65,16 +96,21 @@ pub fn Party.shouters(self, player: Int) -> List<Int> {
   List.filled_by(@names.size - 1, at => (player + 1 + at) % @names.size)
 }
 
+// Every turn's score, in the order of play.
+pub spec fn Party.scores(self) -> [Int] { @rounds.flat_map(scores => scores) }
+
 // The scores that are this player's, oldest first.
-pub spec fn Party.turns_of(self, player: Int) -> [Int] { dealt(@scores, @names.size, player) }
+pub spec fn Party.turns_of(self, player: Int) -> [Int] { dealt(@rounds, player) }
 
-spec fn dealt(scores: [Int], players: Int, player: Int) -> [Int] {
-  require players > 0
-  claim every score in result { scores.has(score) }
+spec fn dealt(rounds: [List<Int>], player: Int) -> [Int] {
+  latest = rounds.last() else return []
+  own = if 0 <= player < latest.size { [latest[player]] } else { [] }
+  dealt(rounds[..rounds.size - 1], player) + own
+}
 
-  latest = scores.last() else return []
-  earlier = scores[..scores.size - 1]
-  dealt(earlier, players, player) + (if earlier.size % players == player { [latest] } else { [] })
+// How many rounds have ended without a turn for this player.
+pub spec fn Party.rounds_missed(self, player: Int) -> Int {
+  @rounds[..@round() - 1].count(scores => scores.size <= player)
 }
 
 pub fn Party.catches_by(self, player: Int) -> Int { @catches.count(catcher => catcher == player) }
@@ -82,7 +118,7 @@ pub fn Party.catches_by(self, player: Int) -> Int { @catches.count(catcher => ca
 // `catches` has the friend who made each of the turn's.
 pub fn Party.finish_turn(edit self, score: Size, catches: [Int] = []) {
   require catches.all(catcher => 0 <= catcher < @names.size)
-  claim @names == old @names and @scores == old @scores + [score]
+  claim @names == old @names and @scores() == old @scores() + [score]
   claim @friends_shout == old @friends_shout and @catches == old @catches + catches
 
   // The score goes to the player who was up, and to nobody else.
@@ -98,7 +134,10 @@ pub fn Party.finish_turn(edit self, score: Size, catches: [Int] = []) {
     @player_up() == 0 and @round() == old @round() + 1
   }
 
-  @scores.push(score)
+  // No round ends without a turn for everyone.
+  claim every player in 0..@names.size { @rounds_missed(player) == old @rounds_missed(player) }
+
+  if @player_up() == 0 { @rounds.push([score]) } else { @rounds[@rounds.size - 1].push(score) }
   @catches.extend(catches)
 }
 
@@ -128,25 +167,26 @@ pub proof fn a_round_shares_its_opening(earlier: Party, later: Party) {
 pub proof fn everyone_gets_a_turn_each_round(party: Party, player: Int) {
   require 0 <= player < party.names.size
   claim party.turns_of(player).size
-    == party.round() - (if player < party.player_up() { 0 } else { 1 })
+    == party.round()
+      - party.rounds_missed(player)
+      - (if player < party.player_up() { 0 } else { 1 })
 
-  dealt_evenly(party.scores, party.names.size, player)
+  dealt_evenly(party.rounds, player)
 }
 
-proof fn dealt_evenly(scores: [Int], players: Int, player: Int) {
-  require 0 <= player < players
-  claim dealt(scores, players, player).size
-    == scores.size / players + (if player < scores.size % players { 1 } else { 0 })
+proof fn dealt_evenly(rounds: [List<Int>], player: Int) {
+  require player >= 0
+  claim dealt(rounds, player).size == rounds.size - rounds.count(scores => scores.size <= player)
 
-  if not scores.is_empty() { dealt_evenly(scores[..scores.size - 1], players, player) }
+  if not rounds.is_empty() { dealt_evenly(rounds[..rounds.size - 1], player) }
 }
 
 fn Party.scores_of(self, player: Int) -> List<Int> {
   claim result == @turns_of(player)
 
   var own = List<Int>()
-  for at, score in @scores {
-    if at % @names.size == player { own.push(score) }
+  for scores in @rounds {
+    if scores.get(player) is some(score) { own.push(score) }
   }
 
   own

@@ -64,3 +64,11 @@ test "catches add up over the turns, and don't part equals" {
   expect [0, 1, 2].map(player => party.catches_by(player)) == [0, 3, 2]
   expect party.standings().map(row => (row.player, row.place)) == [(0, 1), (1, 1), (2, 3)]
 }
+
+test "a party that was saved with its scores in one list is the same as if they'd just been played" (
+  played: List<u8>,
+) {
+  scores = played.map(score => Int(score))
+  old_party = PartyV1 { names: ["Ada", "Bo", "Cy"], scores }
+  expect Party.upgrade(old_party) == party_after(scores)
+}

@@ -19,11 +19,11 @@ Record is Json
 
 // `id` tells it from a party that another tab is playing.
 pub data KeptParty { id: Int, party: Party, pace: Pace } where is_worth_keeping(party)
-KeptParty is Json
+KeptParty is Json { is_saved = true }
 
 // It takes two or more people, and a parade that has started.
 pub fn is_worth_keeping(party: Party) -> Bool {
-  Set.of(party.names).size == party.names.size >= 2 and not party.scores.is_empty()
+  Set.of(party.names).size == party.names.size >= 2 and not party.rounds.is_empty()
 }
 
 const party_key = "party"

@@ -62,7 +62,7 @@ fn lined_up(take party: Party, seed: Int) -> Session {
 // The party as it would stand if the turn ended here, which is what a reload leaves.
 pub fn Session.party_so_far(self) -> Party {
   claim result.names == @party.names and result.friends_shout == @party.friends_shout
-  claim result.scores == @party.scores + (if @stage == :playing { [@turn.score] } else { [] })
+  claim result.scores() == @party.scores() + (if @stage == :playing { [@turn.score] } else { [] })
 
   // No score is lost, counted twice or given to another player.
   claim every player in 0..@party.names.size {
@@ -220,7 +220,7 @@ pub fn Session.finish_turn(edit self) -> Bool {
   claim if result {
     @stage == :verdict
       and @party.names == old @party.names
-      and @party.scores == old @party.scores + [@turn.score]
+      and @party.scores() == old @party.scores() + [@turn.score]
       and @party.catches == old @party.catches + @turn.catches
   }
 
