@@ -52,11 +52,18 @@ spec fn Standing.beats(self, other: Standing) -> Bool {
   @best is some(mine) and (if other.best is some(theirs) { mine > theirs })
 }
 
-// Tidies what was typed. Names that differ only by case or spacing are one person.
+pub fn tidied(typed: Str) -> Text { unicode.words(typed).join(" ") }
+
+// Tidied names that differ only by case are one person.
+pub fn is_same_name(one: Str, other: Str) -> Bool {
+  unicode.name_key(one) == unicode.name_key(other)
+}
+
+// Tidies what was typed, and leaves out blanks and repeats.
 pub fn guest_list(typed: [Text]) -> List<Text> {
   var names = List<Text>()
-  for name in typed.map(text => unicode.words(text).join(" ")) {
-    is_listed = names.any(other => unicode.name_key(other) == unicode.name_key(name))
+  for name in typed.map(text => tidied(text)) {
+    is_listed = names.any(other => is_same_name(other, name))
     if not name.is_empty() and not is_listed { names.push(name) }
   }
 
@@ -139,6 +146,37 @@ pub fn Party.finish_turn(edit self, score: Size, catches: [Int] = []) {
 
   if @player_up() == 0 { @rounds.push([score]) } else { @rounds[@rounds.size - 1].push(score) }
   @catches.extend(catches)
+}
+
+// Why a latecomer can't have a name.
+pub type Refusal = blank | taken
+
+// The latecomer goes at the end of the list, which leaves the latest round one turn short.
+pub fn Party.add_latecomer(edit self, typed: Str) {
+  spec name = tidied(typed)
+  spec latecomer = old @names.size
+  claim fails == (name.is_empty() or (old @names).any(other => is_same_name(other, name)))
+  claim if fails { identical(self, old self) } else { @names == old @names + [name] }
+  claim identical(self, Party { ..old self, names: @names })
+
+  // They're listed once, with no turn and no catch.
+  claim if succeeds { @names.count(other => is_same_name(other, name)) == 1 }
+  claim if succeeds {
+    @turns_of(latecomer).is_empty() and @catches_by(latecomer) == 0
+  }
+
+  // The round of the latest turn goes on, and it's the first that they play in.
+  claim if succeeds and @rounds.last() is some(scores) {
+    @round() == @rounds.size and @player_up() == scores.size
+  }
+
+  claim if succeeds { @rounds_missed(latecomer) == @round() - 1 }
+  claim every player in 0..latecomer { @rounds_missed(player) == old @rounds_missed(player) }
+
+  tidy = tidied(typed)
+  if tidy.is_empty() { fail Refusal.blank }
+  if @names.any(other => is_same_name(other, tidy)) { fail Refusal.taken }
+  @names.push(tidy)
 }
 
 const openings: List<Subject> = [

@@ -72,3 +72,42 @@ test "a party that was saved with its scores in one list is the same as if they'
   old_party = PartyV1 { names: ["Ada", "Bo", "Cy"], scores }
   expect Party.upgrade(old_party) == party_after(scores)
 }
+
+test "a latecomer plays last in the round of the latest turn, and nobody's earlier scores move" {
+  var party = party_after([10, 15, 12, 14, 0, 3])
+  expect party.round() == 3
+  party.add_latecomer("Di")
+  party.add_latecomer("Ed")
+  expect party.round() == 2 and party.player_up() == 3
+  expect party.opening() == party_after([0, 0, 0]).opening()
+  party.finish_turn(13)
+  expect party.standings() == [
+    Standing { player: 1, place: 1, best: 15, latest: 0 },
+    Standing { player: 0, place: 2, best: 14, latest: 14 },
+    Standing { player: 3, place: 3, best: 13, latest: 13 },
+    Standing { player: 2, place: 4, best: 12, latest: 3 },
+    Standing { player: 4, place: 5, best: none, latest: none },
+  ]
+
+  party.finish_turn(1)
+  expect party.round() == 3 and party.player_up() == 0
+}
+
+test "a latecomer's name is tidied, and refused if it's blank or in the party already" {
+  var party = party_after([5])
+  party.add_latecomer(" Zoë \u{a0}Ann\t")
+  expect party.names == ["Ada", "Bo", "Cy", "Zoë Ann"]
+  for typed in ["", "   ", "\u{a0}"] { expect party.add_latecomer(typed) fails Refusal.blank }
+  for typed in [" bO ", "ZOË   ANN", "Zoe\u{308} Ann"] {
+    expect party.add_latecomer(typed) fails Refusal.taken
+  }
+
+  expect party.names == ["Ada", "Bo", "Cy", "Zoë Ann"]
+}
+
+test "a latecomer gets just the name that the first screen would have given them" (typed: Text) {
+  var party = party_after([5])
+  listed = guest_list(party.names + [typed])
+  party.add_latecomer(typed) catch _ {}
+  expect party.names == listed
+}

@@ -1,7 +1,7 @@
 // The party and the turn on the screen. They're one value, so that no handler can give a turn's
 // score to the wrong player, or count it twice.
 import ./countdown { Countdown }
-import ./party { Party }
+import ./party { Party, is_same_name, tidied }
 import ./rules { Rule }
 import ./stopwatch { Stopwatch }
 import ./turn { Turn }
@@ -32,8 +32,10 @@ pub type Session {
   // No time runs during a ruling or the cards, so a stop there adds nothing and uses nothing up.
   claim if @turn.is_standing_still() { @stopwatch.started_at is none }
   // The party's waiting friends do the shouting, starting each turn with the one after the player.
-  claim @turn.friends == @party.shouters(@player)
-  claim if @turn.chooser() is some(friend) {
+  // A latecomer has no part in a turn that's over.
+  claim if @stage is :ready | :playing { @turn.friends == @party.shouters(@player) }
+  claim every friend in @turn.friends { 0 <= friend < @party.names.size and friend != @player }
+  claim if @stage is :ready | :playing and @turn.chooser() is some(friend) {
     friend == (@player + 1 + @turn.goes % (@party.names.size - 1)) % @party.names.size
       and friend != @player
   }
@@ -239,6 +241,32 @@ pub fn Session.finish_turn(edit self) -> Bool {
   @party.finish_turn(@turn.score, catches: @turn.catches)
   @stage = :verdict
   true
+}
+
+pub fn Session.takes_latecomers(self) -> Bool { @stage == :verdict and @party.names.size > 1 }
+
+pub fn Session.add_latecomer(edit self, typed: Str) {
+  spec name = tidied(typed)
+  spec is_open = (old @stage) == :verdict and old @party.names.size >= 2
+  spec is_new =
+    not name.is_empty() and not (old @party.names).any(other => is_same_name(other, name))
+  claim fails == (is_open and not is_new)
+  claim if not (is_open and is_new) { identical(self, old self) }
+  claim identical(self, Session { ..old self, party: @party })
+  claim @party.rounds == old @party.rounds and @party.catches == old @party.catches
+  claim @party.friends_shout == old @party.friends_shout
+
+  // The round of the turn on the verdict goes on, even if that turn had ended it.
+  claim if is_open and is_new {
+    @party.names == old @party.names + [name]
+      and @party.player_up() == @player + 1
+      and @party.round() == old @party.round() - (if old @party.player_up() == 0 { 1 } else { 0 })
+  }
+
+  // A reload would find them there.
+  claim if is_open { @party_so_far() == @party }
+
+  if @takes_latecomers() { @party.add_latecomer(typed) }
 }
 
 pub fn Session.next_turn(edit self, seed: Int) {

@@ -51,6 +51,69 @@ test "whatever is pressed and whenever, each friend is credited with just the po
   }
 }
 
+// What happens at a verdict. A reload goes on with the party as it was made ready for one.
+data Interval { score: u8, arrivals: List<u8>, is_reloaded: Bool }
+
+test "however guests arrive, they play and shout in the order of a queue that each joins at the back" (
+  intervals: List<Interval>,
+) {
+  var session = Session()
+  session.start_party(Party(["Guest 0", "Guest 1"], friends_shout: true), 7)
+  var guests: List<Int> = [0, 1], waiting: List<Int> = [0, 1], round = 1
+  var earned = Map<Int, List<Int>>()
+  for interval in intervals {
+    if waiting.is_empty() { (waiting, round) = (copy guests, round + 1) }
+    guest = waiting.remove(0)
+    at = guests.find(guest) else panic("only guests wait")
+    names = session.party.names
+    expect names[session.player] == "Guest {guest}" and session.party.round() == round
+    expect session.turn.friends.map(friend => copy names[friend])
+      == (guests[at + 1..] + guests[..at]).map(other => "Guest {other}")
+
+    session.start_parade()
+    points = Int(interval.score % 4)
+    for _ in 0..points { answer(edit session, session.turn.parade.presses_due()) }
+    expect session.finish_turn()
+    earned.get_or_insert(guest, []).push(points)
+
+    for arrival in interval.arrivals[..min(interval.arrivals.size, 2)].map(it => Int(it % 8)) {
+      if guests.has(arrival) {
+        expect session.add_latecomer("guest {arrival}") fails party.Refusal.taken
+      } else {
+        session.add_latecomer("Guest {arrival}")
+        guests.push(arrival)
+        waiting.push(arrival)
+      }
+    }
+
+    expect session.party.names == guests.map(other => "Guest {other}")
+    for row in session.party.standings() {
+      expect row.best == earned.get(guests[row.player])?.max()
+      expect row.latest == earned.get(guests[row.player])?.last()
+    }
+
+    if interval.is_reloaded {
+      session.start_party(session.party_so_far(), 7)
+    } else {
+      session.next_turn(7)
+    }
+  }
+}
+
+test "nobody joins before a verdict, or joins someone who plays alone" {
+  parties: List<(List<Text>, Int)> = [(["Ann"], 1), (["Ann", "Bo"], 3)]
+  for (names, joined) in parties {
+    var session = Session()
+    session.start_party(Party(names), 7)
+    session.add_latecomer("Cy")
+    session.start_parade()
+    session.add_latecomer("Di")
+    expect session.party.names == names and session.finish_turn()
+    session.add_latecomer("Ed")
+    expect session.party.names.size == joined
+  }
+}
+
 fn at_first_cards() -> Session {
   var session = Session()
   session.start_party(Party(["Ann", "Bo", "Cy"], friends_shout: true), 7)
