@@ -3,7 +3,7 @@ import widgets/dialog { Dialog }
 import widgets/shortcuts { Command }
 
 import ./game
-import ./party { guest_list }
+import ./party { Refusal, guest_list }
 import ./saved
 
 pub type Shortcut = pause | help | sound
@@ -19,6 +19,7 @@ pub view Dialogs() {
     none => {}
     some(:pause) => <Pause/>
     some(:help) => <Help/>
+    some(:latecomer) => <Latecomer/>
   }
   <dialog.ConfirmDialog/>
 }
@@ -82,6 +83,43 @@ view Help() {
     </p>
     <shortcuts.Sheet commands={commands}/>
     <button class="chunky" on.click={game.resume()}>"Understood"</button>
+  </Dialog>
+}
+
+table reason_for(refusal: Refusal) -> Str {
+  :blank => "Type a name first."
+  :taken => "That name is in the party already."
+}
+
+view Latecomer() {
+  var name = ""
+  var refusal: Refusal? = none
+
+  fn add() {
+    game.add_latecomer(@name) catch refused {
+      @refusal = refused
+      Window.focus("latecomer")
+    }
+  }
+
+  <Dialog class="interval latecomer" aria-label="A latecomer" on.close={game.resume()}>
+    <form on.submit={add()}>
+      <label for="latecomer">"Who’s joining?"</label>
+      <input
+        id="latecomer"
+        autofocus
+        autocomplete="off"
+        aria-invalid={@refusal is not none}
+        aria-describedby="refusal"
+        value={edit @name}
+        on.input={@refusal = none}
+      />
+      <p id="refusal" role="alert">if @refusal is some(refused) { {reason_for(refused)} }</p>
+      <footer>
+        <button type="button" on.click={game.resume()}>"Cancel"</button>
+        <button class="primary">"Add"</button>
+      </footer>
+    </form>
   </Dialog>
 }
 

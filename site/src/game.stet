@@ -11,7 +11,7 @@ import ./tempo { Pace, news_delay }
 // A ruling or a verdict can't be dismissed this soon, or a press that came late would skip it.
 const time_to_notice = 900ms
 
-pub type Interruption = pause | help
+pub type Interruption = pause | help | latecomer
 
 var session = Session()
 var party_id = 0
@@ -22,6 +22,7 @@ pub var is_new_record = false
 pub live stage = @session.stage
 pub live party = @session.party
 pub live turn = @session.turn
+pub live takes_latecomers = @session.takes_latecomers()
 pub live player_name = @party.names[@session.player]
 
 pub live is_marching =
@@ -53,7 +54,7 @@ pub fn go_on_with(kept: KeptParty) {
   @pace = kept.pace
 }
 
-// A reload can come at any moment, so this follows each change to the scores or the catches.
+// A reload can come at any moment, so this follows each change to the party.
 fn keep_party() {
   so_far = @session.party_so_far()
   if saved.is_worth_keeping(so_far) {
@@ -90,6 +91,13 @@ pub fn finish_turn() {
   keep_party()
   sound.play(band.fanfare)
   hold_attention()
+}
+
+// Fails if the name is refused, and then it's still being asked for.
+pub fn add_latecomer(typed: Str) {
+  @session.add_latecomer(typed)
+  keep_party()
+  resume()
 }
 
 pub fn next_turn() {

@@ -2,7 +2,7 @@
 // being reloaded can't reach a test's fake.
 import test_tabs { BrowserTab, css, open_blank_tab, wait }
 
-import ./player { blunder, is_in_court, play_well, standings, take_turn }
+import ./player { blunder, is_in_court, play_well, short_turn, standings, take_turn }
 
 with test_tabs
 
@@ -121,15 +121,6 @@ test "whenever the page is reloaded, each friend keeps just their own scores, an
       turns[turns.size - 1] += 1
     }
   }
-}
-
-// Scores this many points and stops there, which is quicker than making three mistakes.
-fn short_turn(tab: BrowserTab, points: Int) {
-  tab.click("Start the parade")
-  play_well(tab, points)
-  tab.click("Pause")
-  tab.click("End my turn here")
-  wait(1s)
 }
 
 // Ann has scored 1 and Bo is up, and the page has been reloaded.

@@ -95,6 +95,21 @@ pub fn take_turn(tab: BrowserTab, points: Int) {
   test_tabs.wait(1s)
 }
 
+// Scores this many points and stops there, which is quicker than making three mistakes.
+pub fn short_turn(tab: BrowserTab, points: Int) {
+  tab.click("Start the parade")
+  play_well(tab, points)
+  tab.click("Pause")
+  tab.click("End my turn here")
+  test_tabs.wait(1s)
+}
+
+pub fn add_player(tab: BrowserTab, name: Str) {
+  tab.click("Add a player")
+  tab.type("Who’s joining?", name)
+  tab.click("Add")
+}
+
 pub fn cards(tab: BrowserTab) -> List<Text> { tab.texts(css(".choice .cry")) }
 
 // Plays well until a friend has cards, and returns that friend's name.

@@ -68,7 +68,7 @@ li {
 .scroll :global(table) { font-size: 1rem; }
 .scroll :global(td) { white-space: normal; overflow-wrap: anywhere; }
 .chunky { height: auto; margin-top: 0.5rem; overflow-wrap: anywhere; white-space: normal; }
-.link { justify-self: center; }
+.changes { display: flex; flex-wrap: wrap; justify-content: center; gap: 0.5rem 1.5rem; }
 
 @media (orientation: portrait) {
   .verdict { grid-template-columns: minmax(0, 34rem); padding: 0.8rem 1.1rem 1.3rem 0.8rem; }

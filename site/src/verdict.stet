@@ -30,7 +30,12 @@ pub view Verdict() {
       >
         {next_step(game.party)}
       </button>
-      <button class="link" on.click={dialogs.ask_to_end_party()}>"Change players or pace"</button>
+      <div class="changes">
+        if game.takes_latecomers {
+          <button class="link" on.click={game.interrupt(:latecomer)}>"Add a player"</button>
+        }
+        <button class="link" on.click={dialogs.ask_to_end_party()}>"Change players or pace"</button>
+      </div>
     </section>
     <section class="scroll">
       <h2>{headline(game.party)}</h2>
