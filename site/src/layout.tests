@@ -1,7 +1,7 @@
 // What's in view on a crowded screen.
 import test_tabs { BoundingBox, BrowserTab, css, open_blank_tab, wait }
 
-import ./player { Silence, answer, cards, play_well }
+import ./player { Silence, add_player, answer, cards, play_well, take_turn }
 import ./seeds { Seeds }
 import ./speakers { Speakers }
 
@@ -173,4 +173,56 @@ test "the switch and its words are in view, and clear of the other controls" {
     expect is_in_view(switch, width, height) and not others.any(box => box.overlaps(switch))
     expect not tab.overflows_horizontally(css(".friends"))
   }
+}
+
+// A party's first verdict, with a new record and three offenses.
+fn first_verdict(names: Str, points: Int, is_storage_full: Bool = false) -> BrowserTab {
+  tab = open_blank_tab()
+  if each(true, false) { tab.add_touch_screen() }
+  tab.visit("/")
+  tab.paste("Who’s playing?", names)
+  tab.click("Let’s play")
+  tab.set_storage_full(is_storage_full)
+  take_turn(tab, points)
+  expect tab.is_visible("A new record for the march!")
+  tab
+}
+
+fn expect_in_view_and_apart(tab: BrowserTab, parts: Str, count: Int) {
+  for (width, height) in windows {
+    tab.resize(width, height)
+    boxes = tab.bounding_boxes(css(parts))
+    expect boxes.size == count and not tab.overflows_horizontally(css("html"))
+    for at, box in boxes {
+      expect is_in_view(box, width, height)
+      expect not boxes[..at].any(other => other.overlaps(box))
+    }
+  }
+}
+
+// The score, the honor, the record, any warnings, the big button and “Add a player”.
+const verdict_parts = ".honors :is(h1, p, .chunky), .changes > :first-child"
+
+test "the big button and “Add a player” are in view, and so is all that asks for a name" {
+  set_time_limit(120s)
+  tab = first_verdict("Ann, Bo,", 5)
+  expect_in_view_and_apart(tab, verdict_parts, 5)
+  add_player(tab, "bo")
+  expect tab.is_visible("That name is in the party already.")
+  expect_in_view_and_apart(tab, "dialog :is(label, input, p, button)", 5)
+}
+
+test "the big button and “Add a player” stay in view as the standings grow" {
+  set_time_limit(120s)
+  tab = first_verdict("Ann, Bo,", 1)
+  for guest in 0..18 { add_player(tab, "Guest {guest}") }
+  expect_in_view_and_apart(tab, verdict_parts, 5)
+}
+
+test "the big button and “Add a player” are in view with long names, and with warnings too" {
+  set_time_limit(120s)
+  is_storage_full = each(false, true)
+  names = "Bartholomew Featherstonehaugh-Cholmondeley, Wilhelmina Wommersley-Mainwaring,"
+  tab = first_verdict(names, 15, is_storage_full: is_storage_full)
+  expect_in_view_and_apart(tab, verdict_parts, if is_storage_full { 7 } else { 5 })
 }

@@ -28,7 +28,16 @@ h3 { margin: 0.6rem 0 0; color: var(--velvet); font-size: 1.05rem; }
   box-shadow: 8px 8px 0 var(--ink);
 }
 
-.judge { width: 11rem; margin-inline: auto; border-bottom: 8px solid #a8623c; }
+.judge {
+  display: grid;
+  grid-template: minmax(0, 1fr) / minmax(0, 1fr);
+  width: 11rem;
+  min-height: 0;
+  margin-inline: auto;
+  border-bottom: 8px solid #a8623c;
+}
+
+.judge :global(svg) { height: 100%; }
 
 .honor { text-align: center; }
 
@@ -39,7 +48,7 @@ h3 { margin: 0.6rem 0 0; color: var(--velvet); font-size: 1.05rem; }
 }
 
 .rosette {
-  justify-self: center;
+  align-self: center;
   padding: 0.15rem 1rem;
   border: 2px solid var(--ink);
   border-radius: 1rem;
@@ -64,7 +73,17 @@ li {
 .catch { color: var(--friend); overflow-wrap: anywhere; }
 .accused { flex: none; width: 3.6rem; }
 
-.honors { gap: 1rem; }
+/* The buttons stay in view however long the standings are, and the judge shrinks to make room. */
+.honors {
+  display: flex;
+  flex-direction: column;
+  justify-content: safe center;
+  gap: 1rem;
+  max-height: calc(100dvh - 3rem);
+}
+
+.honors > :not(.judge) { flex: none; }
+
 .scroll :global(table) { font-size: 1rem; }
 .scroll :global(td) { white-space: normal; overflow-wrap: anywhere; }
 .chunky { height: auto; margin-top: 0.5rem; overflow-wrap: anywhere; white-space: normal; }
@@ -80,8 +99,13 @@ li {
   .verdict { align-items: start; padding: 0.8rem 1.3rem 1.3rem 0.8rem; }
   .scroll { gap: 0.5rem; padding: 1rem; }
   .judge { width: 5rem; border-bottom-width: 4px; }
+  .honors { gap: 0.3rem; max-height: calc(100dvh - 2.1rem); padding: 0.6rem; }
+  h1, .honor em { font-size: clamp(1.15rem, 4.6dvh, 1.5rem); }
+  .honor { font-size: 0.9rem; }
+  .honors .chunky { margin-block: 0.4rem 0.6rem; padding-inline: 0.5rem; font-size: 1rem; }
 }
 
 @media (max-height: 380px) and (orientation: landscape) {
   .judge { display: none; }
+  .honors { max-height: none; }
 }
