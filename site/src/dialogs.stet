@@ -114,7 +114,9 @@ view Latecomer() {
         value={edit @name}
         on.input={@refusal = none}
       />
-      <p id="refusal" role="alert">if @refusal is some(refused) { {reason_for(refused)} }</p>
+      <p id="refusal" role="alert">
+        if @refusal is some(refused) { {reason_for(refused)} }
+      </p>
       <footer>
         <button type="button" on.click={game.resume()}>"Cancel"</button>
         <button class="primary">"Add"</button>

@@ -74,6 +74,7 @@ pub fn guest_list(typed: [Text]) -> List<Text> {
 pub fn Party.new(names: List<Text>, friends_shout: Bool = false) -> Party {
   claim result.catches.is_empty()
   claim result.rounds.is_empty() and result.player_up() == 0 and result.round() == 1
+  claim every player in 0..result.names.size { result.rounds_missed(player) == 0 }
   claim names.is_empty() or result.names == names
   claim result.friends_shout == (friends_shout and names.size > 1)
 
@@ -110,6 +111,8 @@ pub spec fn Party.scores(self) -> [Int] { @rounds.flat_map(scores => scores) }
 pub spec fn Party.turns_of(self, player: Int) -> [Int] { dealt(@rounds, player) }
 
 spec fn dealt(rounds: [List<Int>], player: Int) -> [Int] {
+  claim every score in result { rounds.any(scores => scores.has(score)) }
+
   latest = rounds.last() else return []
   own = if 0 <= player < latest.size { [latest[player]] } else { [] }
   dealt(rounds[..rounds.size - 1], player) + own
@@ -161,6 +164,7 @@ pub fn Party.add_latecomer(edit self, typed: Str) {
 
   // They're listed once, with no turn and no catch.
   claim if succeeds { @names.count(other => is_same_name(other, name)) == 1 }
+  claim if succeeds { not (old @names).has(name) }
   claim if succeeds {
     @turns_of(latecomer).is_empty() and @catches_by(latecomer) == 0
   }
@@ -176,6 +180,7 @@ pub fn Party.add_latecomer(edit self, typed: Str) {
   tidy = tidied(typed)
   if tidy.is_empty() { fail Refusal.blank }
   if @names.any(other => is_same_name(other, tidy)) { fail Refusal.taken }
+  proof dealt_evenly(@rounds, latecomer)
   @names.push(tidy)
 }
 
