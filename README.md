@@ -53,8 +53,9 @@ where its proof stops.
 - **The judge finds a "count double" too old to apply just when it fits the marcher, is older than the
   deciding rule, and the player pressed exactly twice what was owed.** That the ruling then quotes it
   is only tested.
-- **Friends take turns in the order listed, one each a round, and a round shares its opening. A turn
-  starts from nothing, and when it's finished its score goes once to the player whose turn it was.**
+- **Friends take turns in the order listed, one each a round from the round that they joined in, and a
+  round shares its opening. A turn starts from nothing, and when it's finished its score goes once to
+  the player whose turn it was.**
 - **The party that's made ready for a reload has every finished turn, and the score so far of one
   whose parade has started, once each and for the right player. Whoever is up in it has yet to start
   their turn, and nobody is skipped.** Saving it at each point, and reading it back, are only tested.
@@ -129,14 +130,28 @@ The ticket left these open, and the owner has agreed to them:
 The verdict of a party of two or more has "Add a player", which asks for one name. Enter or "Add"
 confirms it, and Escape or "Cancel" changes nothing.
 
-- The name is tidied as on the first screen. One that's empty, or in the party already but for case or
-  spacing, is refused with a reason, and changes nothing. Keys typed into it do nothing else.
-- The latecomer is listed once, at the end, and plays last in the round of the turn on that verdict,
-  even if that turn would have ended it. The verdict shows this at once, and its big button gets the focus.
-- They start with no turns and no catches, and shout in their place from the next turn.
-- They outlast a reload from the moment that they're added. "Who's playing?" stays as it was typed.
+- **A name is refused just when, once tidied, it's empty or the same as one in the party, and then
+  nothing changes.** The tidying and what counts as the same name are the first screen's, and are only
+  tested. So are the reason that's given, that cancelling changes nothing, and that keys typed into the
+  name do nothing else.
+- **A latecomer is listed once, at the end, with no turns and no catches, and nobody else's change. The
+  round of the turn on that verdict goes on, even if that turn had ended it, so they play last in it.
+  They've missed only the rounds before. Nobody joins except at a verdict, or joins someone who plays
+  alone.** That the verdict shows this at once, and that its big button gets the focus, are only tested.
+- **When friends shout, every later turn's order of shouts has the latecomer in their place.**
+- **The party that's made ready for a reload has them from the moment that they're added.** Saving it
+  then, reading it back, and that "Who's playing?" stays as it was typed, are only tested.
 - "Add a player" and the big button are in view without scrolling, down to 568x320 and 320x568, and so
-  are the name, a refusal and both buttons.
+  are the name, a refusal and both buttons. That's tested with a new record, with 20 players, and with
+  names of up to 42 characters. The judge's picture shrinks to make room, and so does the verdict's type
+  on a phone that's held sideways.
+
+The ticket left these open:
+
+- The name is asked for in a dialog, and a click outside it cancels too.
+- It's one name, so a comma doesn't split it as it does on the first screen.
+- After a cancel, the big button gets the focus too. In a verdict's first 0.9 seconds, when that button
+  is disabled, it gets the focus as soon as they're over.
 
 ## Where the brief was silent
 
@@ -166,6 +181,8 @@ confirms it, and Escape or "Cancel" changes nothing.
 - With two tabs, the party that changed last is kept, and ending another party leaves it alone.
 - If a party can't be saved, play goes on and the verdict says so. A reload would then go back to the
   last save that worked. If it can't be read, none is offered.
+- A party's scores are saved by round. One that was saved before latecomers could join still opens, which
+  is only tested, but a page from back then doesn't offer a party that this one saved.
 - Names that differ only by case or spacing are one player, so two Sams need different names.
 - A record is saved as each point is scored, so it counts even if the turn is never finished. That
   isn't so when friends shout.
