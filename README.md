@@ -23,11 +23,21 @@ It's written in Stet, whose pages are experimental, and it has only been tried i
 
 ## The rules that it keeps
 
-The words in bold are proved, for every parade and whatever the crowd proposes. Each item then says
-where its proof stops.
+Here and in the next two sections, the rules in bold are proved, for every parade and whatever the
+crowd proposes. All of the proofs stop at the same three places, and what lies beyond is only tested:
+
+- The screen and the controls: what's drawn, every word that's shown or spoken, and which tap or key
+  does what.
+- The clock. The sums that say how much time is left are proved. That the judge, the ring, the band
+  and the countdown keep to them isn't, nor that the pause, the help and leaving the tab stop them.
+- Saving. The rules on "what's kept for a reload" are about what the page asks the browser to save, for
+  a party of two or more. That it's saved at each change and read back isn't proved. A save can fail,
+  and another tab can overwrite the party, even with an older copy of it.
+
+These are the rules, each with any other gap that it has:
 
 - **A rule fits just the marchers that have all that it names:** the color, the kind, animal or
-  object, a hat, and the one just ahead. That a placard's words say the same is only tested, on all
+  object, a hat, and the one just ahead. A placard's words are tested against that on all
   1,760 possible subjects.
 - **Every marcher needs an exact number of presses, and newer rules win. The newest rule that fits
   it and names a number decides, and only a still newer "count double" doubles that. If no rule names
@@ -38,42 +48,35 @@ where its proof stops.
 - **A shout changes the answer for one of the next four marchers. The rules then stay as they are
   until that marcher has reached the line.** That the crowd keeps finding such shouts is only tested.
 - **A short shout ("Except…", "Unless it's…") asks for the same presses as its placard,** for every
-  marcher, if it's taken to mean what "Where the brief was silent" says below. Its words are only
-  tested, as is that a shout gets shortened at all.
+  marcher. Both are about the marchers on the placard before: "Except" means keep still, and "Unless"
+  means press once. That a shout gets shortened at all is only tested.
 - **A rule stays until its owner goes home, and the opening instruction stays for the whole turn.**
-- **Each press on the march counts once. The exact number scores a point, and any other stops the parade as a
-  mistake. No marcher is judged twice, and a turn never goes past its third mistake.** Which taps
-  and keys are presses is only tested.
-- **Every mistake has a ruling. It upholds just the placards that fit and that no newer number beats,
-  and those give the answer by themselves. It overrules just the older ones that fit and said
-  otherwise.** Its sentences, and the marks on the screen, are only tested.
-- **The judge finds that a shout came too late, or that an owner hadn't yet left, just when that
-  change would have made the presses right. Failing those, the same goes for the last rule to go
-  home, had it stayed.** Putting that into the ruling's words is only tested.
+- **Each press on the march counts once. The exact number scores a point, and any other stops the
+  parade as a mistake. No marcher is judged twice, and a turn never goes past its third mistake.**
+- **Every mistake has a ruling. Of the placards that fit the marcher, it upholds just the one that
+  decides and any "count double" that applies, and overrules just the older ones that said otherwise.**
+- **The judge notices when the presses would have been right under a shout that wasn't yet in force,
+  or without a placard that was about to go home. Failing those, the judge notices when they'd have
+  been right had the last rule to go home stayed. None of these is found at any other time.**
 - **The judge finds a "count double" too old to apply just when it fits the marcher, is older than the
-  deciding rule, and the player pressed exactly twice what was owed.** That the ruling then quotes it
-  is only tested.
+  deciding rule, and the player pressed exactly twice what was owed.**
 - **Friends take turns in the order listed, one each a round from the round that they joined in, and a
   round shares its opening. A turn starts from nothing, and when it's finished its score goes once to
   the player whose turn it was.**
-- **The party that's made ready for a reload has every finished turn, and the score so far of one
-  whose parade has started, once each and for the right player. Whoever is up in it has yet to start
-  their turn, and nobody is skipped.** Saving it at each point, and reading it back, are only tested.
+- **What's kept for a reload has every finished turn, once and for the right player. A turn whose
+  parade has started counts as finished, with its score so far. Nobody plays it again, and nobody is
+  skipped.**
 - **The standings list everyone once, with their own best and latest turn. They're ranked by the
-  best, and equals share a place.**
-- **The beat never slows, apart from the band's holds. A beat with news in it is held at least 1.8
-  seconds longer.** That it quickens, when else it's held, and that the page keeps to it, are only
-  tested.
+  best, and equals share a place.** The heading that says who leads is only tested.
+- **The basic beat never slows. A beat with a shout or a farewell in it is held at least 1.8 seconds
+  longer.** That the beat quickens, and which other beats are held, are only tested.
 - **A stop neither uses a marcher's time nor gives any back. The first three stops of a turn each add
   one second, so all of its marchers together gain three at most. A stop at a briefing, a ruling or
-  the cards adds nothing and uses none of the three, and each turn has its own.** That the pause, the
-  help and leaving the tab each stop the stopwatch, and that the judge, the ring and the band go by
-  it, are only tested.
+  the cards adds nothing and uses none of the three, and each turn has its own.**
 
-No proof covers what's drawn, or which control does what. Those are only tested, along with
-tidying the names, the records and the other saved settings. So is the crowd's taste: a placard has
-at most three details, and no two have the same subject. That the crowd always has a spectator
-left to shout, and a choice to pick from, is checked at run time.
+Tidying the names, the records and the other saved settings are only tested. So is the crowd's taste:
+a placard has at most three details, and no two have the same subject. That the crowd always has a
+spectator left to shout, and a choice to pick from, is checked at run time.
 
 The words are tested by reading them as English. In the page tests, a player who reads only the
 placards and name tags, and shares no code with the rules, gets 90 marchers right in a row. On drawn
@@ -89,25 +92,24 @@ who plays alone, or a party that was saved before there was a switch, plays with
 - **Each friend's go is followed by the next one's on the list, starting each turn with the friend after
   the player, and the player never gets cards.** That every shout comes by cards, and that shouts and
   farewells come when they otherwise would, are only tested.
-- **Every card can be posted, and no two give the next four marchers the same answers. Of the ideas
-  that they're dealt from, there are three cards unless three such can't be found, and one is an
-  "Except…" or an "Unless it's…" if any that could be posted is.** That those ideas are all that the
-  crowd could shout just then is only tested, and so are the cards' words.
+- **A friend gets three cards at most. Each can be posted, and no two give the next four marchers the
+  same answers.**
+- A friend gets three cards whenever the crowd has three such shouts, and one is an "Except…" or an
+  "Unless it's…" if any could be. Choosing such cards from a list of ideas is proved. That the list has
+  all that the crowd could shout, and that every chosen card reaches the friend, are only tested.
 - **The card that's picked is exactly what's posted, with that friend's name. Until then no press
   counts, nothing is judged, and none of the marcher's time is used. No choice changes its answer or
   its presses.** That it then gets its usual time is only tested. So is that Space and Enter don't
   pick, and that the cards ignore taps for their first second.
 - **Each countdown starts at eight seconds, and loses no time while it's frozen. If it runs out, the
   crowd shouts the first card, for nobody, and that friend has missed their go. A stop at the cards
-  keeps them, adds no second, and uses none of the player's three.** That the page's timer goes by
-  the countdown, that the pause, the help and leaving the tab each freeze it, and that nothing can
-  be picked meanwhile, are only tested. The turn can be ended there.
+  keeps them, adds no second, and uses none of the player's three.** That nothing can be picked during
+  a stop is only tested. The turn can be ended there.
 - **A friend catches the player just when a mistake would have been right without one placard of
   theirs that's in force. If several qualify, the newest gets the catch. A mistake earns one catch at
-  most, and never for the player.** Naming that friend in the ruling and the verdict is only tested.
-- **The party that's made ready for a reload has each catch once, for the friend who made it, from
-  the moment of its ruling. Catches don't affect the ranking.** Saving it then, reading it back and
-  the "Catches" column are only tested.
+  most, and never for the player.** That the ruling names that same friend is only tested.
+- **What's kept for a reload has each catch once, for the friend who made it, from the moment of its
+  ruling. Catches don't affect the ranking.**
 - These turns set no record. That's only tested.
 - The friend's name, the countdown, the cards, the placards and the next four marchers are in view
   without scrolling, down to 568x320 and 320x568, and so is a ruling with a catch. That's tested on
@@ -130,17 +132,17 @@ The ticket left these open, and the owner has agreed to them:
 The verdict of a party of two or more has "Add a player", which asks for one name. Enter or "Add"
 confirms it, and Escape or "Cancel" changes nothing.
 
-- **A name is refused just when, once tidied, it's empty or the same as one in the party, and then
-  nothing changes.** The tidying and what counts as the same name are the first screen's, and are only
-  tested. So are the reason that's given, that cancelling changes nothing, and that keys typed into the
-  name do nothing else.
-- **A latecomer is listed once, at the end, with no turns and no catches, and nobody else's change. The
-  round of the turn on that verdict goes on, even if that turn had ended it, so they play last in it.
-  They've missed only the rounds before. Nobody joins except at a verdict, or joins someone who plays
-  alone.** That the verdict shows this at once, and that its big button gets the focus, are only tested.
-- **When friends shout, every later turn's order of shouts has the latecomer in their place.**
-- **The party that's made ready for a reload has them from the moment that they're added.** Saving it
-  then, reading it back, and that "Who's playing?" stays as it was typed, are only tested.
+- **A name is refused just when it's empty or already in the party, and then nothing changes.** How
+  names are tidied and compared is the same as on the first screen, and is only tested. So is that
+  cancelling changes nothing, and that keys typed into the name do nothing else.
+- **A latecomer is listed once, at the end, with no turns and no catches. Everyone else keeps theirs.**
+- **They play last in the round of the turn on that verdict, even if that turn had ended it, and don't
+  make up earlier rounds.** That the verdict shows this at once, and that its big button gets the
+  focus, are only tested.
+- **Players can be added only at a verdict, and only to a party of two or more.**
+- **When friends shout, a latecomer takes their place in the order of shouts from the next turn.**
+- **What's kept for a reload has them from the moment that they're added.** That "Who's playing?" stays
+  as it was typed is only tested.
 - "Add a player" and the big button are in view without scrolling, down to 568x320 and 320x568, and so
   are the name, a refusal and both buttons. That's tested with a new record, with 20 players, and with
   names of up to 42 characters. The judge's picture shrinks to make room, and so does the verdict's type
