@@ -1,18 +1,10 @@
 // The party that the browser keeps. These use the real speakers, turned off, since a page that's
 // being reloaded can't reach a test's fake.
-import test_tabs { BrowserTab, css, open_blank_tab, wait }
+import test_tabs { BrowserTab, css, wait }
 
-import ./player { blunder, is_in_court, play_well, short_turn, standings, take_turn }
+import ./player { blunder, first_screen, is_in_court, play_well, short_turn, standings, take_turn }
 
 with test_tabs
-
-fn first_screen(names: [Text]) -> BrowserTab {
-  tab = open_blank_tab()
-  listed = names.map(name => "\"{name}\"").join(",")
-  tab.store(:local, "settings", `{"pace":"gallop","has_sound":false,"names":[` + listed + "]}")
-  tab.visit("/")
-  tab
-}
 
 // Ann has scored 5 and Bo 2.
 fn at_cys_briefing() -> BrowserTab {

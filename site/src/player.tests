@@ -1,6 +1,6 @@
 // A player who knows only what's on the screen. It reads the placards and the name tags as English,
 // and shares no code with the rules, so it can tell whether the page judges by what it shows.
-import test_tabs { BrowserTab, becomes_true, css }
+import test_tabs { BrowserTab, becomes_true, css, open_blank_tab }
 
 import ./band { Note }
 import ./english { subject_fits }
@@ -13,6 +13,15 @@ pub Silence is Speakers {
   fn play(self, _notes: [Note]) {}
   fn say(self, _words: Str, _pitch: F64) {}
   fn hush(self) {}
+}
+
+// With the sound off, at the gallop.
+pub fn first_screen(names: [Text]) -> BrowserTab {
+  tab = open_blank_tab()
+  listed = names.map(name => "\"{name}\"").join(",")
+  tab.store(:local, "settings", `{"pace":"gallop","has_sound":false,"names":[` + listed + "]}")
+  tab.visit("/")
+  tab
 }
 
 pub data Placard { at: Int, effect: Text }
