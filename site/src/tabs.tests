@@ -1,6 +1,6 @@
 // One party in two tabs. These use the real speakers, turned off, since a page that's being
 // reloaded can't reach a test's fake.
-import test_tabs { BrowserTab, css, open_tab }
+import test_tabs { BrowserTab, css, open_blank_tab, open_tab, wait }
 
 import ./player { add_player, first_screen, play_well, short_turn, standings }
 
@@ -21,7 +21,7 @@ fn paused_in_anns_turn() -> BrowserTab {
 fn at_anns_verdict() -> BrowserTab {
   tab = paused_in_anns_turn()
   tab.click("End my turn here")
-  test_tabs.wait(1s)
+  wait(1s)
   tab
 }
 
@@ -107,4 +107,83 @@ test "a tab that was left behind can still start a new party, once that's agreed
   short_turn(tab, 0)
   tab.reload()
   expect standings(tab) == ["1 Ann 0 0", "– Bo – –"]
+}
+
+type Deed = go_on | end_turn | add_player | end_party | reload
+data Step { is_first_tab: Bool, deed: Deed?, has_room: Bool? }
+type Steps = List<Step> where it.size <= 12
+
+// Does what the screen allows of the deed, or else gets the party on. It leaves no parade running.
+fn attempt(tab: BrowserTab, deed: Deed, guest: Str) {
+  match deed {
+    :reload => tab.reload()
+    :end_turn if tab.is_visible("End my turn here") => tab.click("End my turn here")
+    :add_player if tab.is_visible("Add a player") => {
+      tab.click("Add a player")
+      if tab.is_visible("Add") { tab.type("Who’s joining?", guest) }
+      try_clicks(tab, ["Add"])
+    }
+    :end_party if tab.is_visible("Change players or pace") =>
+      try_clicks(tab, ["Change players or pace", "End the party"])
+    else => {
+      if tab.count(css(".verdict")) == 1 { tab.press("space") }
+      try_clicks(tab, ["Start the parade", "Resume"])
+      if tab.is_visible("Press") { play_well(tab, 1) }
+      try_clicks(tab, ["Pause"])
+    }
+  }
+
+  wait(1s)
+}
+
+// Each tab has a browser of its own, and the test carries every save across. That way a tab can
+// miss one, as a frozen tab does, and one tab's saves can fail while the other's work.
+test "whatever two tabs do with one party, only one that has its latest save ever changes it" (
+  steps: Steps,
+  is_heard: Bool,
+) {
+  set_time_limit(120s)
+  first = paused_in_anns_turn()
+  second = open_blank_tab(browser: "second")
+  onlooker = open_blank_tab(browser: "onlooker")
+  var kept = first.stored(:local, "party")
+  for tab in [second, onlooker] {
+    for key in ["settings", "party"] { tab.store(:local, key, first.stored(:local, key)) }
+    tab.visit("/")
+  }
+
+  second.click("Go on with the party")
+  var behind: BrowserTab? = none
+  for at, step in steps {
+    (tab, other) = if step.is_first_tab { (first, second) } else { (second, first) }
+    deed = step.deed else :go_on
+    is_behind = behind == tab and deed != :reload
+
+    // A tab that has the latest may end the party, and kept.tests has that.
+    if deed == :end_party and not is_behind { continue }
+    if is_behind and is_heard { expect tab.is_visible(went_on) }
+    tab.set_storage_full(step.has_room == false)
+    attempt(tab, deed, "Guest {at}")
+    if is_behind {
+      expect tab.stored(:local, "party") == kept
+      expect_to_have_given_way(tab, standings(onlooker))
+    } else {
+      expect tab.is_visible("Go on with the party") == (deed == :reload)
+    }
+
+    tab.set_storage_full(false)
+    if behind == tab { behind = none }
+    try_clicks(tab, ["Go on with the party"])
+    if tab.stored(:local, "party") != kept {
+      kept = tab.stored(:local, "party")
+      onlooker.store(:local, "party", kept)
+      other.store(:local, "party", kept, is_heard: is_heard)
+      behind = other
+    }
+
+    // What a verdict shows has been kept, unless it says otherwise.
+    if tab.count(css(".verdict")) == 1 and not tab.has_text(css(".honors"), "save the party") {
+      expect standings(onlooker) == standings(tab)
+    }
+  }
 }
