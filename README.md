@@ -31,8 +31,8 @@ crowd proposes. All of the proofs stop at the same three places, and what lies b
 - The clock. The sums that say how much time is left are proved. That the judge, the ring, the band
   and the countdown keep to them isn't, nor that the pause, the help and leaving the tab stop them.
 - Saving. The rules on "what's kept for a reload" are about what the page asks the browser to save, for
-  a party of two or more. That it's saved at each change and read back isn't proved. A save can fail,
-  and another tab can overwrite the party, even with an older copy of it.
+  a party of two or more. That it's saved at each change and read back isn't proved, and nor is anything
+  about two tabs. A save can fail.
 
 These are the rules, each with any other gap that it has:
 
@@ -155,6 +155,25 @@ The ticket left these open:
 - After a cancel, the big button gets the focus too. In a verdict's first 0.9 seconds, when that button
   is disabled, it gets the focus as soon as they're over.
 
+## When a party is open in two tabs
+
+These are only tested, by examples and by drawn steps in two tabs, with saves that fail or go unheard.
+
+- Once another tab has changed the same party, the tab that's behind neither overwrites nor wipes it.
+  It goes to the first screen, at once or by the time that it's next used. That has the latest standings,
+  "Go on with the party", and the line "The party went on in another tab."
+- Only looking changes nothing, even as far as the briefing. Starting a parade is a change.
+- A tab whose own save failed isn't behind for that. If another tab then changes the party, it is, and
+  what it couldn't save is gone.
+- Of two different parties, the one that changed last is kept, and ending the other leaves it alone.
+
+The ticket left these open:
+
+- A question about wiping the standings goes away if the party goes on elsewhere while it's being asked.
+- A tab is behind only while the browser holds a newer copy of its party. If the party was ended or
+  replaced in another tab, one that's still in it plays on, and saves its own copy again.
+- A browser has no lock on its storage, so two saves within a few milliseconds can miss each other.
+
 ## Where the brief was silent
 
 - "Count double" is a rule like any other, so it doesn't reach newer rules: a newer "press once for
@@ -180,7 +199,6 @@ The ticket left these open:
 - "Let's play" asks before it replaces a kept party, and wipes it on a yes. Playing alone replaces
   nothing, so it doesn't ask. "Change players or pace" ends the party for good, and asks first if it
   has two or more players and a finished turn.
-- With two tabs, the party that changed last is kept, and ending another party leaves it alone.
 - If a party can't be saved, play goes on and the verdict says so. A reload would then go back to the
   last save that worked. If it can't be read, none is offered.
 - A party's scores are saved by round. One that was saved before latecomers could join still opens, which

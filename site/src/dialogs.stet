@@ -130,13 +130,15 @@ pub action ask_to_start_party() {
   skip if running
 
   names = guest_list(saved.settings.names)
-  if names.size > 1 and saved.kept_party?.id is some(id) {
+  if names.size > 1 and saved.kept_party is not none {
+    saved.take_up(saved.kept_party)
     detail = "The last party’s standings will be wiped. Records are kept."
     if not await dialog.confirm("Start a new party?", detail: detail, accept: "Start a new party") {
       return
     }
 
-    saved.forget_party(id)
+    saved.forget_party()
+    if saved.is_behind { return }
   }
 
   game.start_party(names)
@@ -151,4 +153,12 @@ pub action ask_to_end_party() {
       or await dialog.confirm("End this party?", detail: detail, accept: "End the party") {
     game.end_party()
   }
+}
+
+// Those questions were about standings that are now out of date.
+task withdraw_questions {
+  run while saved.is_behind
+
+  ask_to_start_party.stop()
+  ask_to_end_party.stop()
 }

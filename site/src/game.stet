@@ -46,12 +46,14 @@ pub fn start_party(names: List<Text>) {
   @session.start_party(Party(names, friends_shout: saved.settings.friends_shout), Seeds.fresh())
   @party_id = Seeds.fresh()
   @pace = saved.settings.pace
+  saved.take_up(none)
 }
 
 pub fn go_on_with(kept: KeptParty) {
   @session.start_party(kept.party, Seeds.fresh())
   @party_id = kept.id
   @pace = kept.pace
+  saved.take_up(kept)
 }
 
 // A reload can come at any moment, so this follows each change to the party.
@@ -104,10 +106,22 @@ pub fn next_turn() {
   if @may_move_on { @session.next_turn(Seeds.fresh()) }
 }
 
-pub fn end_party() {
+fn leave_party() {
   @interruption = none
   @session.end_party()
-  saved.forget_party(@party_id)
+}
+
+pub fn end_party() {
+  leave_party()
+  saved.forget_party()
+}
+
+// The first screen has the party as the other tab left it.
+task give_way {
+  run while saved.is_behind and @stage != :welcome
+
+  leave_party()
+  sound.hush()
 }
 
 pub fn interrupt(reason: Interruption) {

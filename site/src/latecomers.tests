@@ -182,10 +182,11 @@ test "a latecomer who can't be saved plays on, and the verdict says so" {
   expect standings(tab).size == 3 and tab.is_visible(unsaved)
 }
 
-test "of two tabs that ask for a name at once, only one that adds it replaces the kept party" {
+test "of two parties that ask for a name at once, only one that adds it replaces the kept party" {
   first = at_first_verdict(["Ann", "Bo"], 1)
-  second = first_screen([])
-  second.click("Go on with the party")
+  second = first_screen(["Ed", "Flo"])
+  second.click("Let’s play")
+  second.click("Start a new party")
   short_turn(second, 2)
   onlooker = first_screen([])
   for tab in [first, second] { tab.click("Add a player") }
@@ -195,7 +196,7 @@ test "of two tabs that ask for a name at once, only one that adds it replaces th
   }
 
   first.click("Cancel")
-  expect standings(onlooker) == ["1 Bo 2 2", "2 Ann 1 1", "– Cy – –"]
+  expect standings(onlooker) == ["1 Ed 2 2", "– Flo – –", "– Cy – –"]
   add_player(first, "Di")
   expect standings(onlooker) == ["1 Ann 1 1", "– Bo – –", "– Di – –"]
 }

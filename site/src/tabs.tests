@@ -120,15 +120,17 @@ fn attempt(tab: BrowserTab, deed: Deed, guest: Str) {
     :end_turn if tab.is_visible("End my turn here") => tab.click("End my turn here")
     :add_player if tab.is_visible("Add a player") => {
       tab.click("Add a player")
-      if tab.is_visible("Add") { tab.type("Who’s joining?", guest) }
-      try_clicks(tab, ["Add"])
+      if tab.count(css("#latecomer")) == 1 {
+        tab.type("Who’s joining?", guest)
+        tab.click("Add")
+      }
     }
     :end_party if tab.is_visible("Change players or pace") =>
       try_clicks(tab, ["Change players or pace", "End the party"])
     else => {
       if tab.count(css(".verdict")) == 1 { tab.press("space") }
       try_clicks(tab, ["Start the parade", "Resume"])
-      if tab.is_visible("Press") { play_well(tab, 1) }
+      if tab.count(css(".press")) == 1 { play_well(tab, 1) }
       try_clicks(tab, ["Pause"])
     }
   }
@@ -186,4 +188,42 @@ test "whatever two tabs do with one party, only one that has its latest save eve
       expect standings(onlooker) == standings(tab)
     }
   }
+}
+
+test "a tab whose own save failed isn't behind for that, but is once another tab has saved" {
+  tab = at_anns_verdict()
+  tab.set_storage_full(true)
+  tab.click("Pass to Bo")
+  short_turn(tab, 4)
+  tab.hide()
+  tab.show()
+  expect tab.is_visible("Play round 2")
+  tab.set_storage_full(false)
+  play_on_elsewhere()
+  expect_to_have_given_way(tab, latest)
+}
+
+test "a yes to wiping the party does nothing in a tab that slept through later turns" {
+  tab = at_anns_verdict()
+  (opener, yes) =
+    each(("Change players or pace", "End the party"), ("Let’s play", "Start a new party"))
+  if opener == "Let’s play" { tab.reload() }
+  tab.click(opener)
+  kept = tab.stored(:local, "party") else panic("no party was kept")
+  tab.store(:local, "party", kept.replace("[1]", "[1,4]"), is_heard: false)
+  tab.click(yes)
+  expect_to_have_given_way(tab, ["1 Bo 4 4", "2 Ann 1 1"])
+}
+
+test "a party that's ended in one tab plays on in another that has it open, and is kept again" {
+  tab = at_anns_verdict()
+  other = open_tab("/")
+  for label in ["Go on with the party", "Pause", "Change players or pace", "End the party"] {
+    other.click(label)
+  }
+
+  expect standings(other) == []
+  tab.click("Pass to Bo")
+  short_turn(tab, 2)
+  expect standings(other) == ["1 Bo 2 2", "2 Ann 1 1"]
 }

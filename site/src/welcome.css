@@ -65,6 +65,7 @@ small { color: var(--muted-foreground); font-size: 0.8rem; }
 .summary { display: grid; flex: 0 1 18rem; gap: 0.6rem; overflow-wrap: anywhere; text-align: center; }
 .summary h2, .summary p { margin: 0; }
 .summary h2 { font-size: 1.5rem; }
+.went-on { color: var(--velvet); font-weight: 700; }
 
 .standings {
   flex: 1 1 18rem;

@@ -32,6 +32,9 @@ pub view Welcome() {
 view PartyInProgress(kept: KeptParty) {
   <section class="kept">
     <div class="summary">
+      if saved.is_behind {
+        <p class="went-on" role="alert">"The party went on in another tab."</p>
+      }
       <h2>{headline(kept.party)}</h2>
       <p>"{kept.party.names[kept.party.player_up()]} is up next, at the {kept.pace.name}."</p>
       <button class="chunky" on.click={game.go_on_with(kept)}>"Go on with the party"</button>
