@@ -1,9 +1,13 @@
 // Space and Enter, once the pointer has been used on something else.
 import test_tabs { BrowserTab, becomes_true, css, wait }
 
-import ./player { first_screen, play_well, presses_owed, score, short_turn, standings }
+import ./player {
+  Silence, blunder, cards, first_screen, play_to_cards, play_well, presses_owed, score, short_turn,
+  standings,
+}
+import ./speakers { Speakers }
 
-with test_tabs
+with test_tabs, Speakers = Silence {}
 
 // The marcher at the line is owed one press.
 fn on_the_march() -> BrowserTab {
@@ -48,4 +52,96 @@ test "after a double click on “Add”, the latecomer is listed once, and Space
   wait(1s)
   tab.press("space")
   expect tab.is_visible("Your turn, Bo")
+}
+
+// `next` shows once the screen's big button has been worked.
+table Screen | next: Str {
+  briefing   | ".press"
+  parade     | ".tally"
+  cards      | ".tally"
+  ruling     | ".press"
+  verdict    | ".notice"
+}
+
+fn arrive_at(screen: Screen) -> BrowserTab {
+  tab = first_screen(["Ann", "Bo"])
+  if screen == :cards { tab.click("Friends shout") }
+  tab.click("Let’s play")
+  if screen is :parade | :cards | :ruling { tab.press("space") }
+  if screen == :cards { _ = play_to_cards(tab) }
+  if screen == :ruling { blunder(tab) }
+  if screen == :verdict { short_turn(tab, 0) }
+  tab
+}
+
+fn expect_the_big_button_to_answer(tab: BrowserTab, screen: Screen, key: Str) {
+  // There's no big button until a card is picked, so until then the key does nothing.
+  if screen == :cards {
+    before = (cards(tab), tab.attribute("Sound", "aria-pressed"))
+    tab.press(key)
+    expect (cards(tab), tab.attribute("Sound", "aria-pressed")) == before
+    tab.press("1")
+  }
+
+  expect tab.count(css("dialog, {screen.next}")) == 0
+  tab.press(key)
+  expect tab.count(css(screen.next)) == 1
+  expect tab.count(css(".tally", text: "2")) == 0
+}
+
+type Gesture = click | tap | slide_off
+
+test "on every screen, whatever the pointer was last used on, Space and Enter work the big button" {
+  set_time_limit(120s)
+  screen = each(Screen.all)
+  small_buttons: List<Text> = if screen == :verdict {
+    ["Add a player", "Change players or pace"]
+  } else {
+    ["Sound", "How to play", "Pause"]
+  }
+
+  scenery = css(if screen == :verdict { "thead" } else { ".banner" })
+  target = each(small_buttons + [scenery])
+  (gesture, has_tabbed) = each(
+    (Gesture.click, false),
+    (Gesture.click, true),
+    (Gesture.tap, true),
+    (Gesture.slide_off, false),
+  )
+  key = each("space", "enter")
+  tab = arrive_at(screen)
+  expect tab.count(css("button:not(.chunky)")) == small_buttons.size
+  if has_tabbed { tab.focus(small_buttons[small_buttons.size - 1]) }
+  match gesture {
+    :click => tab.click(target)
+    :tap => tab.tap(target)
+    :slide_off => {
+      tab.hover(target)
+      tab.pointer_down()
+      tab.point_at(scenery, 2, 2)
+      tab.pointer_up()
+    }
+  }
+
+  for label in ["Understood", "Resume", "Cancel"] {
+    if tab.count(css("dialog button", text: label)) == 1 { tab.click(label) }
+  }
+
+  expect_the_big_button_to_answer(tab, screen, key)
+}
+
+test "Space and Enter work the big button after a click on the pages of long standings" {
+  tab = first_screen(List.filled_by(26, guest => "Guest {guest}"))
+  tab.click("Let’s play")
+  short_turn(tab, 0)
+  tab.click("Page 2")
+  expect standings(tab) == ["– Guest 25 – –"]
+  expect_the_big_button_to_answer(tab, :verdict, each("space", "enter"))
+}
+
+test "someone who tabs to a verdict's small buttons can work them by Enter or Space" {
+  tab = arrive_at(:verdict)
+  for _ in 0..each(1, 2) { tab.press("tab") }
+  tab.press(each("space", "enter"))
+  expect tab.count(css("dialog")) == 1 and tab.count(css(".verdict")) == 1
 }
