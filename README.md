@@ -5,9 +5,9 @@ keep still, as the placards say. It starts with "press for anything red". Then a
 "Except after a duck!", and another "Unless it's in a hat!", and soon there are seven placards. Each
 mistake earns a ruling from the judge, and the third ends your turn.
 
-Type your friends' names, or none, and pick a pace. **Space** or the big button presses, **P** pauses,
-**M** turns the sound on or off, and **?** explains the rules. Each marcher you get right is a point,
-and players are ranked by their best turn.
+Type your friends' names, or none, and pick a pace. **Space**, **Enter** or the big button presses,
+**P** pauses, **M** turns the sound on or off, and **?** explains the rules. Each marcher you get right
+is a point, and players are ranked by their best turn.
 
 Turn on "Friends shout", and the friends who are waiting choose the shouts from three cards, by **1**,
 **2**, **3** or a tap. One whose placard trips the player up earns a catch.
@@ -186,6 +186,9 @@ The ticket left these open:
 - A marcher is judged when its ring runs out. The band holds the beat while there's news to read.
 - For 0.3 seconds after the parade starts or goes on, the big button takes no taps or clicks, since
   one could be the second half of a double tap. The marcher's time runs meanwhile. Keys always count.
+- From the briefing to the verdict, Space and Enter work the big button, whatever was last clicked, and it
+  gets the focus back after any dialog. Someone who tabs to a small button works that by Enter, and at
+  the verdict by Space too.
 - Everyone in a round gets the same opening instruction but a different parade, so going last is no help.
 - Leaving the tab pauses the game. After a pause or the help, the marcher at the line gets what was
   left of its time, with any second that's added, and the ring and the band go on from there. Presses

@@ -3,6 +3,7 @@ import widgets/shortcuts
 import widgets/tooltips { Tooltips }
 
 import ./dialogs { Dialogs, commands }
+import ./focus
 import ./game
 import ./play { Play }
 import ./seeds { RandomSeeds, Seeds }
@@ -32,8 +33,9 @@ fn key_down(event: KeyEvent) {
     some(:help) => game.interrupt(:help)
     none => if game.is_choosing {
       work_cards(event)
-    } else if is_on_parade() {
-      work_big_button(event)
+    } else if is_for_big_button(event) {
+      event.prevent_default()
+      work_big_button()
     }
   }
 }
@@ -45,12 +47,19 @@ fn work_cards(event: KeyEvent) {
   if event.key.to_int() is some(number) { game.pick(number - 1) }
 }
 
-// On parade, Space does whatever the big button does, wherever the focus is.
-fn work_big_button(event: KeyEvent) {
-  if event.key != " " { return }
-  event.prevent_default()
+// On parade, Space is the big button's wherever the focus is. Otherwise both keys are, unless
+// someone has tabbed to another control.
+fn is_for_big_button(event: KeyEvent) -> Bool {
+  if game.stage == :welcome or dialogs.is_open { return false }
+  if event.key == " " and is_on_parade() { return true }
+  event.key is " " | "Enter" and not event.in_text_field and not focus.is_on_small_button()
+}
+
+fn work_big_button() {
   if game.stage == :ready {
     game.start_parade()
+  } else if game.stage == :verdict {
+    game.next_turn()
   } else if game.is_marching {
     game.press()
   } else {
@@ -64,7 +73,12 @@ fn key_up(event: KeyEvent) {
 }
 
 view Page() {
-  <main class="light" on.keydown={key_down(event)} on.keyup={key_up(event)}>
+  <main
+    class="light"
+    on.keydown={key_down(event)}
+    on.keyup={key_up(event)}
+    on.mousedown={focus.mouse_down(event)}
+  >
     match game.stage {
       :welcome => <Welcome/>
       :ready | :playing => <Play/>

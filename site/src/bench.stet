@@ -64,7 +64,7 @@ view Court(ruling: Ruling) {
 }
 
 // A press counts as the finger lands, since a click would come too late for a quick beat. A click
-// with no count comes from Enter or from a screen reader.
+// with no count comes from a screen reader.
 view PressButton() {
   var takes_taps = false
 

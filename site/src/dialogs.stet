@@ -14,6 +14,9 @@ pub const commands: List<Command<Shortcut>> = [
   Command { id: :help, label: "How to play", keys: "?" },
 ]
 
+// Whether there's one over a turn or its verdict.
+pub live is_open = game.interruption is not none or ask_to_end_party.running
+
 pub view Dialogs() {
   match game.interruption {
     none => {}
