@@ -1,9 +1,10 @@
 // What's in view on a crowded screen.
-import test_tabs { BoundingBox, BrowserTab, css, open_blank_tab, wait }
+import test_tabs { BrowserTab, css, open_blank_tab, wait }
 
 import ./player { Silence, add_player, answer, cards, play_well, take_turn }
 import ./seeds { Seeds }
 import ./speakers { Speakers }
+import ./windows { is_in_view }
 
 with test_tabs, Speakers = Silence {}
 
@@ -26,20 +27,13 @@ fn crowded_parade(marchers: Int) -> BrowserTab {
   tab
 }
 
-fn is_in_view(box: BoundingBox, width: Int, height: Int) -> Bool {
-  0.0 <= box.x
-    and box.x + box.width <= F64(width)
-    and 0.0 <= box.y
-    and box.y + box.height <= F64(height)
-}
-
-const windows: List<(Int, Int)> = [
+const common_windows: List<(Int, Int)> = [
   (568, 320), (640, 360), (667, 375), (844, 390), (700, 540), (1024, 600), (1280, 640),
   (1920, 1000), (320, 568), (360, 640), (390, 800), (820, 1100),
 ]
 
 fn expect_a_clear_view(tab: BrowserTab) {
-  for (width, height) in windows {
+  for (width, height) in common_windows {
     tab.resize(width, height)
     for box in tab.bounding_boxes(
       css(".bench button, .words, .board, .note, .bubble, [aria-current=true] .name")
@@ -113,7 +107,7 @@ fn expect_a_clear_choice(key: Str, marchers: Int) {
   wait(1s)
   expect tab.count(css(".placard")) == 6 and cards(tab).size == 3
   coming = ".walker:not(.passed, [aria-current=true])"
-  for (width, height) in windows {
+  for (width, height) in common_windows {
     tab.resize(width, height)
     boxes = tab.bounding_boxes(
       css("header, .chooser h2, .countdown, .choice, .board, {coming} .figure, {coming} .name")
@@ -166,7 +160,7 @@ test "the switch and its words are in view, and clear of the other controls" {
   tab = open_blank_tab()
   if each(true, false) { tab.add_touch_screen() }
   tab.visit("/")
-  for (width, height) in windows {
+  for (width, height) in common_windows {
     tab.resize(width, height)
     switch = tab.bounding_box(css(".friends"))
     others = tab.bounding_boxes(css(".sign-up button, .players, #pace-label"))
@@ -189,7 +183,7 @@ fn first_verdict(names: Str, points: Int, is_storage_full: Bool = false) -> Brow
 }
 
 fn expect_in_view_and_apart(tab: BrowserTab, parts: Str, count: Int) {
-  for (width, height) in windows {
+  for (width, height) in common_windows {
     tab.resize(width, height)
     boxes = tab.bounding_boxes(css(parts))
     expect boxes.size == count and not tab.overflows_horizontally(css("html"))
