@@ -3,7 +3,7 @@
 import test_tabs { BrowserTab, css, open_blank_tab }
 
 import ./player { short_turn }
-import ./windows { is_in_view }
+import ./windows { every_window, is_in_view }
 
 with test_tabs
 
@@ -35,4 +35,37 @@ test "on the smallest phones, a kept party's button and “Let’s play” are b
       expect is_in_view(tab.bounding_box(label), width, height)
     }
   }
+}
+
+// Nor may the strip that has “Let’s play” cover the parts of a kept party.
+fn expect_in_every_window(tab: BrowserTab, parts: Str, count: Int) {
+  has_party = tab.count(css(".kept")) == 1
+  for (width, height) in every_window() {
+    tab.resize(width, height)
+    boxes = tab.bounding_boxes(css(parts))
+    expect boxes.size == count and boxes.all(box => is_in_view(box, width, height))
+    if has_party {
+      strip = tab.bounding_box(css(".sign-up"))
+      expect boxes.count(box => box.overlaps(strip)) == 1
+    }
+  }
+}
+
+test "on every screen and in every window, the big buttons are in view, whatever the names" {
+  set_time_limit(120s)
+  (players, letters, has_touch) =
+    each((2, 5, false), (2, 200, true), (30, 20, true), (30, 1, false))
+  names = List.filled_by(players, at => "{"W".repeat(letters)}{at}")
+  tab = signed_up("{names.join(",")},", has_touch)
+  expect_in_every_window(tab, ".chunky", 1)
+  tab.click("Let’s play")
+  expect_in_every_window(tab, ".chunky", 1)
+  short_turn(tab, 1)
+  expect_in_every_window(tab, ".chunky", 1)
+
+  // In another tab, everyone ties.
+  kept = tab.stored(:local, "party") else panic("no party was kept")
+  tab.store(:local, "party", kept.replace("[1]", "[{names.map(_ => "1").join(",")}]"))
+  expect tab.has_text(css("h2"), "tie after round 1")
+  expect_in_every_window(tab, ".chunky, .went-on", 3)
 }
