@@ -199,6 +199,10 @@ The ticket left these open:
   its standings in place of the demonstration. "Go on with the party" leads to the briefing of whoever
   is up, with the party's own names, pace, setting and round. A turn whose parade had started counts
   as ended there, with its score so far.
+- "Go on with the party" and "Let's play" are both in view without scrolling, whatever the names and
+  however many tie, so the first comes above the heading that says who leads. A long list in "Who's
+  playing?" scrolls by itself. The briefing's heading, the verdict's and its button end in "…" after
+  four lines, and the standings have every name whole.
 - "Let's play" asks before it replaces a kept party, and wipes it on a yes. Playing alone replaces
   nothing, so it doesn't ask. "Change players or pace" ends the party for good, and asks first if it
   has two or more players and a finished turn.

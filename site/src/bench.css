@@ -14,6 +14,7 @@ h2, p { margin: 0; }
 .notice { display: flex; align-items: center; gap: 1.5rem; max-width: 66rem; }
 .words { display: grid; gap: 0.2rem; min-width: 0; font-size: 1.1rem; line-height: 1.35; }
 .words h2 { color: var(--velvet); font-size: 1.55rem; overflow-wrap: anywhere; }
+.notice:not(.court) h2 { display: -webkit-box; -webkit-box-orient: vertical; -webkit-line-clamp: 4; overflow: hidden; }
 .notice button { flex: none; }
 
 .judge { flex: none; width: 8rem; border-bottom: 8px solid #a8623c; }

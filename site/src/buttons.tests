@@ -63,7 +63,8 @@ test "on every screen and in every window, the big buttons are in view, whatever
   short_turn(tab, 1)
   expect_in_every_window(tab, ".chunky", 1)
 
-  // In another tab, everyone ties.
+  // While the standings here are scrolled to their end, everyone ties in another tab.
+  tab.scroll_by(css(".verdict"), 0, 5000)
   kept = tab.stored(:local, "party") else panic("no party was kept")
   tab.store(:local, "party", kept.replace("[1]", "[{names.map(_ => "1").join(",")}]"))
   expect tab.has_text(css("h2"), "tie after round 1")

@@ -122,6 +122,7 @@ task give_way {
 
   leave_party()
   sound.hush()
+  Window.scroll("html", 0, 0)
 }
 
 pub fn interrupt(reason: Interruption) {

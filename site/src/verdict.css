@@ -83,6 +83,7 @@ li {
 }
 
 .honors > :not(.judge) { flex: none; }
+h1, .chunky span { display: -webkit-box; -webkit-box-orient: vertical; -webkit-line-clamp: 4; overflow: hidden; }
 
 .scroll :global(table) { font-size: 1rem; }
 .scroll :global(td) { white-space: normal; overflow-wrap: anywhere; }

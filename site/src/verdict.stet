@@ -28,7 +28,7 @@ pub view Verdict() {
         autofocus={game.may_take_focus}
         on.click={game.next_turn()}
       >
-        {next_step(game.party)}
+        <span>{next_step(game.party)}</span>
       </button>
       <div class="changes">
         if game.takes_latecomers {

@@ -48,6 +48,18 @@ small { color: var(--muted-foreground); font-size: 0.8rem; }
 .record { max-width: 13rem; overflow: hidden; text-overflow: ellipsis; white-space: nowrap; }
 .segmented button[aria-pressed="true"] { background: var(--ink); color: white; }
 
+/* A long list scrolls, and starts at its end, where the next name is typed. */
+.names {
+  display: flex;
+  flex-direction: column-reverse;
+  max-height: max(6.4rem, 20dvh);
+  margin: -4px;
+  padding: 4px;
+  overflow-y: auto;
+}
+
+.names > :global(*) { flex: none; }
+
 /* A kept party takes the demonstration's place. */
 .welcome.has-party { grid-template-rows: auto 1fr auto; }
 
@@ -65,6 +77,7 @@ small { color: var(--muted-foreground); font-size: 0.8rem; }
 .summary { display: grid; flex: 0 1 18rem; gap: 0.6rem; overflow-wrap: anywhere; text-align: center; }
 .summary h2, .summary p { margin: 0; }
 .summary h2 { font-size: 1.5rem; }
+.summary button { margin-bottom: 0.4rem; }
 .went-on { color: var(--velvet); font-weight: 700; }
 
 .standings {
@@ -80,8 +93,9 @@ small { color: var(--muted-foreground); font-size: 0.8rem; }
 .standings :global(table) { font-size: 1rem; }
 .standings :global(td) { white-space: normal; overflow-wrap: anywhere; }
 
-/* Here the controls are at the bottom, where a second row would be out of view. */
+/* Here the controls are at the bottom, in one row, and stay there however long the standings are. */
 @media (min-height: 521px) and (orientation: landscape) {
+  .sign-up { position: sticky; z-index: 2; bottom: 0; }
   .players { flex: 1 1 10rem; max-width: 27rem; }
 }
 
@@ -115,6 +129,8 @@ small { color: var(--muted-foreground); font-size: 0.8rem; }
   .has-party .sign-up { column-gap: 0.7rem; }
   .has-party .players { flex: 1 1 10rem; max-width: 27rem; }
   .kept { column-gap: 1rem; padding-block: 0.5rem; }
+  .summary { gap: 0.3rem; }
+  .summary h2 { font-size: 1.1rem; }
   .standings { padding-block: 0; }
 
   .sign-up {

@@ -35,9 +35,10 @@ view PartyInProgress(kept: KeptParty) {
       if saved.is_behind {
         <p class="went-on" role="alert">"The party went on in another tab."</p>
       }
+      // The button comes before anything with a name in it, which could push it out of view.
+      <button class="chunky" on.click={game.go_on_with(kept)}>"Go on with the party"</button>
       <h2>{headline(kept.party)}</h2>
       <p>"{kept.party.names[kept.party.player_up()]} is up next, at the {kept.pace.name}."</p>
-      <button class="chunky" on.click={game.go_on_with(kept)}>"Go on with the party"</button>
     </div>
     <div class="standings"><Standings party={kept.party}/></div>
   </section>
@@ -46,14 +47,16 @@ view PartyInProgress(kept: KeptParty) {
 view Players() {
   <div class="players">
     <label for="names">"Who’s playing?"</label>
-    <MultiSelect
-      id="names"
-      placeholder="Add a name"
-      allows_custom={true}
-      options={[]}
-      chosen={saved.settings.names.map(name => Option { value: name, label: name })}
-      on.change={saved.set_names(guest_list(value.map(option => option.label)))}
-    />
+    <div class="names">
+      <MultiSelect
+        id="names"
+        placeholder="Add a name"
+        allows_custom={true}
+        options={[]}
+        chosen={saved.settings.names.map(name => Option { value: name, label: name })}
+        on.change={saved.set_names(guest_list(value.map(option => option.label)))}
+      />
+    </div>
     <small>"Press Enter after each name, or leave it empty to play alone."</small>
   </div>
 }
