@@ -1,7 +1,7 @@
 // What's in view on a crowded screen.
-import test_tabs { BrowserTab, css, open_blank_tab, wait }
+import test_tabs { BoundingBox, BrowserTab, css, open_blank_tab, wait }
 
-import ./player { Silence, add_player, answer, cards, play_well, take_turn }
+import ./player { Silence, add_player, answer, blunder, cards, play_well, take_turn }
 import ./seeds { Seeds }
 import ./speakers { Speakers }
 import ./windows { is_in_view }
@@ -154,6 +154,58 @@ test "all is in clear view with a catch under the tallest placards"
     with Seeds = FixedSeed { seed: 2093 } {
   set_time_limit(120s)
   expect_a_clear_catch("1", 59, 0)
+}
+
+// Gets the first marchers wrong and the rest right, and then presses this often. Any friends pick
+// by `key` every time.
+fn ruling_after(mistakes: Int, marchers: Int, presses: Int, key: Str? = none) -> BrowserTab {
+  tab = open_blank_tab()
+  tab.add_touch_screen()
+  tab.visit("/")
+  if key is not none {
+    tab.paste(
+      "Who’s playing?",
+      "Bartholomew Featherstonehaugh-Cholmondeley, Wilhelmina Wommersley-Mainwaring, {"W ".repeat(50)},",
+    )
+    tab.click("Friends shout")
+  }
+
+  tab.click("Let’s play")
+  tab.click("Start the parade")
+  for at in 0..marchers {
+    if at < mistakes {
+      blunder(tab)
+      tab.click("Carry on")
+    } else {
+      play_well(tab, 1)
+    }
+
+    if key is some(card) { tab.press(card) }
+  }
+
+  answer(tab, presses)
+  expect tab.is_visible(if mistakes == 2 { "Hear the verdict" } else { "Carry on" })
+  tab
+}
+
+fn middle(box: BoundingBox) -> F64 { box.x + box.width / 2.0 }
+
+test "a turn's last ruling is in view in a small window, and “Anything” isn't broken"
+    with Seeds = FixedSeed { seed: 378 } {
+  set_time_limit(120s)
+  tab = ruling_after(2, 60, 2)
+  expect tab.texts(css(".grounds"))[0].ends_with("Madame Zelda shouted too late for this one.")
+  for (width, height) in [(568, 521), (600, 540), (640, 550), (700, 540)] {
+    tab.resize(width, height)
+    for box in tab.bounding_boxes(css(".grounds, .bench button")) {
+      expect is_in_view(box, width, height)
+    }
+
+    // The Mayor's "red" has a line to itself, unless it all fits on one.
+    words = tab.bounding_box(css(".placard:first-child .subject"))
+    red = tab.bounding_box(css(".placard:first-child mark"))
+    expect words.height < 1.5 * red.height or (middle(red) - middle(words)).abs() < 1.0
+  }
 }
 
 test "the switch and its words are in view, and clear of the other controls" {
