@@ -4,7 +4,7 @@ import test_tabs { BoundingBox, BrowserTab, css, open_blank_tab, wait }
 import ./player { Silence, add_player, answer, blunder, cards, play_well, take_turn }
 import ./seeds { Seeds }
 import ./speakers { Speakers }
-import ./windows { is_in_view }
+import ./windows { every_window, is_in_view }
 
 with test_tabs, Speakers = Silence {}
 
@@ -206,6 +206,47 @@ test "a turn's last ruling is in view in a small window, and “Anything” isn'
     red = tab.bounding_box(css(".placard:first-child mark"))
     expect words.height < 1.5 * red.height or (middle(red) - middle(words)).abs() < 1.0
   }
+}
+
+// The ruling covers none of the street, and no word is too wide for its placard.
+fn expect_a_whole_ruling_in_every_window(tab: BrowserTab) {
+  for (width, height) in every_window() {
+    tab.resize(width, height)
+    ruling = tab.bounding_boxes(css(".words, .bench button"))
+    street = tab.bounding_boxes(css(".board, .road"))
+    expect (ruling + street).all(box => is_in_view(box, width, height))
+    expect not street.any(box => ruling.any(other => other.overlaps(box)))
+    expect not tab.overflows_horizontally(css("html, .words, .note, .subject, .effect"))
+  }
+}
+
+// These need the most room, in one window or another, of those in 6,000 parades.
+test "a first, second or last ruling is whole in every window"
+    with Seeds = FixedSeed { seed: 378 } {
+  set_time_limit(120s)
+  expect_a_whole_ruling_in_every_window(ruling_after(each(0..3), 60, 2))
+}
+
+test "a last ruling under a tall placard is whole in every window"
+    with Seeds = FixedSeed { seed: 3222 } {
+  set_time_limit(120s)
+  expect_a_whole_ruling_in_every_window(ruling_after(2, 56, 2))
+}
+
+test "a last ruling with a catch and a farewell is whole in every window"
+    with Seeds = FixedSeed { seed: 241 } {
+  set_time_limit(120s)
+  tab = ruling_after(2, 49, 2, key: "1")
+  expect tab.count(css(".catch, .farewell")) == 2
+  expect_a_whole_ruling_in_every_window(tab)
+}
+
+test "a last ruling with a catch and the most words is whole in every window"
+    with Seeds = FixedSeed { seed: 571 } {
+  set_time_limit(120s)
+  tab = ruling_after(2, 86, 2, key: "1")
+  expect tab.count(css(".catch")) == 1 and tab.count(css(".placard")) == 7
+  expect_a_whole_ruling_in_every_window(tab)
 }
 
 test "the switch and its words are in view, and clear of the other controls" {

@@ -60,7 +60,7 @@ p { margin: 0; }
   border: 3px solid var(--ink);
   border-radius: 0.5rem;
   background: white;
-  overflow-wrap: break-word;
+  overflow-wrap: normal; /* A word that doesn't fit then spills, which a test can see. */
   text-align: center;
   rotate: -1deg;
 }
