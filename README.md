@@ -125,7 +125,8 @@ The ticket left these open, and the owner has agreed to them:
 - A newer placard that the countdown chose doesn't take a catch from an older one that qualifies.
 - The view of the road moves along while there are cards, to show all four of the marchers to come.
 - A name that's too long for a placard, the heading over the cards or a ruling ends in "…". The
-  verdict has it whole. Windows up to 800x680 do without the judge's picture in these turns' rulings.
+  standings have it whole. Windows up to 800x680, and upright ones that are about twice as tall as wide,
+  do without the judge's picture in these turns' rulings.
 
 ## When a latecomer joins
 
@@ -214,7 +215,9 @@ The ticket left these open:
 - A record is saved as each point is scored, so it counts even if the turn is never finished. That
   isn't so when friends shout.
 - The big button, a whole ruling and every placard's tag are in view without scrolling, down to 568x320
-  and 320x568. The road shrinks to make room, and the smallest screens do without the judge's picture.
+  and 320x568, and no word on a placard is broken. That's tested in 108 windows, on the rulings that need
+  the most room in 6,000 parades. The road shrinks to make room, and small windows do without the judge's
+  picture, the spectators' or the title. A ruling that still needed more would cover the road.
   A tag has its own place on its placard. "Upheld" is teal, and "From the next one" is yellow.
 - Each marcher has a name tag, so nobody has to tell red from green by eye.
 

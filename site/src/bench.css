@@ -1,4 +1,8 @@
+/* If a ruling ever outgrows the window, as it might in another font, it covers the road. */
 .bench {
+  position: sticky;
+  z-index: 3;
+  bottom: 0;
   display: grid;
   place-content: center;
   justify-items: center;
@@ -56,12 +60,17 @@ h2, p { margin: 0; }
   .bench .press { height: 8rem; }
 }
 
-@media (max-height: 520px) and (orientation: landscape) {
-  .bench { min-height: 6rem; padding-block: 0.3rem; }
-  .bench .press { height: 4.2rem; }
+@media (max-height: 520px) and (orientation: landscape), (max-width: 700px) and (orientation: landscape) {
   .words { font-size: 0.9rem; line-height: 1.2; }
   .words h2 { font-size: 1.1rem; }
   .judge { width: 5rem; border-bottom-width: 4px; }
+  .court { gap: 0.8rem; }
+  .court .chunky { max-width: 7.5rem; height: auto; padding-inline: 0.5rem; font-size: 1.05rem; white-space: normal; }
+}
+
+@media (max-height: 520px) and (orientation: landscape) {
+  .bench { min-height: 6rem; padding-block: 0.3rem; }
+  .bench .press { height: 4.2rem; }
   .hint { display: none; }
 }
 
@@ -74,16 +83,19 @@ h2, p { margin: 0; }
 }
 
 /* The friends' names and a catch take room too, so with those the judge goes sooner. */
-@media (max-width: 800px) and (max-height: 680px) {
+@media (max-width: 800px) and (max-height: 680px), (12 / 25 <= aspect-ratio <= 3 / 5) {
   .among-friends .judge { display: none; }
   .among-friends .words { display: block; }
   .among-friends h2, .among-friends p { display: inline; margin-inline-end: 0.3em; }
   .among-friends h2 { font-size: 1em; }
 }
 
+@media (max-height: 600px) and (orientation: portrait) {
+  .bench { padding-block: 0.3rem 0.6rem; }
+}
+
 @media (max-height: 380px) and (orientation: landscape) {
-  .bench { min-height: 4.8rem; padding-inline: 0.6rem 0.9rem; }
+  .bench { min-height: 4.8rem; padding: 0.15rem 0.9rem 0.15rem 0.6rem; }
   .notice { gap: 0.8rem; }
-  .court .chunky { max-width: 7rem; height: auto; padding-inline: 0.6rem; white-space: normal; }
   .bench .press { height: 3.3rem; }
 }

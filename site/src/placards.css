@@ -212,8 +212,8 @@ mark.coat-green { background: #1b8040; }
   .banner span:last-child::after { content: " ↓" / ""; }
 }
 
-/* A phone on its side has room only for the boards. */
-@media (max-height: 520px) and (orientation: landscape) {
+/* A phone on its side, or another small window, has room only for the boards. */
+@media (max-height: 560px) and (orientation: landscape), (max-width: 700px) and (max-height: 620px) and (orientation: landscape) {
   .stands { --halo: 2px; grid-template-rows: minmax(2.8rem, 1fr) auto auto; }
   .placard { padding: 0 0.15rem 0.3rem; }
   .placard::before, .holder, .owner { display: none; }

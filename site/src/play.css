@@ -14,10 +14,9 @@ header {
   padding: 0 1rem;
   background: var(--ink);
   color: var(--paper);
-  white-space: nowrap;
 }
 
-h1, p { margin: 0; }
+h1, p { margin: 0; white-space: nowrap; }
 
 h1 { margin-inline-end: auto; color: var(--gold); font-size: 1.15rem; }
 
@@ -52,7 +51,15 @@ h1 { margin-inline-end: auto; color: var(--gold); font-size: 1.15rem; }
   h1 { position: absolute; width: 1px; overflow: hidden; clip-path: inset(50%); }
 }
 
+/* The player's name needs the title's place here too. */
+@media (max-width: 700px) {
+  h1:has(+ .player) { position: absolute; width: 1px; overflow: hidden; clip-path: inset(50%); }
+}
+
 @media (max-height: 520px) and (orientation: landscape) {
   .play { --road: 8rem; }
+}
+
+@media (max-height: 520px) and (orientation: landscape), (max-height: 600px) and (orientation: portrait) {
   header { min-height: 2.5rem; }
 }
