@@ -4,15 +4,9 @@ import test_tabs { BoundingBox, BrowserTab, css, open_blank_tab, wait }
 import ./player { Silence, add_player, answer, blunder, cards, play_well, take_turn }
 import ./seeds { Seeds }
 import ./speakers { Speakers }
-import ./windows { every_window, is_in_view }
+import ./windows { FixedSeed, every_window, is_in_view }
 
 with test_tabs, Speakers = Silence {}
-
-data FixedSeed { seed: Int }
-
-FixedSeed is Seeds {
-  fn fresh(self) -> Int { @seed }
-}
 
 // Plays up to a shout that puts up the seventh placard.
 fn crowded_parade(marchers: Int) -> BrowserTab {
