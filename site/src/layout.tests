@@ -207,7 +207,7 @@ fn expect_a_whole_ruling_in_every_window(tab: BrowserTab) {
   for (width, height) in every_window() {
     tab.resize(width, height)
     ruling = tab.bounding_boxes(css(".words, .bench button"))
-    street = tab.bounding_boxes(css(".board, .road"))
+    street = tab.bounding_boxes(css(".board, .road, [aria-current=true] .name"))
     expect (ruling + street).all(box => is_in_view(box, width, height))
     expect not street.any(box => ruling.any(other => other.overlaps(box)))
     expect not tab.overflows_horizontally(css("html, .words, .note, .subject, .effect"))
