@@ -219,7 +219,8 @@ The ticket left these open:
   the most room in 6,000 parades. The road shrinks to make room, and small windows do without the judge's
   picture, the spectators' or the title. A ruling that still needed more would cover the road.
   A tag has its own place on its placard. "Upheld" is teal, and "From the next one" is yellow.
-- Each marcher has a name tag, so nobody has to tell red from green by eye.
+- Each marcher has a name tag, so nobody has to tell red from green by eye. A long one wraps, so that no
+  tag covers another once the marchers have come to rest.
 
 ## The code
 

@@ -1,8 +1,9 @@
 /* The road gives up some of its height when the placards and a ruling need it. */
 .play {
   --road: clamp(9.5rem, 27dvh, 22rem);
+  --least-road: 3rem;
   display: grid;
-  grid-template: min-content minmax(min-content, 1fr) minmax(3rem, var(--road)) min-content / minmax(0, 1fr);
+  grid-template: min-content minmax(min-content, 1fr) minmax(var(--least-road), var(--road)) min-content / minmax(0, 1fr);
   height: 100dvh;
 }
 
@@ -46,7 +47,7 @@ h1 { margin-inline-end: auto; color: var(--gold); font-size: 1.15rem; }
 .gavels .used { border: none; background: var(--gold); color: var(--ink); opacity: 1; }
 
 @media (orientation: portrait) {
-  .play { --road: clamp(8.5rem, 20dvh, 16rem); }
+  .play { --road: clamp(8.5rem, 20dvh, 16rem); --least-road: 3.6rem; }
   header { gap: 0.5rem; padding-inline: 0.6rem; }
   h1 { position: absolute; width: 1px; overflow: hidden; clip-path: inset(50%); }
 }

@@ -1,8 +1,11 @@
 .road {
   --line: 30%;
-  --gap: 15.5%;
-  --size: min(12.5cqw, 54cqh, (100cqh - 1.3rem) * 0.68);
-  --feet: max(19%, 1.3rem);
+  --gap: 15.5; /* Between marchers, in hundredths of the road. */
+  --tag-type: clamp(0.72rem, min(7.5cqh, 1.8cqw), 1rem);
+  /* A long name takes two lines, or three in an upright window. */
+  --tag-room: calc(var(--tag-type) * 2.95);
+  --size: min(12.5cqw, 54cqh, (100cqh - var(--tag-room)) * 0.68);
+  --feet: max(19%, var(--tag-room));
   --stride: 320ms;
   position: relative;
   container-type: size;
@@ -50,7 +53,7 @@ ol { margin: 0; padding: 0; list-style: none; }
 .walker {
   position: absolute;
   bottom: var(--feet);
-  left: calc(var(--line) + var(--place) * var(--gap));
+  left: calc(var(--line) + var(--place) * var(--gap) * 1%);
   width: var(--size);
   margin: 0;
   translate: -50% 0;
@@ -60,17 +63,20 @@ ol { margin: 0; padding: 0; list-style: none; }
 
 .walker[aria-current="true"] { z-index: 1; scale: 1.12; }
 
+/* A tag wraps before it reaches its neighbor's, even the one at the line, which is drawn larger. */
 .name {
   position: absolute;
   top: 100%;
   left: 50%;
   width: max-content;
-  padding: 0.1em 0.6em;
+  max-width: calc(var(--gap) * 0.95cqw);
+  padding: 0.1em 0.35em;
   translate: -50% 0.2em;
   border-radius: 0.8em;
-  font-size: clamp(0.72rem, 7.5cqh, 1rem);
+  font-size: var(--tag-type);
   font-weight: 700;
-  line-height: 1.25;
+  line-height: 1.1;
+  text-wrap: balance;
   text-align: center;
 }
 
@@ -108,14 +114,12 @@ ol { margin: 0; padding: 0; list-style: none; }
 }
 
 @media (orientation: portrait) {
-  .road { --line: 29%; --gap: 20.5%; --size: min(18.5cqw, 54cqh, (100cqh - 2.2rem) * 0.75); --feet: max(27%, 2.2rem); }
+  .road { --line: 29%; --gap: 20.5; --tag-type: 0.72rem; --tag-room: 3rem; --size: min(18.5cqw, 54cqh, (100cqh - var(--tag-room)) * 0.75); --feet: max(27%, var(--tag-room)); }
   .line svg { bottom: calc(var(--feet) - var(--size) * 0.08); width: calc(var(--size) * 1.4); }
-  .name { max-width: 19.5cqw; padding-inline: 0.35em; font-size: 0.72rem; }
 }
 
 /* A friend who's choosing needs to see all four of the marchers to come, so the view moves along. */
-.road.looking-ahead { --line: 11%; --gap: 19.8%; }
-.looking-ahead .name { max-width: 19.4cqw; padding-inline: 0.25em; }
+.road.looking-ahead { --line: 11%; --gap: 19.8; }
 
 @media (prefers-reduced-motion: no-preference) {
   .line { transition: left 260ms ease-out; }
