@@ -185,8 +185,6 @@ The ticket left these open:
   to play" says both. If a placard says "press twice" or "count double", an "Unless" could be taken to
   bring back more, so it ends "…, then press once!"
 - A marcher is judged when its ring runs out. The band holds the beat while there's news to read.
-- For 0.3 seconds after the parade starts or goes on, the big button takes no taps or clicks, since
-  one could be the second half of a double tap. The marcher's time runs meanwhile. Keys always count.
 - From the briefing to the verdict, Space and Enter work the big button, whatever was last clicked, and it
   gets the focus back after any dialog. Someone who tabs to a small button works that by Enter, and at
   the verdict by Space too.
@@ -207,11 +205,9 @@ The ticket left these open:
 - "Let's play" asks before it replaces a kept party, and wipes it on a yes. Playing alone replaces
   nothing, so it doesn't ask. "Change players or pace" ends the party for good, and asks first if it
   has two or more players and a finished turn.
-- If a party can't be saved, play goes on and the verdict says so. A reload would then go back to the
-  last save that worked. If it can't be read, none is offered.
+- If a kept party can't be read, none is offered.
 - A party's scores are saved by round. One that was saved before latecomers could join still opens, which
   is only tested, but a page from back then doesn't offer a party that this one saved.
-- Names that differ only by case or spacing are one player, so two Sams need different names.
 - A record is saved as each point is scored, so it counts even if the turn is never finished. That
   isn't so when friends shout.
 - The big button, a whole ruling and every placard's tag are in view without scrolling, down to 568x320
@@ -221,6 +217,24 @@ The ticket left these open:
   A tag has its own place on its placard. "Upheld" is teal, and "From the next one" is yellow.
 - Each marcher has a name tag, so nobody has to tell red from green by eye. A long one wraps, so that no
   tag covers another once the marchers have come to rest.
+
+## Its limits
+
+The owner has settled these as they stand.
+
+- For 0.3 seconds after the parade starts or goes on, as after "Resume" or a friend's pick, the big button
+  takes no taps or clicks, since one could be the second half of a double tap. The marcher's time runs
+  meanwhile, and may run out. Keys always count.
+- Names that differ only by case, or by how many spaces are around their words, are one player, so two Sams
+  need different names. But "Mary Ann" and "MaryAnn" are two, and so are "İpek" and "ipek", or "O'Neil" and
+  "O’Neil". A pasted zero-width space counts as a letter.
+- A latecomer can't be taken back or renamed. One who's mistyped gets a turn each round until the party ends.
+- If a party can't be saved, play goes on, and the only warning is on the verdict. A reload would then go
+  back to the last save that worked, and lose any turn, catch or latecomer since.
+- On a slow device the judge can come before the ring has run out. With the processor slowed six times, that
+  was by up to 0.18 seconds.
+- In a high-contrast theme, a color's word on a placard is painted in the theme's colors, so "red" may be
+  yellow. The marchers keep their own colors.
 
 ## The code
 
@@ -232,7 +246,7 @@ readers are in english.tests, player.tests and reporter.tests.
 | The proved rules | marcher, rules, parade, turn, shorthand, reasons, party, stopwatch, session, cards, countdown, catches |
 | The spectators, and what's left to chance | spectator, crowd, amendments |
 | Words, time and music | wording, ruling, tempo, band |
-| State and sound | game, seeds, saved, sound, speakers |
+| State, focus and sound | game, seeds, saved, focus, sound, speakers |
 | Screens | app, welcome, demo, play, bench, choice, verdict, standings, dialogs, tools |
 | Drawings | road, placards, figures, portraits, town |
 
