@@ -70,3 +70,10 @@ test "on every screen and in every window, the big buttons are in view, whatever
   expect tab.has_text(css("h2"), "tie after round 1")
   expect_in_every_window(tab, ".chunky, .went-on", 3)
 }
+
+test "the big buttons of the pause and the instructions are in view in every window" {
+  set_time_limit(120s)
+  tab = signed_up("Ann, Bo,", true)
+  for label in ["Let’s play", "Start the parade", each("Pause", "How to play")] { tab.click(label) }
+  expect_in_every_window(tab, "dialog .chunky", 1)
+}

@@ -11,6 +11,7 @@
 .interval::backdrop { background: rgb(43 33 64 / 0.6); backdrop-filter: blur(14px); }
 
 .help { width: min(46rem, 100vw - 1.5rem); max-width: none; }
+.help .chunky { position: sticky; bottom: 0; }
 
 h2, p, ol, button { margin: 0; }
 h2 { color: var(--velvet); font-size: 1.5rem; outline: none; }
