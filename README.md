@@ -113,7 +113,8 @@ who plays alone, or a party that was saved before there was a switch, plays with
 - These turns set no record. That's only tested.
 - The friend's name, the countdown, the cards, the placards and the next four marchers are in view
   without scrolling, down to 568x320 and 320x568, and so is a ruling with a catch. That's tested on
-  some of the worst of 15,000 parades.
+  some of the worst of 15,000 parades. In an upright window that's about twice as tall as it's wide, a
+  ruling does without the judge's picture.
 
 The ticket left these open, and the owner has agreed to them:
 
@@ -125,8 +126,7 @@ The ticket left these open, and the owner has agreed to them:
 - A newer placard that the countdown chose doesn't take a catch from an older one that qualifies.
 - The view of the road moves along while there are cards, to show all four of the marchers to come.
 - A name that's too long for a placard, the heading over the cards or a ruling ends in "…". The
-  standings have it whole. Windows up to 800x680, and upright ones that are about twice as tall as wide,
-  do without the judge's picture in these turns' rulings.
+  standings have it whole. Windows up to 800x680 do without the judge's picture in these turns' rulings.
 
 ## When a latecomer joins
 
@@ -203,18 +203,18 @@ The ticket left these open:
   playing?" scrolls by itself. The briefing's heading, the verdict's and its button end in "…" after
   four lines, and the standings have every name whole.
 - "Let's play" asks before it replaces a kept party, and wipes it on a yes. Playing alone replaces
-  nothing, so it doesn't ask. "Change players or pace" ends the party for good, and asks first if it
-  has two or more players and a finished turn.
+  nothing, so it doesn't ask. "Change players or pace" ends the party for good, unless another tab is
+  still in it, and asks first if it has two or more players and a finished turn.
 - If a kept party can't be read, none is offered.
 - A party's scores are saved by round. One that was saved before latecomers could join still opens, which
   is only tested, but a page from back then doesn't offer a party that this one saved.
 - A record is saved as each point is scored, so it counts even if the turn is never finished. That
   isn't so when friends shout.
 - The big button, a whole ruling and every placard's tag are in view without scrolling, down to 568x320
-  and 320x568, and no word on a placard is broken. That's tested in 108 windows, on the rulings that need
-  the most room in 6,000 parades. The road shrinks to make room, and small windows do without the judge's
-  picture, the spectators' or the title. A ruling that still needed more would cover the road.
-  A tag has its own place on its placard. "Upheld" is teal, and "From the next one" is yellow.
+  and 320x568, and no word on a placard is broken. That's tested in 108 windows, on some of the longest
+  rulings in 6,000 parades. The road shrinks to make room, and small windows do without the judge's
+  picture, the spectators' or the title. A ruling that still needed more room would cover the road.
+- A tag has its own place on its placard. "Upheld" is teal, and "From the next one" is yellow.
 - Each marcher has a name tag, so nobody has to tell red from green by eye. A long one wraps, so that no
   tag covers another once the marchers have come to rest.
 

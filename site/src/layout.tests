@@ -214,7 +214,7 @@ fn expect_a_whole_ruling_in_every_window(tab: BrowserTab) {
   }
 }
 
-// These need the most room, in one window or another, of those in 6,000 parades.
+// These are among those that need the most room, in one window or another, in 6,000 parades.
 test "a first, second or last ruling is whole in every window"
     with Seeds = FixedSeed { seed: 378 } {
   set_time_limit(120s)
