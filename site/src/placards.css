@@ -236,6 +236,11 @@ mark.coat-green { background: #1b8040; }
   .banner { border-bottom: none; line-height: 1rem; }
 }
 
+/* The game isn't laid out for a window this small, and there a broken word beats a spilled one. */
+@media (max-width: 567px) and (max-height: 567px) {
+  .board { overflow-wrap: break-word; }
+}
+
 @media (prefers-reduced-motion: no-preference) {
   .bubble { animation: burst 260ms cubic-bezier(0.2, 1.6, 0.5, 1); }
   .is-arriving { animation: raise 320ms ease-out; }
