@@ -83,11 +83,17 @@ h2, p { margin: 0; }
 }
 
 /* The friends' names and a catch take room too, so with those the judge goes sooner. */
-@media (max-width: 800px) and (max-height: 680px), (12 / 25 <= aspect-ratio <= 3 / 5) {
+@media (max-width: 800px) and (max-height: 680px) {
   .among-friends .judge { display: none; }
   .among-friends .words { display: block; }
   .among-friends h2, .among-friends p { display: inline; margin-inline-end: 0.3em; }
   .among-friends h2 { font-size: 1em; }
+}
+
+/* The type grows with the window, so this shape is tight at any size. With `display: none` here,
+   the simulated browser would have to hand every test of a friend's ruling over to Chromium. */
+@media (12 / 25 <= aspect-ratio <= 3 / 5) {
+  .among-friends .judge { flex-basis: 0; min-width: 0; margin-inline-end: -0.7rem; }
 }
 
 @media (max-height: 600px) and (orientation: portrait) {
