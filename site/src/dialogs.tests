@@ -113,3 +113,18 @@ test "the instructions explain “Friends shout”" {
     expect tab.has_text(css("dialog"), words)
   }
 }
+
+test "a pause offers to end the turn only once its parade has started, and a verdict has no pause" {
+  tab = open_tab("/")
+  tab.click("Let’s play")
+  tab.press("p")
+  expect tab.texts(css("dialog button")) == ["Resume", "Change players or pace"]
+  tab.click("Resume")
+  tab.click("Start the parade")
+  tab.press("p")
+  expect tab.texts(css("dialog button")) == ["Resume", "End my turn here", "Change players or pace"]
+  tab.click("End my turn here")
+  wait(1s)
+  tab.press("p")
+  expect tab.count(css("dialog")) == 0 and tab.is_visible("Play again")
+}

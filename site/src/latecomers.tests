@@ -205,3 +205,23 @@ test "someone who plays alone can't add a player" {
   tab = at_first_verdict(["Ann"], 0)
   expect tab.is_visible("Play again") and not tab.is_visible("Add a player")
 }
+
+test "a latecomer reopens a round that three had tied, and a comma doesn't split the name" {
+  tab = at_first_verdict(["Ann", "Bo", "Cy"], 1)
+  for name in ["Bo", "Cy"] {
+    tab.click("Pass to {name}")
+    short_turn(tab, 1)
+  }
+
+  tied: List<Text> = ["1 Ann 1 1", "1 Bo 1 1", "1 Cy 1 1"]
+  expect heading(tab) == "Ann and Bo and Cy tie after round 1" and standings(tab) == tied
+  add_player(tab, "Di, Ed")
+  expect heading(tab) == "Round 1 so far" and standings(tab) == tied + ["– Di, Ed – –"]
+}
+
+test "a name with a curly apostrophe isn't the same as one with a straight one" {
+  tab = at_first_verdict(["Ann", "O'Neil"], 1)
+  add_player(tab, "O’Neil")
+  expect tab.count(role(:dialog)) == 0
+  expect standings(tab) == ["1 Ann 1 1", "– O'Neil – –", "– O’Neil – –"]
+}

@@ -148,3 +148,19 @@ test "any mistake gets a short ruling, and the placards that it upholds give the
   expect ruling.finding.contains(owed(due))
     and "{ruling.finding} {ruling.grounds}".words().list().size <= 60
 }
+
+test honor {
+  0   => "a Public Nuisance"
+  7   => "a Public Nuisance"
+  8   => "an Innocent Bystander"
+  14  => "an Innocent Bystander"
+  15  => "a Junior Clerk of the Parade"
+  24  => "a Junior Clerk of the Parade"
+  25  => "a Deputy Inspector of Hats"
+  39  => "a Deputy Inspector of Hats"
+  40  => "Keeper of the Exceptions"
+  59  => "Keeper of the Exceptions"
+  60  => "Grand Marshal of the Ducks"
+  99  => "Grand Marshal of the Ducks"
+  100 => "Lord High Pedant of the Realm"
+}

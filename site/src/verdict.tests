@@ -1,6 +1,6 @@
 import test_tabs { BrowserTab, css, open_tab, wait }
 
-import ./player { Silence, blunder, play_well, standings, take_turn }
+import ./player { Silence, blunder, play_well, short_turn, standings, take_turn }
 import ./speakers { Speakers }
 
 with test_tabs, Speakers = Silence {}
@@ -209,4 +209,25 @@ test "Space still works the verdict's button after the help was opened in its fi
   tab.click("Understood")
   tab.press("space")
   expect tab.is_visible("Start the parade")
+}
+
+// ruling.tests has the other scores, which take long to reach on the page.
+test "the verdict styles a player by the score that it shows" {
+  (points, title) = each((7, "a Public Nuisance"), (8, "an Innocent Bystander"))
+  tab = party_of([])
+  short_turn(tab, points)
+  expect tab.texts(css("h1, .honor em")) == ["You scored {points}", title]
+}
+
+test "someone who plays alone gets the seven openings in order, and then the first again" {
+  tab = party_of([])
+  for at, opening in [
+    "Anything red", "Animals", "Anything blue", "Anything in a hat", "Anything yellow", "Objects",
+    "Anything green", "Anything red",
+  ] {
+    expect tab.texts(css(".placard")) == ["{opening} press once The Mayor"]
+    short_turn(tab, 0)
+    expect tab.texts(css("h2")) == [if at == 0 { "After 1 turn" } else { "After {at + 1} turns" }]
+    tab.click("Play again")
+  }
 }

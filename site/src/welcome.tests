@@ -1,6 +1,6 @@
-import test_tabs { BrowserTab, becomes_true, css, open_tab, wait }
+import test_tabs { BrowserTab, becomes_true, css, open_blank_tab, open_tab, wait }
 
-import ./player { Silence, is_in_court }
+import ./player { Silence, is_in_court, play_well, score }
 import ./speakers { Speakers }
 
 with test_tabs, Speakers = Silence {}
@@ -54,4 +54,23 @@ test "the demonstration shouts what the heading promises, never errs, and sets n
   }
 
   expect tab.count(css(".mark.wrong")) == 0 and tab.is_visible("No record yet")
+}
+
+test "with reduced motion, the demonstration stands still at its first shout, and a turn doesn't" {
+  tab = open_blank_tab()
+  tab.set_reduced_motion(true)
+  tab.visit("/")
+  marchers = tab.texts(css(".walker .name"))
+  expect not marchers.is_empty()
+  for time in [0s, 1m] {
+    wait(time)
+    expect tab.texts(css(".shout")) == ["Except after a duck!"] and tab.count(css(".timer")) == 0
+    expect tab.texts(css(".walker .name")) == marchers
+  }
+
+  tab.click("Let’s play")
+  tab.click("Start the parade")
+  expect tab.count(css(".timer")) == 1
+  play_well(tab, 5)
+  expect score(tab) == 5
 }
