@@ -3,8 +3,8 @@ import widgets/dialog { Dialog }
 import widgets/shortcuts { Command }
 
 import ./game
-import ./party { Refusal, guest_list }
-import ./saved
+import ./keeping
+import ./party { Refusal }
 
 pub type Shortcut = pause | help | sound
 
@@ -15,7 +15,7 @@ pub const commands: List<Command<Shortcut>> = [
 ]
 
 // Whether there's one over a turn or its verdict.
-pub live is_open = game.interruption is not none or ask_to_end_party.running
+pub live is_open = game.interruption is not none or keeping.ask_to_end_party.running
 
 pub view Dialogs() {
   match game.interruption {
@@ -35,7 +35,7 @@ view Pause() {
     if game.stage == :playing {
       <button on.click={game.finish_turn()}>"End my turn here"</button>
     }
-    <button on.click={ask_to_end_party()}>"Change players or pace"</button>
+    <button on.click={keeping.ask_to_end_party()}>"Change players or pace"</button>
   </Dialog>
 }
 
@@ -126,42 +126,4 @@ view Latecomer() {
       </footer>
     </form>
   </Dialog>
-}
-
-// Someone who plays alone isn't kept, and so replaces nothing.
-pub action ask_to_start_party() {
-  skip if running
-
-  names = guest_list(saved.settings.names)
-  if names.size > 1 and saved.kept_party is not none {
-    saved.take_up(saved.kept_party)
-    detail = "The last party’s standings will be wiped. Records are kept."
-    if not await dialog.confirm("Start a new party?", detail: detail, accept: "Start a new party") {
-      return
-    }
-
-    saved.forget_party()
-    if saved.is_behind { return }
-  }
-
-  game.start_party(names)
-}
-
-pub action ask_to_end_party() {
-  skip if running
-
-  has_standings = game.party.names.size > 1 and not game.party.rounds.is_empty()
-  detail = "The standings will be wiped. Records are kept."
-  if not has_standings
-      or await dialog.confirm("End this party?", detail: detail, accept: "End the party") {
-    game.end_party()
-  }
-}
-
-// Those questions were about standings that are now out of date.
-task withdraw_questions {
-  run while saved.is_behind
-
-  ask_to_start_party.stop()
-  ask_to_end_party.stop()
 }

@@ -1,8 +1,9 @@
-// The state of the game, and the clock that drives it.
+// The state of the game, and the clock that drives it. keeping.stet starts and ends its parties,
+// and saves them as they change.
 import ./band
 import ./party { Party }
 import ./ruling { ruling_on }
-import ./saved { KeptParty, Record }
+import ./saved { Record }
 import ./seeds { Seeds }
 import ./session { Session }
 import ./sound
@@ -14,7 +15,6 @@ const time_to_notice = 900ms
 pub type Interruption = pause | help | latecomer
 
 var session = Session()
-var party_id = 0
 pub var interruption: Interruption? = none
 pub var pace = Pace.march
 pub var is_new_record = false
@@ -42,32 +42,16 @@ tested claim @party.friends_shout or @turn.score <= (saved.record_at(@pace)?.sco
 
 fn now() -> Int { Clock.monotonic_micros() / 1000 }
 
-pub fn start_party(names: List<Text>) {
-  @session.start_party(Party(names, friends_shout: saved.settings.friends_shout), Seeds.fresh())
-  @party_id = Seeds.fresh()
-  @pace = saved.settings.pace
-  saved.take_up(none)
+pub fn start_party(party: Party, pace: Pace) {
+  @session.start_party(party, Seeds.fresh())
+  @pace = pace
 }
 
-pub fn go_on_with(kept: KeptParty) {
-  @session.start_party(kept.party, Seeds.fresh())
-  @party_id = kept.id
-  @pace = kept.pace
-  saved.take_up(kept)
-}
-
-// A reload can come at any moment, so this follows each change to the party.
-fn keep_party() {
-  so_far = @session.party_so_far()
-  if saved.is_worth_keeping(so_far) {
-    saved.keep_party(KeptParty { id: @party_id, party: so_far, pace: @pace })
-  }
-}
+pub fn party_so_far() -> Party { @session.party_so_far() }
 
 pub fn start_parade() {
   @session.start_parade()
   @is_new_record = false
-  keep_party()
 }
 
 pub fn press() {
@@ -90,7 +74,6 @@ pub fn leave_ruling() {
 pub fn finish_turn() {
   if not @session.finish_turn() { return }
   @interruption = none
-  keep_party()
   sound.play(band.fanfare)
   hold_attention()
 }
@@ -98,7 +81,6 @@ pub fn finish_turn() {
 // Fails if the name is refused, and then it's still being asked for.
 pub fn add_latecomer(typed: Str) {
   @session.add_latecomer(typed)
-  keep_party()
   resume()
 }
 
@@ -106,23 +88,9 @@ pub fn next_turn() {
   if @may_move_on { @session.next_turn(Seeds.fresh()) }
 }
 
-fn leave_party() {
+pub fn leave_party() {
   @interruption = none
   @session.end_party()
-}
-
-pub fn end_party() {
-  leave_party()
-  saved.forget_party()
-}
-
-// The first screen has the party as the other tab left it.
-task give_way {
-  run while saved.is_behind and @stage != :welcome
-
-  leave_party()
-  sound.hush()
-  Window.scroll("html", 0, 0)
 }
 
 pub fn interrupt(reason: Interruption) {
@@ -196,15 +164,12 @@ fn hear_crowd() {
 fn end_beat() {
   @session.play(:end_beat)
   if @turn.under_review() is some(mistake) {
-    ruling = ruling_on(mistake)
-    if ruling.catcher is not none { keep_party() }
-    sound.call_to_order(ruling.outburst)
+    sound.call_to_order(ruling_on(mistake).outburst)
     hold_attention()
   } else {
     // The cards give a player time to think.
     @is_new_record = not @party.friends_shout
       and saved.offer_record(Record { pace: @pace, name: @player_name, score: @turn.score })
-    keep_party()
   }
 }
 

@@ -1,8 +1,7 @@
-// What the browser remembers between visits.
+// The settings and the records that the browser remembers. keeping.stet has the party.
 import json { Json }
 import storage
 
-import ./party { Party }
 import ./tempo { Pace }
 
 pub data Settings {
@@ -17,37 +16,13 @@ Settings is Json
 pub data Record { pace: Pace, name: Text, score: Int }
 Record is Json
 
-// `id` tells it from a party that another tab is playing.
-pub data KeptParty { id: Int, party: Party, pace: Pace } where is_worth_keeping(party)
-KeptParty is Json { is_saved = true }
-
-// It takes two or more people, and a parade that has started.
-pub fn is_worth_keeping(party: Party) -> Bool {
-  Set.of(party.names).size == party.names.size >= 2 and not party.rounds.is_empty()
-}
-
-const party_key = "party"
-
 live settings_slot = storage.slot("settings", Settings {})
 
-// Records and parties are saved during the parade, when a notice would cover the big button.
+// Records are saved during the parade, when a notice would cover the big button.
 live records_slot = storage.slot("records", List<Record>(), shows_notice: false)
-live party_writer = storage.slot<KeptParty?>(party_key, none, shows_notice: false)
-
-// A slot whose save has failed no longer hears other tabs, so this one never saves.
-live party_reader = storage.slot<KeptParty?>(party_key, none)
-
-// The kept party as it was when this tab last saved it, or took it up.
-var last_seen: KeptParty? = none
 
 pub live settings = @settings_slot.value
 pub live is_record_unsaved = @records_slot.has_failed
-pub live kept_party = @party_reader.value
-pub live is_party_unsaved = @party_writer.has_failed
-
-// Whether another tab has changed that same party since.
-pub live is_behind =
-  @last_seen is some(seen) and @kept_party is some(kept) and kept.id == seen.id and kept != seen
 
 pub fn set_names(names: List<Text>) { @settings_slot.change(it => it.names = copy names) }
 
@@ -72,33 +47,4 @@ pub fn offer_record(offered: Record) -> Bool {
 
     is_best
   })
-}
-
-// It's none for a new party.
-pub fn take_up(take kept: KeptParty?) { @last_seen = kept }
-
-// Does nothing in a tab that's behind.
-pub fn keep_party(take kept: KeptParty) {
-  @party_reader.read_again()
-  if @is_behind { return }
-  @party_writer.set(kept)
-  if not @is_party_unsaved { @last_seen = kept }
-  @party_reader.read_again()
-}
-
-// Wipes the kept party only if it's just as this tab last saw it.
-pub fn forget_party() {
-  @party_reader.read_again()
-  if @kept_party is some(kept) and kept == @last_seen {
-    _ = Storage.set(:local, party_key, none)
-    @party_reader.read_again()
-  }
-}
-
-// A tab that the browser froze has missed other tabs' saves, so it looks again as it's used.
-task catch_up {
-  loop {
-    await Window.wait_for(["visibilitychange", "click", "keyup"])
-    @party_reader.read_again()
-  }
 }

@@ -161,7 +161,7 @@ test "whatever two tabs do with one party, only one that has its latest save eve
     deed = step.deed else :go_on
     is_behind = behind == tab and deed != :reload
 
-    // A tab that has the latest may end the party, and kept.tests has that.
+    // A tab that has the latest may end the party, and keeping.tests has that.
     if deed == :end_party and not is_behind { continue }
     if is_behind and is_heard { expect tab.is_visible(went_on) }
     tab.set_storage_full(step.has_room == false)

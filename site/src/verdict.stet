@@ -1,7 +1,7 @@
 // The screen after a turn, with the judge's verdict and how everyone stands.
-import ./dialogs
 import ./figures { Figure }
 import ./game
+import ./keeping
 import ./party { Party }
 import ./portraits { Judge }
 import ./ruling { honor, ruling_on }
@@ -19,7 +19,7 @@ pub view Verdict() {
         <p class="rosette">"A new record for the {game.pace.name}!"</p>
         if saved.is_record_unsaved { <p class="honor">"This browser couldn’t save it."</p> }
       }
-      if game.party.names.size > 1 and saved.is_party_unsaved {
+      if game.party.names.size > 1 and keeping.is_party_unsaved {
         <p class="honor">"This browser couldn’t save the party, so don’t reload the page."</p>
       }
       <button
@@ -34,7 +34,7 @@ pub view Verdict() {
         if game.takes_latecomers {
           <button class="link" on.click={game.interrupt(:latecomer)}>"Add a player"</button>
         }
-        <button class="link" on.click={dialogs.ask_to_end_party()}>"Change players or pace"</button>
+        <button class="link" on.click={keeping.ask_to_end_party()}>"Change players or pace"</button>
       </div>
     </section>
     <section class="scroll">

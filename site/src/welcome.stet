@@ -2,28 +2,27 @@
 import widgets/combobox { MultiSelect, Option }
 
 import ./demo { Demo }
-import ./dialogs
-import ./game
+import ./keeping { KeptParty }
 import ./party { guest_list }
-import ./saved { KeptParty }
+import ./saved
 import ./standings { Standings, headline }
 import ./tempo { Pace }
 import ./tools { HelpButton, SoundButton }
 
 pub view Welcome() {
-  <div class="welcome" class.has-party={saved.kept_party is not none}>
+  <div class="welcome" class.has-party={keeping.kept_party is not none}>
     <header>
       <h1>"Unless Somebody " <span>"Shouts!"</span></h1>
       <p>"Press for anything red. Except after a duck. Unless it’s in a hat."</p>
       <div class="tools"><SoundButton/><HelpButton/></div>
     </header>
-    if saved.kept_party is some(kept) { <PartyInProgress kept={kept}/> } else { <Demo/> }
+    if keeping.kept_party is some(kept) { <PartyInProgress kept={kept}/> } else { <Demo/> }
     <section class="sign-up">
       <Players/>
       <PacePicker/>
       <div class="start">
         <FriendsSwitch/>
-        <button class="chunky" on.click={dialogs.ask_to_start_party()}>"Let’s play"</button>
+        <button class="chunky" on.click={keeping.ask_to_start_party()}>"Let’s play"</button>
       </div>
     </section>
   </div>
@@ -32,11 +31,11 @@ pub view Welcome() {
 view PartyInProgress(kept: KeptParty) {
   <section class="kept">
     <div class="summary">
-      if saved.is_behind {
+      if keeping.is_behind {
         <p class="went-on" role="alert">"The party went on in another tab."</p>
       }
       // The button comes before anything with a name in it, which could push it out of view.
-      <button class="chunky" on.click={game.go_on_with(kept)}>"Go on with the party"</button>
+      <button class="chunky" on.click={keeping.go_on_with(kept)}>"Go on with the party"</button>
       <h2>{headline(kept.party)}</h2>
       <p>"{kept.party.names[kept.party.player_up()]} is up next, at the {kept.pace.name}."</p>
     </div>

@@ -2,7 +2,9 @@
 // being reloaded can't reach a test's fake.
 import test_tabs { BrowserTab, css, wait }
 
-import ./player { blunder, first_screen, is_in_court, play_well, short_turn, standings, take_turn }
+import ./player {
+  add_player, blunder, first_screen, is_in_court, play_well, short_turn, standings, take_turn,
+}
 
 with test_tabs
 
@@ -299,4 +301,29 @@ test "a party that was never saved is still owned up to after a trip to another 
   tab.click("Change players or pace")
   tab.click("End the party")
   expect tab.is_visible("Let’s play") and not tab.is_visible("Go on with the party")
+}
+
+// Whether these steps save the party again, after another tab has wiped it.
+fn saves(tab: BrowserTab, steps: fn()) -> Bool {
+  tab.store(:local, "party", none)
+  steps()
+  tab.stored(:local, "party") is not none
+}
+
+test "a party is saved as a parade starts, at a point, at a turn's end and for a latecomer, and not in between" {
+  tab = first_screen(["Ann", "Bo"])
+  expect not saves(tab, () => tab.click("Let’s play"))
+  expect saves(tab, () => tab.click("Start the parade"))
+  expect saves(tab, () => play_well(tab, 1))
+  expect not saves(tab, () => blunder(tab))
+  for label in ["Carry on", "Pause", "Resume", "Pause"] {
+    expect not saves(tab, () => tab.click(label))
+  }
+
+  expect saves(tab, () => tab.click("End my turn here"))
+  expect not saves(tab, () => add_player(tab, "Bo"))
+  tab.click("Cancel")
+  expect saves(tab, () => add_player(tab, "Cy"))
+  wait(1s)
+  expect not saves(tab, () => tab.click("Pass to Bo"))
 }
