@@ -37,7 +37,9 @@ view Briefing() {
         " while it stands in the spotlight, and keep still for the rest. Unless somebody shouts."
       </p>
     </div>
-    <button class="chunky" autofocus on.click={game.start_parade()}>"Start the parade"</button>
+    <button class="chunky" data-big-button autofocus on.click={game.start_parade()}>
+      "Start the parade"
+    </button>
   </section>
 }
 
@@ -54,6 +56,7 @@ view Court(ruling: Ruling) {
     </div>
     <button
       class="chunky"
+      data-big-button
       disabled={not game.may_move_on}
       autofocus={game.may_take_focus}
       on.click={game.leave_ruling()}
@@ -79,6 +82,7 @@ view PressButton() {
 
   <button
     class="chunky press"
+    data-big-button
     autofocus
     on.pointerdown={if event.button == 0 and @takes_taps { game.press() }}
     on.click={if event.click_count == 0 { game.press() }}

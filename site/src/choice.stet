@@ -19,7 +19,7 @@ pub view Cards() {
     for at, card in game.turn.cards key at {
       <button
         class="chunky choice"
-        on.keydown={if event.key == "Enter" { event.prevent_default() }}
+        data-big-button
         on.pointerdown={@has_landed_in_time = game.countdown.takes_taps()}
         on.click={
           // A click with no count comes from a screen reader.

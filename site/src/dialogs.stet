@@ -1,21 +1,12 @@
-// The dialogs that stop the parade, and the keys that open them.
+// What the dialogs show: the pause, the instructions and a latecomer's name. The questions that
+// keeping.stet asks are drawn here too.
 import widgets/dialog { Dialog }
-import widgets/shortcuts { Command }
+import widgets/shortcuts
 
 import ./game
 import ./keeping
+import ./keys
 import ./party { Refusal }
-
-pub type Shortcut = pause | help | sound
-
-pub const commands: List<Command<Shortcut>> = [
-  Command { id: :pause, label: "Pause", keys: "p" },
-  Command { id: :sound, label: "Sound on or off", keys: "m" },
-  Command { id: :help, label: "How to play", keys: "?" },
-]
-
-// Whether there's one over a turn or its verdict.
-pub live is_open = game.interruption is not none or keeping.ask_to_end_party.running
 
 pub view Dialogs() {
   match game.interruption {
@@ -84,7 +75,7 @@ view Help() {
       <strong>"With “Friends shout” on,"</strong>
       " the waiting friends take turns to choose each shout. They have eight seconds to pick a card, by 1, 2, 3 or a tap. A mistake that would have been right without a friend’s placard is a catch for that friend. These turns set no record."
     </p>
-    <shortcuts.Sheet commands={commands}/>
+    <shortcuts.Sheet commands={keys.commands}/>
     <button class="chunky" on.click={game.resume()}>"Understood"</button>
   </Dialog>
 }

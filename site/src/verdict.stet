@@ -24,6 +24,7 @@ pub view Verdict() {
       }
       <button
         class="chunky"
+        data-big-button
         disabled={not game.may_move_on}
         autofocus={game.may_take_focus}
         on.click={game.next_turn()}
