@@ -9,7 +9,8 @@ import storage
 import widgets/dialog
 
 import ./game
-import ./party { Party, guest_list }
+import ./names { guest_list }
+import ./party { Party }
 import ./saved
 import ./seeds { Seeds }
 import ./sound

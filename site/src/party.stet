@@ -1,8 +1,10 @@
-// The friends who are taking turns, and how they stand.
+// The friends who are taking turns, and the order of play. The rest of this module is in party/.
 import json { Json }
-import unicode
 
+import ./names { is_same_name, tidied }
 import ./rules { Rule, Subject }
+
+part party/openings, party/ranking, party/saved_forms, party/fairness
 
 // Each round has its scores in the order of the names, so they also say whose turn it is.
 pub type Party {
@@ -17,58 +19,6 @@ pub type Party {
     every score in scores { score >= 0 }
   }
   claim every catcher in @catches { 0 <= catcher < @names.size }
-
-pub Party is Json {
-  version = 2
-
-  fn upgrade(take old: PartyV1) -> Party {
-    Party {
-      rounds: old.scores.chunks(old.names.size).map(scores => copy scores),
-      names: old.names,
-      friends_shout: old.friends_shout,
-      catches: old.catches,
-    }
-  }
-}
-
-// A party as it used to be saved, with every round's scores in one list.
-type PartyV1 {
-  names: List<Text>,
-  scores: List<Int> = [],
-  friends_shout: Bool = false,
-  catches: List<Int> = [],
-}
-  claim not @names.is_empty()
-  claim every score in @scores { score >= 0 }
-  claim every catcher in @catches { 0 <= catcher < @names.size }
-
-pub PartyV1 is Json
-
-// `best` and `latest` are none for someone who hasn't had a turn.
-pub data Standing { player: Int, place: Int, best: Int?, latest: Int? }
-
-// Any score at all beats not having played.
-spec fn Standing.beats(self, other: Standing) -> Bool {
-  @best is some(mine) and (if other.best is some(theirs) { mine > theirs })
-}
-
-pub fn tidied(typed: Str) -> Text { unicode.words(typed).join(" ") }
-
-// Tidied names that differ only by case are one person.
-pub fn is_same_name(one: Str, other: Str) -> Bool {
-  unicode.name_key(one) == unicode.name_key(other)
-}
-
-// Tidies what was typed, and leaves out blanks and repeats.
-pub fn guest_list(typed: [Text]) -> List<Text> {
-  var names = List<Text>()
-  for name in typed.map(text => tidied(text)) {
-    is_listed = names.any(other => is_same_name(other, name))
-    if not name.is_empty() and not is_listed { names.push(name) }
-  }
-
-  names
-}
 
 // With no names, it's a party of one, which has no friends to shout.
 pub fn Party.new(names: List<Text>, friends_shout: Bool = false) -> Party {
@@ -102,25 +52,6 @@ pub fn Party.shouters(self, player: Int) -> List<Int> {
 
   if not @friends_shout { return [] }
   List.filled_by(@names.size - 1, at => (player + 1 + at) % @names.size)
-}
-
-// Every turn's score, in the order of play.
-pub spec fn Party.scores(self) -> [Int] { @rounds.flat_map(scores => scores) }
-
-// The scores that are this player's, oldest first.
-pub spec fn Party.turns_of(self, player: Int) -> [Int] { dealt(@rounds, player) }
-
-spec fn dealt(rounds: [List<Int>], player: Int) -> [Int] {
-  claim every score in result { rounds.any(scores => scores.has(score)) }
-
-  latest = rounds.last() else return []
-  own = if 0 <= player < latest.size { [latest[player]] } else { [] }
-  dealt(rounds[..rounds.size - 1], player) + own
-}
-
-// How many rounds have ended without a turn for this player.
-pub spec fn Party.rounds_missed(self, player: Int) -> Int {
-  @rounds[..@round() - 1].count(scores => scores.size <= player)
 }
 
 pub fn Party.catches_by(self, player: Int) -> Int { @catches.count(catcher => catcher == player) }
@@ -182,88 +113,4 @@ pub fn Party.add_latecomer(edit self, typed: Str) {
   if @names.any(other => is_same_name(other, tidy)) { fail Refusal.taken }
   proof dealt_evenly(@rounds, latecomer)
   @names.push(tidy)
-}
-
-const openings: List<Subject> = [
-  Subject { color: :red },
-  Subject { sort: :animal },
-  Subject { color: :blue },
-  Subject { in_hat: true },
-  Subject { color: :yellow },
-  Subject { sort: :object },
-  Subject { color: :green },
-]
-
-// Everyone in a round starts from the same instruction.
-pub fn Party.opening(self) -> Rule {
-  claim result.owner == :mayor and result.effect == :once and result.friend is none
-
-  Rule { owner: :mayor, subject: openings[(@round() - 1) % openings.size], effect: :once }
-}
-
-pub proof fn a_round_shares_its_opening(earlier: Party, later: Party) {
-  require earlier.round() == later.round()
-  claim earlier.opening() == later.opening()
-}
-
-// Nobody is skipped, or gets an extra turn.
-pub proof fn everyone_gets_a_turn_each_round(party: Party, player: Int) {
-  require 0 <= player < party.names.size
-  claim party.turns_of(player).size
-    == party.round()
-      - party.rounds_missed(player)
-      - (if player < party.player_up() { 0 } else { 1 })
-
-  dealt_evenly(party.rounds, player)
-}
-
-proof fn dealt_evenly(rounds: [List<Int>], player: Int) {
-  require player >= 0
-  claim dealt(rounds, player).size == rounds.size - rounds.count(scores => scores.size <= player)
-
-  if not rounds.is_empty() { dealt_evenly(rounds[..rounds.size - 1], player) }
-}
-
-fn Party.scores_of(self, player: Int) -> List<Int> {
-  claim result == @turns_of(player)
-
-  var own = List<Int>()
-  for scores in @rounds {
-    if scores.get(player) is some(score) { own.push(score) }
-  }
-
-  own
-}
-
-// Players are ranked by their best turn, and equals share a place.
-pub fn Party.standings(self) -> List<Standing> {
-  claim is_permutation(result.map(row => row.player), range_list(0, @names.size))
-  claim every row in result {
-    row.best == @turns_of(row.player).max() and row.latest == @turns_of(row.player).last()
-  }
-
-  claim every row in result { row.place == 1 + result.count(other => other.beats(row)) }
-  claim every at in 1..result.size { result[at - 1].place <= result[at].place }
-
-  turns = List.filled_by(@names.size, player => @scores_of(player))
-  bests = turns.map(own => own.max() else -1)
-  var rows = List.filled_by(@names.size, player => Standing {
-    player,
-    place: 1 + bests.count(best => best > bests[player]),
-    best: turns[player].max(),
-    latest: turns[player].last(),
-  })
-
-  // Comparing with -1 for no turn is the same as `beats`, since no score is negative.
-  prove every at, row in rows { row.player == at and bests[at] == (row.best else -1) }
-  prove every row in rows { (row.best else 0) >= 0 }
-  prove bests == rows.map(row => row.best else -1)
-  prove every row in rows { row.place == 1 + rows.count(other => other.beats(row)) } by {
-    prove row.place == 1 + bests.count(best => best > (row.best else -1))
-    prove row.place == 1 + rows.count(other => (other.best else -1) > (row.best else -1))
-    count_same(rows, other => other.beats(row), other => (other.best else -1) > (row.best else -1))
-  }
-
-  rows.sort_by(row => row.place)
-  rows
 }

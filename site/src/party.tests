@@ -1,3 +1,5 @@
+import ./names { guest_list }
+
 fn party_after(scores: [Int]) -> Party {
   var party = Party(["Ada", "Bo", "Cy"])
   for score in scores { party.finish_turn(score) }
@@ -11,66 +13,13 @@ test "turns go round in order, and a round's players share an opening" {
   expect states[0].opening() == states[2].opening() and states[2].opening() != states[3].opening()
 }
 
-test "players are ranked by their best turn, and not their latest or their total" {
-  expect party_after([10, 15, 12, 14, 0, 12]).standings() == [
-    Standing { player: 1, place: 1, best: 15, latest: 0 },
-    Standing { player: 0, place: 2, best: 14, latest: 14 },
-    Standing { player: 2, place: 3, best: 12, latest: 12 },
-  ]
-}
-
-test "equals share a place" {
-  expect party_after([3, 8, 8]).standings().map(row => (row.player, row.place))
-    == [(1, 1), (2, 1), (0, 3)]
-}
-
-test "a score of nothing still beats not having played" {
-  expect party_after([0]).standings().map(row => (row.place, row.best))
-    == [(1, some(0)), (2, none), (2, none)]
-}
-
-test "everyone is listed once, and nobody is placed below a worse turn" (scores: List<u8>) {
-  rows = party_after(scores.map(score => Int(score))).standings()
-  expect rows.map(row => row.player).sorted() == [0, 1, 2]
-  for at in 1..3 {
-    (above, below) = (rows[at - 1], rows[at])
-    expect (above.best else -1) >= (below.best else -1)
-    expect below.place == (if above.best == below.best { above.place } else { at + 1 })
-  }
-}
-
-test "a name is the same however many spaces are in it, since the page shows just one" {
-  expect guest_list(["Mary  Ann", "Mary Ann", "mary\u{a0}ann", "MaryAnn"])
-    == ["Mary Ann", "MaryAnn"]
-}
-
-test "blank and repeated names are dropped, and nobody at all is a party of one" {
-  expect guest_list([" Zoë ", "", "ZOË", "Bo", "  "]) == ["Zoë", "Bo"]
-  expect Party([]).names == ["You"]
-}
+test "nobody at all is a party of one" { expect Party([]).names == ["You"] }
 
 test "the friends shout in the order listed, from the one after the player, and only if that's on" {
   party = Party(["Ann", "Bo", "Cy"], friends_shout: true)
   expect party.shouters(0) == [1, 2] and party.shouters(1) == [2, 0] and party.shouters(2) == [0, 1]
   expect Party(["Ann", "Bo"]).shouters(0).is_empty()
   expect not Party(["Ann"], friends_shout: true).friends_shout
-}
-
-test "catches add up over the turns, and don't part equals" {
-  var party = Party(["Ann", "Bo", "Cy"], friends_shout: true)
-  party.finish_turn(6, catches: [1, 2, 1])
-  party.finish_turn(6, catches: [2])
-  party.finish_turn(2, catches: [1])
-  expect [0, 1, 2].map(player => party.catches_by(player)) == [0, 3, 2]
-  expect party.standings().map(row => (row.player, row.place)) == [(0, 1), (1, 1), (2, 3)]
-}
-
-test "a party that was saved with its scores in one list is the same as if they'd just been played" (
-  played: List<u8>,
-) {
-  scores = played.map(score => Int(score))
-  old_party = PartyV1 { names: ["Ada", "Bo", "Cy"], scores }
-  expect Party.upgrade(old_party) == party_after(scores)
 }
 
 test "a latecomer plays last in the round of the latest turn, and nobody's earlier scores move" {

@@ -1,7 +1,8 @@
 // The party and the turn on the screen. They're one value, so that no handler can give a turn's
 // score to the wrong player, or count it twice.
 import ./countdown { Countdown }
-import ./party { Party, is_same_name, tidied }
+import ./names { is_same_name, tidied }
+import ./party { Party }
 import ./rules { Rule }
 import ./stopwatch { Stopwatch }
 import ./turn { Turn }

@@ -3,7 +3,7 @@ import widgets/combobox { MultiSelect, Option }
 
 import ./demo { Demo }
 import ./keeping { KeptParty }
-import ./party { guest_list }
+import ./names { guest_list }
 import ./saved
 import ./standings { Standings, headline }
 import ./tempo { Pace }
