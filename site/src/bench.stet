@@ -26,10 +26,10 @@ view Briefing() {
   <section class="notice">
     <div class="words">
       <h2>
-        if game.party.names.size == 1 {
-          "Ready when you are"
-        } else {
+        if game.party.has_company() {
           "Your turn, {game.player_name}"
+        } else {
+          "Ready when you are"
         }
       </h2>
       <p>

@@ -22,7 +22,8 @@ KeptParty is Json { is_saved = true }
 
 // It takes two or more people, and a parade that has started.
 fn is_worth_keeping(party: Party) -> Bool {
-  Set.of(party.names).size == party.names.size >= 2 and not party.rounds.is_empty()
+  are_all_different = Set.of(party.names).size == party.names.size
+  party.has_company() and are_all_different and not party.rounds.is_empty()
 }
 
 const party_key = "party"
@@ -54,7 +55,7 @@ pub action ask_to_start_party() {
   skip if running
 
   names = guest_list(saved.settings.names)
-  if names.size > 1 and @kept_party is not none {
+  if Party(names).has_company() and @kept_party is not none {
     // The question is about the standings that are on the screen now. Noting them lets this tab
     // wipe them, and puts it behind if another tab adds to them before the answer comes.
     @last_seen = @kept_party
@@ -101,7 +102,7 @@ fn save(take kept: KeptParty) {
 pub action ask_to_end_party() {
   skip if running
 
-  has_standings = game.party.names.size > 1 and not game.party.rounds.is_empty()
+  has_standings = game.party.has_company() and not game.party.rounds.is_empty()
   detail = "The standings will be wiped. Records are kept."
   if not has_standings
       or await dialog.confirm("End this party?", detail: detail, accept: "End the party") {

@@ -28,11 +28,12 @@ pub fn Party.new(names: List<Text>, friends_shout: Bool = false) -> Party {
   claim names.is_empty() or result.names == names
   claim result.friends_shout == (friends_shout and names.size > 1)
 
-  Party {
-    friends_shout: friends_shout and names.size > 1,
-    names: if names.is_empty() { ["You"] } else { names },
-  }
+  party = Party { names: if names.is_empty() { ["You"] } else { names } }
+  Party { ..party, friends_shout: friends_shout and party.has_company() }
 }
+
+// Whether there are two or more players.
+pub fn Party.has_company(self) -> Bool { @names.size >= 2 }
 
 pub fn Party.player_up(self) -> Int {
   if @rounds.last() is some(scores) and scores.size < @names.size { scores.size } else { 0 }

@@ -16,7 +16,7 @@ pub view Play() {
   <div class="play">
     <header>
       <h1>"Unless Somebody Shouts"</h1>
-      if game.party.names.size > 1 { <p class="player">{game.player_name}</p> }
+      if game.party.has_company() { <p class="player">{game.player_name}</p> }
       <p class="score">"Score " <strong>{game.turn.score}</strong></p>
       <Gavels used={game.turn.mistakes.size}/>
       <div class="tools">

@@ -244,7 +244,7 @@ pub fn Session.finish_turn(edit self) -> Bool {
   true
 }
 
-pub fn Session.takes_latecomers(self) -> Bool { @stage == :verdict and @party.names.size > 1 }
+pub fn Session.takes_latecomers(self) -> Bool { @stage == :verdict and @party.has_company() }
 
 pub fn Session.add_latecomer(edit self, typed: Str) {
   spec name = tidied(typed)

@@ -7,7 +7,7 @@ import ./party { Party }
 pub fn headline(party: Party) -> Text {
   if party.player_up() != 0 { return "Round {party.round()} so far" }
   round = party.round() - 1
-  if party.names.size == 1 { return "After {round.with_noun("turn", "turns")}" }
+  if not party.has_company() { return "After {round.with_noun("turn", "turns")}" }
   leaders = party.standings().filter(row => row.place == 1).map(row => party.names[row.player])
   "{leaders.join(" and ")} {if leaders.size == 1 { "leads" } else { "tie" }} after round {round}"
 }

@@ -19,7 +19,7 @@ pub view Verdict() {
         <p class="rosette">"A new record for the {game.pace.name}!"</p>
         if saved.is_record_unsaved { <p class="honor">"This browser couldn’t save it."</p> }
       }
-      if game.party.names.size > 1 and keeping.is_party_unsaved {
+      if game.party.has_company() and keeping.is_party_unsaved {
         <p class="honor">"This browser couldn’t save the party, so don’t reload the page."</p>
       }
       <button
@@ -66,7 +66,7 @@ view Offense(mistake: Mistake) {
 }
 
 fn next_step(party: Party) -> Text {
-  if party.names.size == 1 { return "Play again" }
+  if not party.has_company() { return "Play again" }
   if party.player_up() == 0 {
     "Play round {party.round()}"
   } else {
