@@ -1,5 +1,5 @@
 // The cards that a waiting friend chooses a shout from.
-import ./parade { Parade, most_placards, soon }
+import ./parade { Parade, soon }
 import ./rules { Rule, presses_for }
 import ./shorthand { shorthand }
 

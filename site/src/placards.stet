@@ -1,22 +1,22 @@
 // The spectators with their placards, and whatever one of them is calling out.
 import ./parade { Parade }
 import ./portraits { Portrait }
-import ./rules { Effect, Rule, Subject }
+import ./rules { Rule, Subject }
 import ./ruling { Ruling }
 import ./spectator { Spectator }
 import ./town { Town }
 import ./wording { capitalized, cry, effect_phrase, subject_phrase }
 
 // What's special about a placard just now.
-table Standing | note: Str {
-  posted       | ""
-  arriving     | "From the next one"
-  leaving      | "After this, gone"
-  upheld       | "Upheld"
-  overruled    | "Overruled"
+table Status | note: Str {
+  posted     | ""
+  arriving   | "From the next one"
+  leaving    | "After this, gone"
+  upheld     | "Upheld"
+  overruled  | "Overruled"
 }
 
-fn standing_of(owner: Spectator, parade: Parade, ruling: Ruling?) -> Standing {
+fn status_of(owner: Spectator, parade: Parade, ruling: Ruling?) -> Status {
   if ruling is some(found) and found.upheld.has(owner) { return :upheld }
   if ruling is some(found) and found.overruled.has(owner) { return :overruled }
   match parade.news {
@@ -38,7 +38,7 @@ pub view Stands(parade: Parade, ruling: Ruling?, names: [Text] = [], children: v
     <div class="calls" role="status"><Call parade={parade}/>children()</div>
     <ol class="placards" aria-label="The rules, oldest first">
       for rule in on_show(parade) {
-        <Placard rule={rule} standing={standing_of(rule.owner, parade, ruling)} names={names}/>
+        <Placard rule={rule} status={status_of(rule.owner, parade, ruling)} names={names}/>
       }
     </ol>
     <p class="banner"><span>"Older"</span><span>"Newer rules win"</span></p>
@@ -62,15 +62,15 @@ view Call(parade: Parade) {
   }
 }
 
-view Placard(rule: Rule, standing: Standing, names: [Text]) {
-  <li class="placard is-{standing.name}">
+view Placard(rule: Rule, status: Status, names: [Text]) {
+  <li class="placard is-{status.name}">
     <div class="board">
       <p class="subject"><SubjectWords subject={rule.subject}/></p>
       <p class="effect effect-{rule.effect.name}">{effect_phrase(rule.effect)}</p>
       if rule.friend is some(friend) { <p class="friend">{names[friend]}</p> }
-      if standing != :posted { <p class="note">{standing.note}</p> }
+      if status != :posted { <p class="note">{status.note}</p> }
     </div>
-    <div class="holder"><Portrait who={rule.owner} is_shouting={standing == :arriving}/></div>
+    <div class="holder"><Portrait who={rule.owner} is_shouting={status == :arriving}/></div>
     <p class="owner">{capitalized(rule.owner.title)}</p>
   </li>
 }

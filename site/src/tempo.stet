@@ -29,15 +29,17 @@ pub proof fn the_beat_never_slows(earlier: Size, later: Size, pace: Pace) {
   claim beat(later, pace) <= beat(earlier, pace)
 }
 
-// The band holds the beat while there's news to read, and for the first marcher after a stop.
+// The band holds the beat while there's news to read, and for the first marcher after the briefing
+// or a ruling. What a stop adds is in stopwatch.stet.
 pub fn time_at_line(turn: Turn, pace: Pace) -> Int {
   // No marcher is judged before the crowd has had its say, and there's always time to read that.
   claim result >= beat(turn.parade.position, pace) and result > news_delay
   claim if turn.has_news() { result >= beat(turn.parade.position, pace) + 1800 }
 
   position = turn.parade.position
-  follows_a_stop = position == 0 or turn.mistakes.last()?.parade.position == position - 1
+  follows_briefing_or_ruling =
+    position == 0 or turn.mistakes.last()?.parade.position == position - 1
   reading = if turn.has_news() { time_to_read_news } else { 0 }
-  settling = if follows_a_stop { time_to_settle } else { 0 }
+  settling = if follows_briefing_or_ruling { time_to_settle } else { 0 }
   beat(position, pace) + max(reading, settling) * pace.percent / 100
 }
