@@ -2,7 +2,6 @@ import test_tabs { BrowserTab, css, open_tab, wait }
 
 import ./player { blunder, play_well }
 
-// These use the real speakers, since a page that's being reloaded can't reach a test's fake.
 with test_tabs
 
 const windows: List<(Int, Int)> = [

@@ -1,28 +1,22 @@
-// Whether the big buttons are in view, whatever the names. These use the real speakers, turned off,
-// since a page that's being reloaded can't reach a test's fake.
-import test_tabs { BrowserTab, css, open_blank_tab }
+// Whether the big buttons are in view, whatever the names.
+import test_tabs { BrowserTab, css }
 
-import ./player { short_turn }
+import ./setup { Setup, at_briefing, first_screen, muted, short_turn }
 import ./windows { every_window, is_in_view }
 
 with test_tabs
 
-const long_names = "Bartholomew Featherstonehaugh-Cholmondeley, Wilhelmina Wommersley-Mainwaring,"
+const long_names: List<Text> = [
+  "Bartholomew Featherstonehaugh-Cholmondeley",
+  "Wilhelmina Wommersley-Mainwaring",
+]
 
-fn signed_up(names: Str, has_touch: Bool) -> BrowserTab {
-  tab = open_blank_tab()
-  if has_touch { tab.add_touch_screen() }
-  tab.store(:local, "settings", `{"has_sound":false}`)
-  tab.visit("/")
-  tab.paste("Who’s playing?", names)
-  tab
-}
+const short_names: List<Text> = ["Christopher", "Alexandra"]
 
 test "on the smallest phones, a kept party's button and “Let’s play” are both whole and in view" {
   set_time_limit(120s)
-  (names, turns) = each(("Christopher, Alexandra,", 2), (long_names, 1), (long_names, 2))
-  tab = signed_up(names, true)
-  tab.click("Let’s play")
+  (names, turns) = each((short_names, 2), (long_names, 1), (long_names, 2))
+  tab = at_briefing(names, setup: Setup { ..muted, has_touch: true })
   for turn in 0..turns {
     if turn > 0 { tab.click(css(".chunky")) }
     short_turn(tab, 1)
@@ -56,7 +50,7 @@ test "on every screen and in every window, the big buttons are in view, whatever
   (players, letters, has_touch) =
     each((2, 5, false), (2, 200, true), (30, 20, true), (30, 1, false))
   names = List.filled_by(players, at => "{"W".repeat(letters)}{at}")
-  tab = signed_up("{names.join(",")},", has_touch)
+  tab = first_screen(names, setup: Setup { ..muted, has_touch })
   expect_in_every_window(tab, ".chunky", 1)
   tab.click("Let’s play")
   expect_in_every_window(tab, ".chunky", 1)
@@ -73,7 +67,7 @@ test "on every screen and in every window, the big buttons are in view, whatever
 
 test "the big buttons of the pause and the instructions are in view in every window" {
   set_time_limit(120s)
-  tab = signed_up("Ann, Bo,", true)
+  tab = first_screen(["Ann", "Bo"], setup: Setup { ..muted, has_touch: true })
   for label in ["Let’s play", "Start the parade", each("Pause", "How to play")] { tab.click(label) }
   expect_in_every_window(tab, "dialog .chunky", 1)
 }

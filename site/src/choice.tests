@@ -1,20 +1,15 @@
 // What the page does while a friend chooses a shout.
-import test_tabs { BrowserTab, css, open_tab, wait }
+import test_tabs { BrowserTab, css, wait }
 
-import ./player { Silence, cards, is_in_court, play_to_cards, play_well, presses_owed, score }
+import ./fakes { Silence }
+import ./player { cards, is_in_court, play_to_cards, play_well, presses_owed, score }
+import ./setup { Setup, on_parade }
 import ./speakers { Speakers }
 
 with test_tabs, Speakers = Silence {}
 
-fn started(names: Str = "Ann, Bo, Cy,", pace: Str = "March") -> BrowserTab {
-  tab = open_tab("/")
-  tab.paste("Who’s playing?", names)
-  tab.click(pace)
-  tab.click("Friends shout")
-  tab.click("Let’s play")
-  tab.click("Start the parade")
-  tab
-}
+const guests: List<Text> = ["Ann", "Bo", "Cy"]
+const with_friends = Setup { friends_shout: true }
 
 fn seconds_left(tab: BrowserTab) -> Text { tab.texts(css(".countdown"))[0] }
 
@@ -31,7 +26,7 @@ fn expect_a_point_after(tab: BrowserTab, time: Duration) {
 }
 
 test "Bo picks the shout for Ann's fourth marcher, which then gets its whole time under the old rule" {
-  tab = started()
+  tab = on_parade(guests, setup: with_friends)
   play_well(tab, 3)
   offered = cards(tab)
   expect tab.texts(css(".chooser h2")) == ["Bo’s shout!"] and seconds_left(tab) == "8"
@@ -57,7 +52,7 @@ fn choosers(tab: BrowserTab, shouts: Int) -> List<Text> {
 }
 
 test "the shouts go round the waiting friends, from the one after the player in each turn" {
-  tab = started()
+  tab = on_parade(guests, setup: with_friends)
   expect choosers(tab, 4) == ["Bo", "Cy", "Bo", "Cy"]
 
   // A turn can be ended at the cards.
@@ -71,7 +66,7 @@ test "the shouts go round the waiting friends, from the one after the player in 
 }
 
 test "with two players, the other gets every shout, and several placards bear their name" {
-  tab = started(names: "Ann, Bo,")
+  tab = on_parade(guests[..2], setup: with_friends)
   expect choosers(tab, 3) == ["Bo", "Bo", "Bo"]
   expect tab.texts(css(".friend")) == ["Bo", "Bo", "Bo"]
 }
@@ -98,7 +93,7 @@ fn stop_and_resume(tab: BrowserTab, way: Way) {
 
 test "a stop freezes the countdown and costs Ann no extra second, and Bo's missed go is nobody's shout" {
   way = each(Way.all)
-  tab = started()
+  tab = on_parade(guests, setup: with_friends)
   play_well(tab, 3)
   offered = cards(tab)
   wait(500ms)
@@ -132,7 +127,7 @@ test "at any pace and however it's stopped, the countdown lasts eight seconds, a
 ) {
   set_time_limit(120s)
   (pace, usual_time) = [("Stroll", 7390ms), ("March", 4927ms), ("Gallop", 3448ms)][which % 3]
-  tab = started(pace: pace)
+  tab = on_parade(guests, setup: Setup { ..with_friends, pace })
   play_well(tab, 3)
   var left = 8000
   for (way, percent) in stops {
@@ -150,7 +145,7 @@ test "at any pace and however it's stopped, the countdown lasts eight seconds, a
 }
 
 test "Space, Enter and other keys neither pick nor press, even with the focus on a card" {
-  tab = started()
+  tab = on_parade(guests, setup: with_friends)
   play_well(tab, 3)
   offered = cards(tab)
   wait(2s)
@@ -166,7 +161,7 @@ test "Space, Enter and other keys neither pick nor press, even with the focus on
 }
 
 test "a finger that lands in the cards' first second picks nothing, and a friend's double tap isn't a press" {
-  tab = started()
+  tab = on_parade(guests, setup: with_friends)
   play_well(tab, 3)
   offered = cards(tab)
   wait(500ms)

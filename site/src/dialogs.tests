@@ -1,19 +1,14 @@
-import test_tabs { BrowserTab, css, open_tab, wait }
+import test_tabs { css, open_tab, wait }
 
-import ./player { Silence, answer, blunder, is_in_court, play_well, presses_owed, score }
+import ./fakes { Silence }
+import ./player { answer, blunder, is_in_court, play_well, presses_owed, score }
+import ./setup { at_briefing, on_parade }
 import ./speakers { Speakers }
 
 with test_tabs, Speakers = Silence {}
 
-fn started() -> BrowserTab {
-  tab = open_tab("/")
-  tab.click("Let’s play")
-  tab.click("Start the parade")
-  tab
-}
-
 test "a pause keeps the presses and the time left, adds a second, and the Space that resumes isn't a press" {
-  tab = started()
+  tab = on_parade([])
   for _ in 0..2 { tab.press("space") }
   wait(3s)
   tab.press("p")
@@ -27,7 +22,7 @@ test "a pause keeps the presses and the time left, adds a second, and the Space 
 }
 
 test "pausing during a shout doesn't bring a second one, or bind the marcher at the line" {
-  tab = started()
+  tab = on_parade([])
   play_well(tab, 3)
   owed = presses_owed(tab)
   for _ in 0..3 {
@@ -42,7 +37,7 @@ test "pausing during a shout doesn't bring a second one, or bind the marcher at 
 }
 
 test "leaving the tab pauses the parade" {
-  tab = started()
+  tab = on_parade([])
   tab.hide()
   wait(1m)
   tab.show()
@@ -51,7 +46,7 @@ test "leaving the tab pauses the parade" {
 }
 
 test "the instructions stop the parade until they're closed" {
-  tab = started()
+  tab = on_parade([])
   tab.click("How to play")
   wait(1m)
   tab.press("escape")
@@ -68,7 +63,7 @@ test "a question mark opens the instructions, unless it's part of a name" {
 }
 
 test "a turn that's ended early keeps its score" {
-  tab = started()
+  tab = on_parade([])
   play_well(tab, 2)
   blunder(tab)
   tab.click("Pause")
@@ -80,7 +75,7 @@ test "a turn that's ended early keeps its score" {
 }
 
 test "a party that's left in the middle of a turn starts afresh" {
-  tab = started()
+  tab = on_parade([])
   play_well(tab, 2)
   tab.click("Pause")
   tab.click("Change players or pace")
@@ -90,7 +85,7 @@ test "a party that's left in the middle of a turn starts afresh" {
 }
 
 test "a pause during a ruling says nothing of the marcher's beat" {
-  tab = started()
+  tab = on_parade([])
   blunder(tab)
   tab.press("p")
   expect tab.texts(css("dialog p")) == ["The ruling will wait for you."]
@@ -115,8 +110,7 @@ test "the instructions explain “Friends shout”" {
 }
 
 test "a pause offers to end the turn only once its parade has started, and a verdict has no pause" {
-  tab = open_tab("/")
-  tab.click("Let’s play")
+  tab = at_briefing([])
   tab.press("p")
   expect tab.texts(css("dialog button")) == ["Resume", "Change players or pace"]
   tab.click("Resume")

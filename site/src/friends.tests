@@ -1,23 +1,16 @@
-// What the browser keeps when friends shout. These use the real speakers, turned off, since a page
-// that's being reloaded can't reach a test's fake.
-import test_tabs { BrowserTab, css, open_blank_tab, open_tab, wait }
+// What the browser keeps when friends shout.
+import test_tabs { BrowserTab, css, open_tab, wait }
 
 import ./player {
-  answer, cards, catchable_answer, expected_catcher, is_in_court, play_to_cards, play_well,
-  play_with_friends, presses_owed, score, standings,
+  answer, cards, catchable_answer, expected_catcher, play_to_cards, play_well, play_with_friends,
+  presses_owed, standings,
 }
+import ./setup { Setup, first_screen, muted, on_parade }
 
 with test_tabs
 
 const guests: List<Text> = ["Ann", "Bo", "Cy"]
-
-fn first_screen(names: [Text]) -> BrowserTab {
-  tab = open_blank_tab()
-  listed = names.map(name => "\"{name}\"").join(",")
-  tab.store(:local, "settings", `{"has_sound":false,"names":[` + listed + "]}")
-  tab.visit("/")
-  tab
-}
+const with_friends = Setup { ..muted, friends_shout: true }
 
 fn end_turn(tab: BrowserTab) {
   tab.click("Pause")
@@ -27,7 +20,7 @@ fn end_turn(tab: BrowserTab) {
 
 test "the switch is off at first and is remembered, and a party keeps the setting that it began with" {
   began_on = each(true, false)
-  tab = first_screen(guests)
+  tab = first_screen(guests, setup: muted)
   expect not tab.is_checked("Friends shout")
   if began_on { tab.click("Friends shout") }
   tab.click("Let’s play")
@@ -56,9 +49,8 @@ test "a party and settings that were saved before there was a switch go on as th
 }
 
 test "a turn with friends shouting sets no record, but playing alone with the switch on does" {
-  tab = first_screen(guests[..2])
+  tab = first_screen(guests[..2], setup: with_friends)
   tab.store(:local, "records", `[{"pace":"march","name":"Di","score":5}]`)
-  tab.click("Friends shout")
   tab.click("Let’s play")
   tab.click("Start the parade")
   play_with_friends(tab, 12)
@@ -82,17 +74,9 @@ test "a turn with friends shouting sets no record, but playing alone with the sw
   expect tab.is_visible("Record: 8 (Ann)")
 }
 
-fn started(names: [Text]) -> BrowserTab {
-  tab = first_screen(names)
-  tab.click("Friends shout")
-  tab.click("Let’s play")
-  tab.click("Start the parade")
-  tab
-}
-
 // Only Bo's placard is up before the eighth marcher, and it may change the seventh's answer.
 fn with_a_catch_at_six() -> BrowserTab {
-  tab = started(guests)
+  tab = on_parade(guests, setup: with_friends)
   play_with_friends(tab, 6)
   while catchable_answer(tab) is none {
     tab.click("Pause")
@@ -155,7 +139,7 @@ test "each ruling names the friend that the placards point to, and no reload los
   episodes: Episodes,
 ) {
   set_time_limit(120s)
-  tab = started(guests)
+  tab = on_parade(guests, setup: with_friends)
   var catchers = List<Text>()
   for episode in episodes {
     play_with_friends(tab, Int(episode.marchers % 8))
@@ -193,7 +177,7 @@ test "each ruling names the friend that the placards point to, and no reload los
 }
 
 test "a party with a catch for somebody who isn't in it can't be read" {
-  tab = first_screen(guests)
+  tab = first_screen(guests, setup: muted)
   for (catcher, rows) in [(1, 2), (2, 0), (-1, 0)] {
     party = `{"names":["Ann","Bo"],"scores":[5],"friends_shout":true,"catches":[` + "{catcher}]}"
     tab.store(:local, "party", `{"id":7,"pace":"march","party":` + party + "}")

@@ -1,17 +1,16 @@
-// The party that the browser keeps. These use the real speakers, turned off, since a page that's
-// being reloaded can't reach a test's fake.
+// The party that the browser keeps.
 import test_tabs { BrowserTab, css, wait }
 
-import ./player {
-  add_player, blunder, first_screen, is_in_court, play_well, short_turn, standings, take_turn,
+import ./player { blunder, is_in_court, play_well, standings }
+import ./setup {
+  add_player, at_briefing, first_screen, muted_gallop, on_parade, short_turn, take_turn,
 }
 
 with test_tabs
 
 // Ann has scored 5 and Bo 2.
 fn at_cys_briefing() -> BrowserTab {
-  tab = first_screen(["Ann", "Bo", "Cy"])
-  tab.click("Let’s play")
+  tab = at_briefing(["Ann", "Bo", "Cy"], setup: muted_gallop)
   take_turn(tab, 5)
   tab.click("Pass to Bo")
   take_turn(tab, 2)
@@ -84,8 +83,7 @@ test "whenever the page is reloaded, each friend keeps just their own scores, an
 ) {
   set_time_limit(120s)
   players = if is_pair { 2 } else { 3 }
-  tab = first_screen(guests[..players])
-  tab.click("Let’s play")
+  tab = at_briefing(guests[..players], setup: muted_gallop)
   var turns = List<Int>()
   for chosen in steps + [Step.reload] {
     step = chosen else :go_on
@@ -119,8 +117,7 @@ test "whenever the page is reloaded, each friend keeps just their own scores, an
 
 // Ann has scored 1 and Bo is up, and the page has been reloaded.
 fn with_a_kept_party() -> BrowserTab {
-  tab = first_screen(["Ann", "Bo"])
-  tab.click("Let’s play")
+  tab = at_briefing(["Ann", "Bo"], setup: muted_gallop)
   short_turn(tab, 1)
   tab.reload()
   tab
@@ -156,9 +153,7 @@ test "“Change players or pace” ends a party for good, once that's agreed" {
 }
 
 test "a party that's ended in its first turn goes without a question, and for good" {
-  tab = first_screen(["Ann", "Bo"])
-  tab.click("Let’s play")
-  tab.click("Start the parade")
+  tab = on_parade(["Ann", "Bo"], setup: muted_gallop)
   play_well(tab, 1)
   tab.click("Pause")
   tab.click("Change players or pace")
@@ -168,19 +163,16 @@ test "a party that's ended in its first turn goes without a question, and for go
 
 test "someone who plays alone is neither kept nor asked, and leaves a kept party as it was" {
   _ = with_a_kept_party()
-  tab = first_screen(["Di"])
-  tab.click("Let’s play")
+  tab = at_briefing(["Di"], setup: muted_gallop)
   short_turn(tab, 2)
   tab.click("Change players or pace")
   expect standings_after_reload(tab) == ["1 Ann 1 1", "– Bo – –"]
 }
 
 test "of two tabs' parties, the one that changed last is kept, and ending the other leaves it" {
-  first = first_screen(["Ann", "Bo"])
-  first.click("Let’s play")
-  second = first_screen(["Cy", "Di"])
-  second.click("Let’s play")
-  onlooker = first_screen([])
+  first = at_briefing(["Ann", "Bo"], setup: muted_gallop)
+  second = at_briefing(["Cy", "Di"], setup: muted_gallop)
+  onlooker = first_screen([], setup: muted_gallop)
 
   // Both parades are on at once, and the one that started first scores last.
   first.click("Start the parade")
@@ -200,8 +192,7 @@ test "of two tabs' parties, the one that changed last is kept, and ending the ot
 const unsaved = "This browser couldn’t save the party, so don’t reload the page."
 
 test "a party that can't be saved plays on, and the verdict says so until it has been saved" {
-  tab = first_screen(["Ann", "Bo"])
-  tab.click("Let’s play")
+  tab = at_briefing(["Ann", "Bo"], setup: muted_gallop)
   tab.set_storage_full(true)
   short_turn(tab, 1)
   expect tab.is_visible(unsaved)
@@ -234,7 +225,7 @@ test "a party is ended for good even when the browser is full, and the next lone
 
 test "a party that can't be read isn't offered, and a new one starts without a question" {
   readable = `{"id":7,"party":{"names":["Ann","Bo"],"scores":[5]},"pace":"march"}`
-  tab = first_screen(["Cy", "Di"])
+  tab = first_screen(["Cy", "Di"], setup: muted_gallop)
   tab.store(:local, "party", readable)
   expect standings_after_reload(tab) == ["1 Ann 5 5", "– Bo – –"]
 
@@ -256,7 +247,7 @@ test "a party that can't be read isn't offered, and a new one starts without a q
 }
 
 test "a party that was saved with its scores in one list goes on as it stood" {
-  tab = first_screen([])
+  tab = first_screen([], setup: muted_gallop)
   party = `{"names":["Ann","Bo","Cy"],"scores":[5,2,7,1],"friends_shout":true,"catches":[2,0,2]}`
   tab.store(:local, "party", `{"id":7,"pace":"march","party":` + party + "}")
   expect standings_after_reload(tab) == ["1 Cy 7 7 2", "2 Ann 1 5 1", "3 Bo 2 2 0"]
@@ -291,7 +282,7 @@ test "a tab that slept through another's turns goes on from the latest" {
 }
 
 test "a party that was never saved is still owned up to after a trip to another tab, and can be ended" {
-  tab = first_screen(["Ann", "Bo"])
+  tab = first_screen(["Ann", "Bo"], setup: muted_gallop)
   tab.set_storage_full(true)
   tab.click("Let’s play")
   short_turn(tab, 1)
@@ -311,7 +302,7 @@ fn saves(tab: BrowserTab, steps: fn()) -> Bool {
 }
 
 test "a party is saved as a parade starts, at a point, at a turn's end and for a latecomer, and not in between" {
-  tab = first_screen(["Ann", "Bo"])
+  tab = first_screen(["Ann", "Bo"], setup: muted_gallop)
   expect not saves(tab, () => tab.click("Let’s play"))
   expect saves(tab, () => tab.click("Start the parade"))
   expect saves(tab, () => play_well(tab, 1))

@@ -1,19 +1,16 @@
 // Space and Enter, once the pointer has been used on something else.
 import test_tabs { BrowserTab, becomes_true, css, wait }
 
-import ./player {
-  Silence, blunder, cards, first_screen, play_to_cards, play_well, presses_owed, score, short_turn,
-  standings,
-}
+import ./fakes { Silence }
+import ./player { blunder, cards, play_to_cards, play_well, presses_owed, score, standings }
+import ./setup { at_briefing, first_screen, muted_gallop, on_parade, short_turn }
 import ./speakers { Speakers }
 
 with test_tabs, Speakers = Silence {}
 
 // The marcher at the line is owed one press.
 fn on_the_march() -> BrowserTab {
-  tab = first_screen([])
-  tab.click("Let’s play")
-  tab.click("Start the parade")
+  tab = on_parade([], setup: muted_gallop)
   while presses_owed(tab) != 1 { play_well(tab, 1) }
   tab
 }
@@ -40,7 +37,7 @@ test "someone who tabs to “Sound” can work it by Enter, which is then no pre
 }
 
 test "after a double click on “Add”, the latecomer is listed once, and Space goes on" {
-  tab = first_screen(["Ann", "Bo"])
+  tab = first_screen(["Ann", "Bo"], setup: muted_gallop)
   (width, height) = each((1280, 800), (568, 320), (320, 568))
   tab.resize(width, height)
   tab.click("Let’s play")
@@ -64,7 +61,7 @@ table Screen | next: Str {
 }
 
 fn arrive_at(screen: Screen) -> BrowserTab {
-  tab = first_screen(["Ann", "Bo"])
+  tab = first_screen(["Ann", "Bo"], setup: muted_gallop)
   if screen == :cards { tab.click("Friends shout") }
   tab.click("Let’s play")
   if screen is :parade | :cards | :ruling { tab.press("space") }
@@ -131,8 +128,7 @@ test "on every screen, whatever the pointer was last used on, Space and Enter wo
 }
 
 test "Space and Enter work the big button after a click on the pages of long standings" {
-  tab = first_screen(List.filled_by(26, guest => "Guest {guest}"))
-  tab.click("Let’s play")
+  tab = at_briefing(List.filled_by(26, guest => "Guest {guest}"), setup: muted_gallop)
   short_turn(tab, 0)
   tab.click("Page 2")
   expect standings(tab) == ["– Guest 25 – –"]

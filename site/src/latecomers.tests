@@ -1,24 +1,17 @@
-// Guests who join at a verdict. These use the real speakers, turned off, since a page that's being
-// reloaded can't reach a test's fake.
-import test_tabs { BrowserTab, css, open_blank_tab, role, wait }
+// Guests who join at a verdict.
+import test_tabs { BrowserTab, css, role, wait }
 
-import ./player { add_player, play_to_cards, play_with_friends, short_turn, standings, take_turn }
+import ./player { play_to_cards, play_with_friends, standings }
+import ./setup {
+  Setup, add_player, at_briefing, first_screen, muted, on_parade, short_turn, take_turn,
+}
 
 with test_tabs
 
 const field = "Who’s joining?"
 
-fn first_screen(names: [Text]) -> BrowserTab {
-  tab = open_blank_tab()
-  listed = names.map(name => "\"{name}\"").join(",")
-  tab.store(:local, "settings", `{"has_sound":false,"names":[` + listed + "]}")
-  tab.visit("/")
-  tab
-}
-
 fn at_first_verdict(names: [Text], points: Int) -> BrowserTab {
-  tab = first_screen(names)
-  tab.click("Let’s play")
+  tab = at_briefing(names, setup: muted)
   short_turn(tab, points)
   tab
 }
@@ -26,8 +19,7 @@ fn at_first_verdict(names: [Text], points: Int) -> BrowserTab {
 fn heading(tab: BrowserTab) -> Text { tab.texts(css("h2"))[0] }
 
 test "a latecomer is listed at once, and plays last in the round" {
-  tab = first_screen(["Ann", "Bo", "Cy"])
-  tab.click("Let’s play")
+  tab = at_briefing(["Ann", "Bo", "Cy"], setup: muted)
   take_turn(tab, 5)
   add_player(tab, "Di")
   expect standings(tab) == ["1 Ann 5 5", "– Bo – –", "– Cy – –", "– Di – –"]
@@ -129,9 +121,7 @@ test "holding Enter down adds one player, and doesn't skip the verdict" {
 }
 
 test "in a verdict's first second, the big button gets the focus once the name is done with" {
-  tab = first_screen(["Ann", "Bo"])
-  tab.click("Let’s play")
-  tab.click("Start the parade")
+  tab = on_parade(["Ann", "Bo"], setup: muted)
   tab.click("Pause")
   tab.click("End my turn here")
   tab.click("Add a player")
@@ -145,9 +135,7 @@ test "in a verdict's first second, the big button gets the focus once the name i
 }
 
 test "latecomers start with no catches, and shout in their places from the next turn" {
-  tab = first_screen(["Ann", "Bo"])
-  tab.click("Friends shout")
-  tab.click("Let’s play")
+  tab = at_briefing(["Ann", "Bo"], setup: Setup { ..muted, friends_shout: true })
 
   // Ann's turn ends while Bo has cards.
   short_turn(tab, 3)
@@ -184,11 +172,10 @@ test "a latecomer who can't be saved plays on, and the verdict says so" {
 
 test "of two parties that ask for a name at once, only one that adds it replaces the kept party" {
   first = at_first_verdict(["Ann", "Bo"], 1)
-  second = first_screen(["Ed", "Flo"])
-  second.click("Let’s play")
+  second = at_briefing(["Ed", "Flo"], setup: muted)
   second.click("Start a new party")
   short_turn(second, 2)
-  onlooker = first_screen([])
+  onlooker = first_screen([], setup: muted)
   for tab in [first, second] { tab.click("Add a player") }
   for (tab, name) in [(second, "Cy"), (first, "ann")] {
     tab.type(field, name)

@@ -1,10 +1,12 @@
 // What's in view on a crowded screen.
 import test_tabs { BoundingBox, BrowserTab, css, open_blank_tab, wait }
 
-import ./player { Silence, add_player, answer, blunder, cards, play_well, take_turn }
+import ./fakes { FixedSeed, Silence }
+import ./player { answer, blunder, cards, play_well }
 import ./seeds { Seeds }
+import ./setup { add_player, take_turn }
 import ./speakers { Speakers }
-import ./windows { FixedSeed, every_window, is_in_view }
+import ./windows { every_window, is_in_view }
 
 with test_tabs, Speakers = Silence {}
 

@@ -1,24 +1,16 @@
-import test_tabs { BrowserTab, becomes_true, css, open_tab, role, wait }
+import test_tabs { BrowserTab, css, open_tab, role, wait }
 
-import ./player {
-  Silence, answer, blunder, fitting_placards, is_in_court, play_well, presses_owed, score,
-}
+import ./fakes { Silence }
+import ./player { answer, blunder, fitting_placards, is_in_court, play_well, presses_owed, score }
+import ./setup { at_briefing, on_parade }
 import ./speakers { Speakers }
 
 with test_tabs, Speakers = Silence {}
 
-fn started() -> BrowserTab {
-  tab = open_tab("/")
-  tab.click("Let’s play")
-  tab.click("Start the parade")
-  tab
-}
-
 fn names(tab: BrowserTab) -> List<Text> { tab.texts(css(".walker .name")) }
 
 test "the parade waits for the player, under the Mayor's one instruction" {
-  tab = open_tab("/")
-  tab.click("Let’s play")
+  tab = at_briefing([])
   lined_up = names(tab)
   wait(1m)
   expect names(tab) == lined_up and lined_up.size == 5 and score(tab) == 0
@@ -27,14 +19,14 @@ test "the parade waits for the player, under the Mayor's one instruction" {
 
 test "someone who obeys the placards is never ruled against" {
   set_time_limit(120s)
-  tab = started()
+  tab = on_parade([])
   play_well(tab, 90)
   expect score(tab) == 90 and tab.count(css(".placard")) >= 6
   expect tab.count(css(".mark")) == 3 and tab.count(css(".mark.wrong")) == 0
 }
 
 test "the mouse, a finger, Space and Enter each press once" {
-  tab = started()
+  tab = on_parade([])
   wait(1s)
   tab.click("Press")
   expect tab.texts(css(".tally")) == ["1"]
@@ -47,8 +39,7 @@ test "the mouse, a finger, Space and Enter each press once" {
 }
 
 test "the Space that starts the parade isn't a press, and holding it down is only one" {
-  tab = open_tab("/")
-  tab.click("Let’s play")
+  tab = at_briefing([])
   tab.press("space")
   expect tab.is_visible("Press") and tab.count(css(".tally")) == 0
   tab.key_down("space")
@@ -143,8 +134,7 @@ test "on a phone, a double click on “Start the parade” isn't also a press" {
 test "whichever button sets the parade going, its second tap isn't a press, and the next taps are" {
   set_time_limit(120s)
   button = each("Start the parade", "Carry on", "Resume", "Understood")
-  tab = open_tab("/")
-  tab.click("Let’s play")
+  tab = at_briefing([])
   if button != "Start the parade" { tab.press("space") }
   wait(1s)
   match button {
@@ -164,7 +154,7 @@ test "whichever button sets the parade going, its second tap isn't a press, and 
 }
 
 test "a marcher is judged when its ring runs out, and not before" {
-  tab = started()
+  tab = on_parade([])
   expect tab.attribute(css(".timer"), "style") is some(style) and style.contains("3500ms")
   for _ in 0..5 { tab.press("space") }
   wait(3400ms)
@@ -174,7 +164,7 @@ test "a marcher is judged when its ring runs out, and not before" {
 }
 
 test "each marcher gets less time than the last, until the band holds the beat for a shout" {
-  tab = started()
+  tab = on_parade([])
   for at, time in [3500ms, 2438ms, 2381ms, 4927ms] {
     for _ in 0..presses_owed(tab) { tab.press("space") }
     wait(time - 10ms)
@@ -185,7 +175,7 @@ test "each marcher gets less time than the last, until the band holds the beat f
 }
 
 test "a mistake stops the parade for a ruling, which a late press doesn't skip" {
-  tab = started()
+  tab = on_parade([])
   name = names(tab)[0]
   owed = if name.starts_with("red") { "precisely one press" } else { "no press whatsoever" }
   answer(tab, 3)
@@ -201,7 +191,7 @@ test "a mistake stops the parade for a ruling, which a late press doesn't skip" 
 }
 
 test "a shout goes up on a placard at once, but leaves the marcher at the line alone" {
-  tab = started()
+  tab = on_parade([])
   play_well(tab, 3)
   owed = presses_owed(tab)
   wait(500ms)
@@ -214,7 +204,7 @@ test "a shout goes up on a placard at once, but leaves the marcher at the line a
 }
 
 test "a placard comes down when its owner goes home" {
-  tab = started()
+  tab = on_parade([])
   while tab.count(css(".farewell")) == 0 {
     play_well(tab, 1)
     wait(500ms)
@@ -228,8 +218,10 @@ test "a placard comes down when its owner goes home" {
 }
 
 test "a ruling marks the placard that decided, and the one that it overruled" {
-  tab = started()
-  while presses_owed(tab) == 1
+  tab = on_parade([])
+
+  // A red marcher whose one press is only doubled wouldn't overrule the Mayor.
+  while fitting_placards(tab).last_where(it => it.effect != "count double")?.effect == "press once"
       or not tab.texts(css("[aria-current=true] .name"))[0].starts_with("red") {
     play_well(tab, 1)
   }
@@ -241,7 +233,7 @@ test "a ruling marks the placard that decided, and the one that it overruled" {
 
 test "with three placards in the case, a ruling marks just those that won and lost, until it's over" {
   set_time_limit(120s)
-  tab = started()
+  tab = on_parade([])
   for _ in 0..2 {
     while fitting_placards(tab).size < 3 { play_well(tab, 1) }
     (fitting, owners) = (fitting_placards(tab), tab.texts(css(".owner")))
@@ -259,7 +251,7 @@ test "with three placards in the case, a ruling marks just those that won and lo
 }
 
 test "each marcher is drawn as its name tag says" {
-  tab = started()
+  tab = on_parade([])
   var seen = Set<Text>()
 
   // There are four colors and eight kinds to see.

@@ -1,28 +1,9 @@
 // A player who knows only what's on the screen. It reads the placards and the name tags as English,
 // and shares no code with the rules, so it can tell whether the page judges by what it shows.
-import test_tabs { BrowserTab, becomes_true, css, open_blank_tab }
+// Getting to a turn, and from one to the next, is in setup.tests.
+import test_tabs { BrowserTab, becomes_true, css, wait }
 
-import ./band { Note }
 import ./english { subject_fits }
-import ./speakers { Speakers }
-
-// Real sound would move every test to Chromium.
-pub data Silence {}
-
-pub Silence is Speakers {
-  fn play(self, _notes: [Note]) {}
-  fn say(self, _words: Str, _pitch: F64) {}
-  fn hush(self) {}
-}
-
-// With the sound off, at the gallop.
-pub fn first_screen(names: [Text]) -> BrowserTab {
-  tab = open_blank_tab()
-  listed = names.map(name => "\"{name}\"").join(",")
-  tab.store(:local, "settings", `{"pace":"gallop","has_sound":false,"names":[` + listed + "]}")
-  tab.visit("/")
-  tab
-}
 
 pub data Placard { at: Int, effect: Text }
 
@@ -89,34 +70,7 @@ pub fn play_well(tab: BrowserTab, marchers: Int) {
 pub fn blunder(tab: BrowserTab) {
   answer(tab, presses_owed(tab) + 1)
   expect is_in_court(tab)
-  test_tabs.wait(1s)
-}
-
-// Plays a whole turn, from its briefing to its verdict.
-pub fn take_turn(tab: BrowserTab, points: Int) {
-  tab.click("Start the parade")
-  play_well(tab, points)
-  for _ in 0..3 {
-    blunder(tab)
-    tab.press("space")
-  }
-
-  test_tabs.wait(1s)
-}
-
-// Scores this many points and stops there, which is quicker than making three mistakes.
-pub fn short_turn(tab: BrowserTab, points: Int) {
-  tab.click("Start the parade")
-  play_well(tab, points)
-  tab.click("Pause")
-  tab.click("End my turn here")
-  test_tabs.wait(1s)
-}
-
-pub fn add_player(tab: BrowserTab, name: Str) {
-  tab.click("Add a player")
-  tab.type("Who’s joining?", name)
-  tab.click("Add")
+  wait(1s)
 }
 
 pub fn cards(tab: BrowserTab) -> List<Text> { tab.texts(css(".choice .cry")) }

@@ -1,10 +1,11 @@
 // Whether the marchers' name tags can be read.
 import test_tabs { BrowserTab, css, open_tab, wait }
 
-import ./player { Silence, play_well }
-import ./speakers { Speakers }
+import ./fakes { FixedSeed, Silence }
+import ./player { play_well }
 import ./seeds { Seeds }
-import ./windows { FixedSeed, every_window }
+import ./speakers { Speakers }
+import ./windows { every_window }
 
 with test_tabs, Speakers = Silence {}
 

@@ -1,7 +1,9 @@
 import test_tabs { css, open_tab, wait }
 
 import ./band
-import ./player { Silence, blunder, play_well }
+import ./fakes { Silence }
+import ./player { blunder, play_well }
+import ./setup { on_parade }
 
 with test_tabs, Speakers = Silence {}
 
@@ -21,9 +23,7 @@ test "shouts and outbursts are spoken as they're shown" {
 
 test "later shouts are spoken as they're shown too, and an “unless” names its number when it has to" {
   set_time_limit(120s)
-  tab = open_tab("/")
-  tab.click("Let’s play")
-  tab.click("Start the parade")
+  tab = on_parade([])
   var has_named_number = false
   while not has_named_number {
     play_well(tab, 1)
@@ -59,18 +59,14 @@ test "holding M down turns the sound off, and not on again" {
 }
 
 test "the band stops for a ruling, and the gavel is the last thing heard" {
-  tab = open_tab("/")
-  tab.click("Let’s play")
-  tab.click("Start the parade")
+  tab = on_parade([])
   blunder(tab)
   wait(1m)
   expect Speakers.play.calls.last()?.args.notes == band.gavel
 }
 
 test "a pause cuts the band off" {
-  tab = open_tab("/")
-  tab.click("Let’s play")
-  tab.click("Start the parade")
+  tab = on_parade([])
   tab.click("Pause")
   wait(1m)
   expect Speakers.hush.calls.size == 1 and Speakers.play.calls.size == 1

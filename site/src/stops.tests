@@ -1,7 +1,9 @@
 // What stopping the parade does to a marcher's time.
-import test_tabs { BrowserTab, css, open_tab, wait }
+import test_tabs { BrowserTab, css, wait }
 
-import ./player { Silence, blunder, is_in_court, presses_owed, score }
+import ./fakes { Silence }
+import ./player { blunder, is_in_court, presses_owed, score }
+import ./setup { Setup, at_briefing, on_parade }
 import ./speakers { Speakers }
 
 with test_tabs, Speakers = Silence {}
@@ -21,9 +23,7 @@ fn stop_and_resume(tab: BrowserTab, way: Way) {
 }
 
 test "at Gallop, a stop every half second buys three seconds in all, and so it does next turn" {
-  tab = open_tab("/")
-  tab.click("Gallop")
-  tab.click("Let’s play")
+  tab = at_briefing([], setup: Setup { pace: "Gallop" })
   for _ in 0..2 {
     tab.click("Start the parade")
     for _ in 0..5 { tab.press("space") }
@@ -58,8 +58,7 @@ test "however a turn is stopped, each marcher gets its own time, and a second fo
   plans: [Plan; 4],
 ) {
   set_time_limit(120s)
-  tab = open_tab("/")
-  tab.click("Let’s play")
+  tab = at_briefing([])
   var seconds_to_give = 3, mistakes = 0, is_standing = true
   for at, plan in plans {
     var left = usual_times[at]
@@ -94,8 +93,7 @@ test "however a turn is stopped, each marcher gets its own time, and a second fo
 }
 
 test "after a stop, the ring goes on from what's left, and runs out as the marcher is judged" {
-  tab = open_tab("/")
-  tab.click("Let’s play")
+  tab = at_briefing([])
   for _ in 0..6 { tab.press("space") }
   for (whole, gone) in [(4500, 1000), (5500, 2000), (6500, 3000), (6500, 4000)] {
     wait(1s)
@@ -111,9 +109,7 @@ test "after a stop, the ring goes on from what's left, and runs out as the march
 }
 
 test "after a stop, the band plays just the rest of its bar" {
-  tab = open_tab("/")
-  tab.click("Let’s play")
-  tab.click("Start the parade")
+  tab = on_parade([])
   wait(2s)
   stop_and_resume(tab, :pause)
 
@@ -123,9 +119,7 @@ test "after a stop, the band plays just the rest of its bar" {
 }
 
 test "a shout comes 0.4 seconds of marching into its beat, and is spoken once, with stops on both sides" {
-  tab = open_tab("/")
-  tab.click("Let’s play")
-  tab.click("Start the parade")
+  tab = on_parade([])
   for time in usual_times[..3] {
     for _ in 0..presses_owed(tab) { tab.press("space") }
     wait(Duration.from_ms(time))
@@ -144,8 +138,7 @@ test "wherever it comes, and after any number of stops, a pause promises just wh
   set_time_limit(120s)
   scene = each(Scene.all)
   earlier_stops = each(0, 2, 3)
-  tab = open_tab("/")
-  tab.click("Let’s play")
+  tab = at_briefing([])
   if scene != :briefing { tab.click("Start the parade") }
   for _ in 0..earlier_stops { stop_and_resume(tab, :help) }
   if scene is :ruling | :last_ruling { blunder(tab) }

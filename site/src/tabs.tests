@@ -1,8 +1,8 @@
-// One party in two tabs. These use the real speakers, turned off, since a page that's being
-// reloaded can't reach a test's fake.
+// One party in two tabs.
 import test_tabs { BrowserTab, css, open_blank_tab, open_tab, wait }
 
-import ./player { add_player, first_screen, play_well, short_turn, standings }
+import ./player { play_well, standings }
+import ./setup { add_player, muted_gallop, on_parade, short_turn }
 
 with test_tabs
 
@@ -10,9 +10,7 @@ const went_on = "The party went on in another tab."
 const latest: List<Text> = ["1 Cy 3 3", "2 Bo 2 2", "3 Ann 1 1"]
 
 fn paused_in_anns_turn() -> BrowserTab {
-  tab = first_screen(["Ann", "Bo"])
-  tab.click("Let’s play")
-  tab.click("Start the parade")
+  tab = on_parade(["Ann", "Bo"], setup: muted_gallop)
   play_well(tab, 1)
   tab.click("Pause")
   tab

@@ -1,24 +1,15 @@
-import test_tabs { BrowserTab, css, open_tab, wait }
+import test_tabs { css, open_tab, wait }
 
-import ./player { Silence, blunder, play_well, short_turn, standings, take_turn }
+import ./fakes { Silence }
+import ./player { blunder, play_well, standings }
+import ./setup { at_briefing, on_parade, short_turn, take_turn }
 import ./speakers { Speakers }
 
 with test_tabs, Speakers = Silence {}
 
-fn party_of(names: [Text]) -> BrowserTab {
-  tab = open_tab("/")
-  for name in names {
-    tab.type("Who’s playing?", name)
-    tab.press("enter")
-  }
-
-  tab.click("Let’s play")
-  tab
-}
-
 test "friends take turns, and are ranked by their best" {
   set_time_limit(120s)
-  tab = party_of(["Ada", "Bo"])
+  tab = at_briefing(["Ada", "Bo"])
   expect tab.is_visible("Your turn, Ada")
   take_turn(tab, 2)
   expect tab.texts(css("h1, h2")) == ["Ada scored 2", "Round 1 so far"]
@@ -40,7 +31,7 @@ test "friends take turns, and are ranked by their best" {
 }
 
 test "three friends play in the order given, each with a parade of their own, and the record is its setter's" {
-  tab = party_of(["Ada", "Bo", "Cy"])
+  tab = at_briefing(["Ada", "Bo", "Cy"])
   var parades = Set<List<Text>>()
   for (name, points, next) in [
     ("Ada", 1, "Pass to Bo"), ("Bo", 3, "Pass to Cy"), ("Cy", 2, "Play round 2"),
@@ -67,8 +58,7 @@ test "three friends play in the order given, each with a parade of their own, an
 }
 
 test "the verdict repeats the three rulings, and hammering Space doesn't skip it or count it twice" {
-  tab = party_of([])
-  tab.click("Start the parade")
+  tab = on_parade([])
   var rulings = List<Text>()
   for _ in 0..3 {
     blunder(tab)
@@ -85,8 +75,7 @@ test "the verdict repeats the three rulings, and hammering Space doesn't skip it
 }
 
 test "holding Space down at the last ruling doesn't skip the verdict" {
-  tab = party_of(["Ada", "Bo"])
-  tab.click("Start the parade")
+  tab = on_parade(["Ada", "Bo"])
   for _ in 0..2 {
     blunder(tab)
     tab.click("Carry on")
@@ -102,7 +91,7 @@ test "holding Space down at the last ruling doesn't skip the verdict" {
 
 test "a record has to be beaten, is kept for its pace, and outlasts a reload" {
   set_time_limit(120s)
-  tab = party_of(["Ada"])
+  tab = at_briefing(["Ada"])
   for (points, is_record) in [
     (0, false), (2, true), (2, false), (3, true), (0, false), (1, false),
   ] {
@@ -124,8 +113,7 @@ test "a record has to be beaten, is kept for its pace, and outlasts a reload" {
 }
 
 test "a record is kept though the player leaves at the last ruling, or changes the pace in mid-turn" {
-  tab = party_of(["Ada"])
-  tab.click("Start the parade")
+  tab = on_parade(["Ada"])
   play_well(tab, 2)
   for _ in 0..2 {
     blunder(tab)
@@ -146,7 +134,7 @@ test "a record is kept though the player leaves at the last ruling, or changes t
 }
 
 test "standings are wiped only once someone has agreed to it" {
-  tab = party_of(["Ada", "Bo"])
+  tab = at_briefing(["Ada", "Bo"])
   take_turn(tab, 1)
   tab.click("Change players or pace")
   tab.press("escape")
@@ -158,7 +146,7 @@ test "standings are wiped only once someone has agreed to it" {
 }
 
 test "of two tabs that play at once, the better keeps the record though it finishes first" {
-  tabs = [party_of([]), party_of([])]
+  tabs = [at_briefing([]), at_briefing([])]
   for at, tab in tabs {
     tab.click("Start the parade")
     play_well(tab, 3 - at)
@@ -172,7 +160,7 @@ test "of two tabs that play at once, the better keeps the record though it finis
 }
 
 test "a record that can't be saved is owned up to in the verdict, and not over the big button" {
-  tab = party_of([])
+  tab = at_briefing([])
   for (points, is_full) in [(1, false), (2, true)] {
     tab.set_storage_full(is_full)
     tab.click("Start the parade")
@@ -200,8 +188,7 @@ test "friends can still play when the browser can't save" {
 }
 
 test "Space still works the verdict's button after the help was opened in its first second" {
-  tab = party_of([])
-  tab.click("Start the parade")
+  tab = on_parade([])
   tab.click("Pause")
   tab.click("End my turn here")
   tab.press("?")
@@ -214,13 +201,13 @@ test "Space still works the verdict's button after the help was opened in its fi
 // ruling.tests has the other scores, which take long to reach on the page.
 test "the verdict styles a player by the score that it shows" {
   (points, title) = each((7, "a Public Nuisance"), (8, "an Innocent Bystander"))
-  tab = party_of([])
+  tab = at_briefing([])
   short_turn(tab, points)
   expect tab.texts(css("h1, .honor em")) == ["You scored {points}", title]
 }
 
 test "someone who plays alone gets the seven openings in order, and then the first again" {
-  tab = party_of([])
+  tab = at_briefing([])
   for at, opening in [
     "Anything red", "Animals", "Anything blue", "Anything in a hat", "Anything yellow", "Objects",
     "Anything green", "Anything red",

@@ -1,9 +1,26 @@
 import test_tabs { BrowserTab, becomes_true, css, open_blank_tab, open_tab, wait }
 
-import ./player { Silence, is_in_court, play_well, score }
+import ./fakes { Silence }
+import ./player { is_in_court, play_well, score }
+import ./setup { short_turn }
 import ./speakers { Speakers }
 
 with test_tabs, Speakers = Silence {}
+
+test "names that are each typed and entered play in that order" {
+  tab = open_tab("/")
+  for name in ["Cy", "Ada", "Bo"] {
+    tab.type("Who’s playing?", name)
+    tab.press("enter")
+  }
+
+  tab.click("Let’s play")
+  for (name, next) in [("Cy", "Pass to Ada"), ("Ada", "Pass to Bo"), ("Bo", "Play round 2")] {
+    expect tab.is_visible("Your turn, {name}")
+    short_turn(tab, 0)
+    tab.click(next)
+  }
+}
 
 test "a name that's typed but not entered still plays, and a repeated one plays once" {
   tab = open_tab("/")

@@ -1,14 +1,6 @@
 // What the tests of the layout share.
 import test_tabs { BoundingBox }
 
-import ./seeds { Seeds }
-
-pub data FixedSeed { seed: Int }
-
-pub FixedSeed is Seeds {
-  fn fresh(self) -> Int { @seed }
-}
-
 pub fn is_in_view(box: BoundingBox, width: Int, height: Int) -> Bool {
   0.0 <= box.x
     and box.x + box.width <= F64(width)
