@@ -1,6 +1,4 @@
-import ./helpers { a, except_after_a_duck, hats_double, press_for_red }
-
-const boot = a(:green, :boot)
+import ./helpers { a, boot, except_after_a_duck, hats_double, press_for_red }
 
 test "an exception narrows its parent to something that's coming, and reverses it" {
   parade = Parade(press_for_red, [boot, a(:blue, :duck), a(:red, :pig), boot, boot])

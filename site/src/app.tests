@@ -1,6 +1,7 @@
-import test_tabs { BrowserTab, css, open_tab, wait }
+import test_tabs { BrowserTab, css, open_tab }
 
 import ./player { blunder, play_well }
+import ./setup { end_turn }
 
 with test_tabs
 
@@ -29,9 +30,7 @@ test "the button to go on needs no scrolling on any screen, even under seven pla
   expect_to_fit(tab, "Press")
   blunder(tab)
   expect_to_fit(tab, "Carry on")
-  tab.click("Pause")
-  tab.click("End my turn here")
-  wait(1s)
+  end_turn(tab)
   expect_to_fit(tab, "Pass to Bo")
   tab.reload()
   expect_to_fit(tab, "Go on with the party")

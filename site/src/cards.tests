@@ -1,8 +1,6 @@
 import ./amendments { Style }
-import ./helpers { a, except_after_a_duck, hats_double, press_for_red, twice_for_cats }
+import ./helpers { a, boot, except_after_a_duck, hats_double, press_for_red, twice_for_cats }
 import ./rules { Effect, Subject }
-
-const boot = a(:green, :boot)
 
 const still_for_pigs = Rule {
   owner: :zelda,

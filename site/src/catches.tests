@@ -1,11 +1,10 @@
-import ./helpers { a, press_for_red, twice_for_cats }
+import ./helpers { a, boot, press_for_red, twice_for_cats }
 import ./marcher { Marcher }
 import ./parade { Parade }
 import ./rules { Rule, Subject }
 
 const bo = 1
 const cy = 2
-const boot = a(:green, :boot)
 
 const bos_cats = Rule { ..twice_for_cats, friend: bo }
 

@@ -3,7 +3,7 @@ import test_tabs { BrowserTab, css, wait }
 
 import ./fakes { Silence }
 import ./player { cards, is_in_court, play_to_cards, play_well, presses_owed, score }
-import ./setup { Setup, on_parade }
+import ./setup { Setup, Way, end_turn, on_parade, stop_for_a_minute }
 import ./speakers { Speakers }
 
 with test_tabs, Speakers = Silence {}
@@ -57,9 +57,7 @@ test "the shouts go round the waiting friends, from the one after the player in 
 
   // A turn can be ended at the cards.
   expect play_to_cards(tab) == "Bo"
-  tab.click("Pause")
-  tab.click("End my turn here")
-  wait(1m)
+  end_turn(tab, then_wait: 1m)
   tab.click("Pass to Bo")
   tab.click("Start the parade")
   expect choosers(tab, 3) == ["Cy", "Ann", "Cy"]
@@ -71,17 +69,9 @@ test "with two players, the other gets every shout, and several placards bear th
   expect tab.texts(css(".friend")) == ["Bo", "Bo", "Bo"]
 }
 
-type Way = pause | help | leave_tab
-
-fn stop_and_resume(tab: BrowserTab, way: Way) {
-  match way {
-    :pause => tab.press("p")
-    :help => tab.press("?")
-    :leave_tab => tab.hide()
-  }
-
-  wait(1m)
-  if way == :leave_tab { tab.show() }
+// A card's key does nothing meanwhile.
+fn stop_at_the_cards(tab: BrowserTab, way: Way) {
+  stop_for_a_minute(tab, way)
   tab.press("1")
   if way != :help {
     expect tab.texts(css("dialog p"))
@@ -99,7 +89,7 @@ test "a stop freezes the countdown and costs Ann no extra second, and Bo's misse
   wait(500ms)
   tab.click(second_card)
   wait(4500ms)
-  stop_and_resume(tab, way)
+  stop_at_the_cards(tab, way)
   expect cards(tab) == offered and seconds_left(tab) == "3"
   wait(2999ms)
   expect cards(tab) == offered and seconds_left(tab) == "1"
@@ -134,7 +124,7 @@ test "at any pace and however it's stopped, the countdown lasts eight seconds, a
     gone = (left - 1) * percent / 100
     wait(Duration.from_ms(gone))
     left -= gone
-    stop_and_resume(tab, way)
+    stop_at_the_cards(tab, way)
     expect seconds_left(tab) == "{left.ceil_div(1000)}"
   }
 

@@ -2,7 +2,7 @@ import test_tabs { css, open_tab, wait }
 
 import ./fakes { Silence }
 import ./player { answer, blunder, is_in_court, play_well, presses_owed, score }
-import ./setup { at_briefing, on_parade }
+import ./setup { at_briefing, end_turn, on_parade }
 import ./speakers { Speakers }
 
 with test_tabs, Speakers = Silence {}
@@ -66,9 +66,7 @@ test "a turn that's ended early keeps its score" {
   tab = on_parade([])
   play_well(tab, 2)
   blunder(tab)
-  tab.click("Pause")
-  tab.click("End my turn here")
-  wait(1m)
+  end_turn(tab, then_wait: 1m)
   expect tab.texts(css("h1")) == ["You scored 2"] and tab.count(css("dialog")) == 0
   tab.click("Play again")
   expect score(tab) == 0 and tab.is_visible("Start the parade")

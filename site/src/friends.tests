@@ -5,18 +5,12 @@ import ./player {
   answer, cards, catchable_answer, expected_catcher, play_to_cards, play_well, play_with_friends,
   presses_owed, standings,
 }
-import ./setup { Setup, first_screen, muted, on_parade }
+import ./setup { Setup, end_turn, first_screen, muted, on_parade }
 
 with test_tabs
 
 const guests: List<Text> = ["Ann", "Bo", "Cy"]
 const with_friends = Setup { ..muted, friends_shout: true }
-
-fn end_turn(tab: BrowserTab) {
-  tab.click("Pause")
-  tab.click("End my turn here")
-  wait(1s)
-}
 
 test "the switch is off at first and is remembered, and a party keeps the setting that it began with" {
   began_on = each(true, false)

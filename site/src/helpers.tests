@@ -23,6 +23,9 @@ pub fn a(color: Color, kind: Kind, has_hat: Bool = false) -> Marcher {
   Marcher { kind, color, has_hat }
 }
 
+// No rule above fits it.
+pub const boot = a(:green, :boot)
+
 pub fn every_marcher() -> List<Marcher> {
   Kind.all.flat_map(kind => Color.all.flat_map(color => [
     a(color, kind),

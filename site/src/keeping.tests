@@ -3,7 +3,7 @@ import test_tabs { BrowserTab, css, wait }
 
 import ./player { blunder, is_in_court, play_well, standings }
 import ./setup {
-  add_player, at_briefing, first_screen, muted_gallop, on_parade, short_turn, take_turn,
+  add_player, at_briefing, end_turn, first_screen, muted_gallop, on_parade, short_turn, take_turn,
 }
 
 with test_tabs
@@ -102,8 +102,7 @@ test "whenever the page is reloaded, each friend keeps just their own scores, an
       wait(1s)
       tab.press("space")
     } else if step == :end_turn {
-      tab.click("Pause")
-      tab.click("End my turn here")
+      end_turn(tab, then_wait: 0s)
     } else if is_in_court(tab) {
       tab.press("space")
     } else if step == :blunder {
@@ -202,8 +201,7 @@ test "a party that can't be saved plays on, and the verdict says so until it has
   expect not tab.has_text(css("body"), "save")
 
   tab.set_storage_full(false)
-  tab.click("Pause")
-  tab.click("End my turn here")
+  end_turn(tab, then_wait: 0s)
   expect not tab.is_visible(unsaved)
   expect standings_after_reload(tab) == ["1 Bo 2 2", "2 Ann 1 1"]
 }

@@ -2,8 +2,8 @@
 import test_tabs { BrowserTab, becomes_true, css, wait }
 
 import ./fakes { Silence }
-import ./player { blunder, cards, play_to_cards, play_well, presses_owed, score, standings }
-import ./setup { at_briefing, first_screen, muted_gallop, on_parade, short_turn }
+import ./player { cards, play_well, presses_owed, score, standings }
+import ./setup { Screen, at_briefing, first_screen, muted_gallop, on_parade, settle_at, short_turn }
 import ./speakers { Speakers }
 
 with test_tabs, Speakers = Silence {}
@@ -51,23 +51,16 @@ test "after a double click on “Add”, the latecomer is listed once, and Space
   expect tab.is_visible("Your turn, Bo")
 }
 
-// `next` shows once the screen's big button has been worked.
-table Screen | next: Str {
-  briefing   | ".press"
-  parade     | ".tally"
-  cards      | ".tally"
-  ruling     | ".press"
-  verdict    | ".notice"
+// What shows once the screen's big button has been worked.
+table next_after(screen: Screen) -> Str {
+  :briefing or :ruling => ".press"
+  :parade or :cards    => ".tally"
+  else                 => ".notice"
 }
 
-fn arrive_at(screen: Screen) -> BrowserTab {
+fn party_at(screen: Screen) -> BrowserTab {
   tab = first_screen(["Ann", "Bo"], setup: muted_gallop)
-  if screen == :cards { tab.click("Friends shout") }
-  tab.click("Let’s play")
-  if screen is :parade | :cards | :ruling { tab.press("space") }
-  if screen == :cards { _ = play_to_cards(tab) }
-  if screen == :ruling { blunder(tab) }
-  if screen == :verdict { short_turn(tab, 0) }
+  settle_at(tab, screen)
   tab
 }
 
@@ -80,9 +73,9 @@ fn expect_the_big_button_to_answer(tab: BrowserTab, screen: Screen, key: Str) {
     tab.press("1")
   }
 
-  expect tab.count(css("dialog, {screen.next}")) == 0
+  expect tab.count(css("dialog, {next_after(screen)}")) == 0
   tab.press(key)
-  expect tab.count(css(screen.next)) == 1
+  expect tab.count(css(next_after(screen))) == 1
   expect tab.count(css(".tally", text: "2")) == 0
 }
 
@@ -90,14 +83,14 @@ type Gesture = click | tap | slide_off
 
 test "on every screen, whatever the pointer was last used on, Space and Enter work the big button" {
   set_time_limit(120s)
-  screen = each(Screen.all)
-  small_buttons: List<Text> = if screen == :verdict {
+  screen = each(Screen.briefing, Screen.parade, Screen.cards, Screen.ruling, Screen.early_verdict)
+  small_buttons: List<Text> = if screen == :early_verdict {
     ["Add a player", "Change players or pace"]
   } else {
     ["Sound", "How to play", "Pause"]
   }
 
-  scenery = css(if screen == :verdict { "thead" } else { ".banner" })
+  scenery = css(if screen == :early_verdict { "thead" } else { ".banner" })
   target = each(small_buttons + [scenery])
   (gesture, has_tabbed) = each(
     (Gesture.click, false),
@@ -106,7 +99,7 @@ test "on every screen, whatever the pointer was last used on, Space and Enter wo
     (Gesture.slide_off, false),
   )
   key = each("space", "enter")
-  tab = arrive_at(screen)
+  tab = party_at(screen)
   expect tab.count(css("button:not(.chunky)")) == small_buttons.size
   if has_tabbed { tab.focus(small_buttons[small_buttons.size - 1]) }
   match gesture {
@@ -132,11 +125,11 @@ test "Space and Enter work the big button after a click on the pages of long sta
   short_turn(tab, 0)
   tab.click("Page 2")
   expect standings(tab) == ["– Guest 25 – –"]
-  expect_the_big_button_to_answer(tab, :verdict, each("space", "enter"))
+  expect_the_big_button_to_answer(tab, :early_verdict, each("space", "enter"))
 }
 
 test "someone who tabs to a verdict's small buttons can work them by Enter or Space" {
-  tab = arrive_at(:verdict)
+  tab = party_at(:early_verdict)
   for _ in 0..each(1, 2) { tab.press("tab") }
   tab.press(each("space", "enter"))
   expect tab.count(css("dialog")) == 1 and tab.count(css(".verdict")) == 1

@@ -3,7 +3,7 @@ import test_tabs { BrowserTab, css, role, wait }
 
 import ./player { play_to_cards, play_with_friends, standings }
 import ./setup {
-  Setup, add_player, at_briefing, first_screen, muted, on_parade, short_turn, take_turn,
+  Setup, add_player, at_briefing, end_turn, first_screen, muted, on_parade, short_turn, take_turn,
 }
 
 with test_tabs
@@ -122,8 +122,7 @@ test "holding Enter down adds one player, and doesn't skip the verdict" {
 
 test "in a verdict's first second, the big button gets the focus once the name is done with" {
   tab = on_parade(["Ann", "Bo"], setup: muted)
-  tab.click("Pause")
-  tab.click("End my turn here")
+  end_turn(tab, then_wait: 0s)
   tab.click("Add a player")
   tab.type(field, "Cy")
   is_slow = each(true, false)

@@ -1,8 +1,6 @@
-import ./helpers { a, except_after_a_duck, hats_double, press_for_red, twice_for_cats }
+import ./helpers { a, boot, except_after_a_duck, hats_double, press_for_red, twice_for_cats }
 import ./rules { Subject }
 import ./spectator { Spectator }
-
-const boot = a(:green, :boot)
 
 fn parade_of(marchers: List<Marcher>) -> Parade { Parade(press_for_red, marchers) }
 

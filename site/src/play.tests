@@ -2,7 +2,7 @@ import test_tabs { BrowserTab, css, open_tab, role, wait }
 
 import ./fakes { Silence }
 import ./player { answer, blunder, fitting_placards, is_in_court, play_well, presses_owed, score }
-import ./setup { at_briefing, on_parade }
+import ./setup { Screen, arrive_at, at_briefing, on_parade, settle_at }
 import ./speakers { Speakers }
 
 with test_tabs, Speakers = Silence {}
@@ -48,37 +48,10 @@ test "the Space that starts the parade isn't a press, and holding it down is onl
   expect tab.texts(css(".tally")) == ["1"]
 }
 
-type Screen = welcome | briefing | parade | pause | ruling | last_ruling | verdict
-
-// Stops as soon as the screen appears, when its button may still be disabled.
-fn arrive_at(tab: BrowserTab, screen: Screen) {
-  if screen == :welcome { return }
-  tab.click("Let’s play")
-  if screen == :briefing { return }
-  tab.click("Start the parade")
-  if screen == :parade { return }
-  if screen == :pause { return tab.press("p") }
-  for mistakes in 0..3 {
-    if mistakes > 0 { tab.click("Carry on") }
-
-    // Five presses are wrong in any parade, so every tab shows the same tally.
-    answer(tab, 5)
-    if screen == :ruling or (screen == :last_ruling and mistakes == 2) { return }
-    wait(1s)
-  }
-
-  tab.click("Hear the verdict")
-}
-
-fn go_to(tab: BrowserTab, screen: Screen) {
-  arrive_at(tab, screen)
-  if screen is :ruling | :last_ruling | :verdict { wait(1s) }
-}
-
 // The controls, the presses and the settings, once the key has been down for over a second.
 fn after_holding(key: Str, screen: Screen, repeats: Int) -> (List<Text>, Text?) {
   tab = open_tab("/", browser: "{repeats} repeats")
-  go_to(tab, screen)
+  settle_at(tab, screen)
   tab.key_down(key)
   wait(1200ms)
   for _ in 0..repeats { tab.key_repeat(key) }
@@ -88,7 +61,7 @@ fn after_holding(key: Str, screen: Screen, repeats: Int) -> (List<Text>, Text?) 
 
 test "on every screen, a key that's held down does just what one press of it does" {
   set_time_limit(120s)
-  screen = each(Screen.all)
+  screen = each(Screen.all.filter(it => it is not :cards | :early_verdict))
   key = each("space", "enter", "p", "m", "?")
   expect after_holding(key, screen, 3) == after_holding(key, screen, 0)
 }

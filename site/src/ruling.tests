@@ -1,9 +1,9 @@
-import ./helpers { a, except_after_a_duck, hats_double, play_right, press_for_red, twice_for_cats }
+import ./helpers {
+  a, boot, except_after_a_duck, hats_double, play_right, press_for_red, twice_for_cats,
+}
 import ./marcher { Marcher }
 import ./rules { Subject, presses_for }
 import ./turn { Departure, Turn }
-
-const boot = a(:green, :boot)
 
 // The last of these marchers is at the line, and each of the shouts was picked for it or one
 // before.

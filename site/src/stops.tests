@@ -1,26 +1,12 @@
 // What stopping the parade does to a marcher's time.
-import test_tabs { BrowserTab, css, wait }
+import test_tabs { css, wait }
 
 import ./fakes { Silence }
 import ./player { blunder, is_in_court, presses_owed, score }
-import ./setup { Setup, at_briefing, on_parade }
+import ./setup { Screen, Setup, Way, at_briefing, end_turn, on_parade, stop_and_resume }
 import ./speakers { Speakers }
 
 with test_tabs, Speakers = Silence {}
-
-type Way = pause | help | leave_tab
-
-fn stop_and_resume(tab: BrowserTab, way: Way) {
-  match way {
-    :pause => tab.press("p")
-    :help => tab.press("?")
-    :leave_tab => tab.hide()
-  }
-
-  wait(20s)
-  if way == :leave_tab { tab.show() }
-  tab.press("escape")
-}
 
 test "at Gallop, a stop every half second buys three seconds in all, and so it does next turn" {
   tab = at_briefing([], setup: Setup { pace: "Gallop" })
@@ -36,9 +22,7 @@ test "at Gallop, a stop every half second buys three seconds in all, and so it d
     expect not is_in_court(tab)
     wait(20ms)
     expect is_in_court(tab)
-    tab.click("Pause")
-    tab.click("End my turn here")
-    wait(1s)
+    end_turn(tab)
     tab.click("Play again")
   }
 }
@@ -132,22 +116,20 @@ test "a shout comes 0.4 seconds of marching into its beat, and is spoken once, w
   }
 }
 
-type Scene = briefing | parade | ruling | last_ruling
-
 test "wherever it comes, and after any number of stops, a pause promises just what then happens" {
   set_time_limit(120s)
-  scene = each(Scene.all)
+  screen = each(Screen.briefing, Screen.parade, Screen.ruling, Screen.last_ruling)
   earlier_stops = each(0, 2, 3)
   tab = at_briefing([])
-  if scene != :briefing { tab.click("Start the parade") }
+  if screen != :briefing { tab.click("Start the parade") }
   for _ in 0..earlier_stops { stop_and_resume(tab, :help) }
-  if scene is :ruling | :last_ruling { blunder(tab) }
-  for _ in 0..(if scene == :last_ruling { 2 } else { 0 }) {
+  if screen is :ruling | :last_ruling { blunder(tab) }
+  for _ in 0..(if screen == :last_ruling { 2 } else { 0 }) {
     tab.click("Carry on")
     blunder(tab)
   }
 
-  if scene == :parade {
+  if screen == :parade {
     for _ in 0..5 { tab.press("space") }
     wait(Duration.from_ms(3000 + 1000 * earlier_stops))
   }
@@ -156,14 +138,14 @@ test "wherever it comes, and after any number of stops, a pause promises just wh
   tab.press("p")
   promise = tab.texts(css("dialog p")).join(" ")
   tab.click("Resume")
-  expect promise.contains("parade will wait") == (scene == :briefing)
-  expect promise.contains("ruling will wait") == (scene is :ruling | :last_ruling)
+  expect promise.contains("parade will wait") == (screen == :briefing)
+  expect promise.contains("ruling will wait") == (screen is :ruling | :last_ruling)
   for words in ["marcher", "what was left", "second", "presses so far"] {
-    expect promise.contains(words) == (scene == :parade)
+    expect promise.contains(words) == (screen == :parade)
   }
 
   // Half a second was left.
-  if scene == :parade {
+  if screen == :parade {
     expect promise.contains("one second more") != promise.contains("no second added")
     wait(if promise.contains("one second more") { 1499ms } else { 499ms })
     expect tab.screen() == before

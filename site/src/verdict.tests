@@ -2,7 +2,7 @@ import test_tabs { css, open_tab, wait }
 
 import ./fakes { Silence }
 import ./player { blunder, play_well, standings }
-import ./setup { at_briefing, on_parade, short_turn, take_turn }
+import ./setup { at_briefing, end_turn, on_parade, short_turn, take_turn }
 import ./speakers { Speakers }
 
 with test_tabs, Speakers = Silence {}
@@ -41,8 +41,7 @@ test "three friends play in the order given, each with a parade of their own, an
     parades.add(tab.texts(css(".walker .name")))
     tab.click("Start the parade")
     play_well(tab, points)
-    tab.click("Pause")
-    tab.click("End my turn here")
+    end_turn(tab, then_wait: 0s)
     expect tab.texts(css("h1")) == ["{name} scored {points}"]
     if points == 0 {
       expect standings(tab) == ["1 Bo 3 3", "2 Cy 2 2", "3 Ada 0 1"]
@@ -166,8 +165,7 @@ test "a record that can't be saved is owned up to in the verdict, and not over t
     tab.click("Start the parade")
     play_well(tab, points)
     expect not tab.has_text(css("body"), "be saved")
-    tab.click("Pause")
-    tab.click("End my turn here")
+    end_turn(tab, then_wait: 0s)
     expect tab.is_visible("A new record for the march!")
     expect tab.is_visible("This browser couldn’t save it.") == is_full
     wait(1s)
@@ -189,8 +187,7 @@ test "friends can still play when the browser can't save" {
 
 test "Space still works the verdict's button after the help was opened in its first second" {
   tab = on_parade([])
-  tab.click("Pause")
-  tab.click("End my turn here")
+  end_turn(tab, then_wait: 0s)
   tab.press("?")
   wait(2s)
   tab.click("Understood")
