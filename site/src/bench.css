@@ -50,6 +50,21 @@ h2, p { margin: 0; }
 
 @media (hover: none) { .hint { display: none; } }
 
+/* Short */
+@media (max-height: 520px) and (orientation: landscape) {
+  .bench { min-height: 6rem; padding-block: 0.3rem; }
+  .bench .press { height: 4.2rem; }
+  .hint { display: none; }
+}
+
+/* Shortest */
+@media (max-height: 380px) and (orientation: landscape) {
+  .bench { min-height: 4.8rem; padding: 0.15rem 0.9rem 0.15rem 0.6rem; }
+  .notice { gap: 0.8rem; }
+  .bench .press { height: 3.3rem; }
+}
+
+/* Upright */
 @media (orientation: portrait) {
   .bench { min-height: 12rem; padding: 0.5rem 0.8rem 0.8rem; }
   .notice { flex-wrap: wrap; gap: 0.5rem 0.7rem; }
@@ -60,6 +75,12 @@ h2, p { margin: 0; }
   .bench .press { height: 8rem; }
 }
 
+/* Short upright */
+@media (max-height: 600px) and (orientation: portrait) {
+  .bench { padding-block: 0.3rem 0.6rem; }
+}
+
+/* Small ruling */
 @media (max-height: 520px) and (orientation: landscape), (max-width: 700px) and (orientation: landscape) {
   .words { font-size: 0.9rem; line-height: 1.2; }
   .words h2 { font-size: 1.1rem; }
@@ -68,40 +89,31 @@ h2, p { margin: 0; }
   .court .chunky { max-width: 7.5rem; height: auto; padding-inline: 0.5rem; font-size: 1.05rem; white-space: normal; }
 }
 
-@media (max-height: 520px) and (orientation: landscape) {
-  .bench { min-height: 6rem; padding-block: 0.3rem; }
-  .bench .press { height: 4.2rem; }
-  .hint { display: none; }
+/* The next three only name the bench for what its ruling needs. The two blocks after them do the
+   work, for a bench of that name and of any width. */
+
+/* Slim ruling. The simulated browser can't read a ratio, so the first condition, which its sideways
+   window fails, saves it from handing every test of a friend's ruling over to Chromium. */
+@media (orientation: portrait) and (12 / 25 <= aspect-ratio <= 3 / 5) {
+  .bench:has(.among-friends) { container: no-judge / inline-size; }
 }
 
-/* On the smallest screens the ruling's words need the judge's place. */
+/* Tight ruling */
 @media (max-height: 380px) and (orientation: landscape), (max-height: 600px) and (orientation: portrait) {
+  .bench { container: no-judge one-paragraph / inline-size; }
+}
+
+/* Tight ruling, when friends shout */
+@media (max-width: 800px) and (max-height: 680px) {
+  .bench:has(.among-friends) { container: no-judge one-paragraph / inline-size; }
+}
+
+@container no-judge (min-width: 0) {
   .judge { display: none; }
+}
+
+@container one-paragraph (min-width: 0) {
   .court .words { display: block; }
   .court h2, .court p { display: inline; margin-inline-end: 0.3em; }
   .court h2 { font-size: 1em; }
-}
-
-/* The friends' names and a catch take room too, so with those the judge goes sooner. */
-@media (max-width: 800px) and (max-height: 680px) {
-  .among-friends .judge { display: none; }
-  .among-friends .words { display: block; }
-  .among-friends h2, .among-friends p { display: inline; margin-inline-end: 0.3em; }
-  .among-friends h2 { font-size: 1em; }
-}
-
-/* The type grows with the window, so this shape is tight at any size. With `display: none` here,
-   the simulated browser would have to hand every test of a friend's ruling over to Chromium. */
-@media (12 / 25 <= aspect-ratio <= 3 / 5) {
-  .among-friends .judge { flex-basis: 0; min-width: 0; margin-inline-end: -0.7rem; }
-}
-
-@media (max-height: 600px) and (orientation: portrait) {
-  .bench { padding-block: 0.3rem 0.6rem; }
-}
-
-@media (max-height: 380px) and (orientation: landscape) {
-  .bench { min-height: 4.8rem; padding: 0.15rem 0.9rem 0.15rem 0.6rem; }
-  .notice { gap: 0.8rem; }
-  .bench .press { height: 3.3rem; }
 }

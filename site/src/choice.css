@@ -72,21 +72,25 @@ h2 {
   text-align: center;
 }
 
-@media (orientation: portrait) {
-  .hand { flex-direction: column; gap: 0.6rem; width: min(34rem, 100vw - 1.6rem); }
-  .hand .choice { flex: none; min-height: 3.3rem; font-size: 1.1rem; }
-}
-
-@media (max-height: 600px) and (orientation: portrait) {
-  .hand { gap: 0.5rem; }
-  .hand .choice { min-height: 2.9rem; font-size: 1rem; }
-}
-
+/* Short */
 @media (max-height: 520px) and (orientation: landscape) {
   .hand { gap: 0.4rem; width: calc(100vw - 1.5rem); padding-bottom: 3px; }
   .hand .choice { gap: 0.4em; min-height: 3.8rem; padding-inline: 0.4em; font-size: 1rem; }
 }
 
+/* Upright */
+@media (orientation: portrait) {
+  .hand { flex-direction: column; gap: 0.6rem; width: min(34rem, 100vw - 1.6rem); }
+  .hand .choice { flex: none; min-height: 3.3rem; font-size: 1.1rem; }
+}
+
+/* Short upright */
+@media (max-height: 600px) and (orientation: portrait) {
+  .hand { gap: 0.5rem; }
+  .hand .choice { min-height: 2.9rem; font-size: 1rem; }
+}
+
+/* Thin cards */
 @media (max-height: 600px) {
   .hand .choice { border-width: 2px; box-shadow: 0 3px 0 var(--ink); }
 }

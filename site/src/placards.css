@@ -159,7 +159,7 @@ mark.coat-green { background: #1b8040; }
 .banner span:first-child::before { content: "← " / ""; }
 .banner span:last-child::after { content: " →" / ""; }
 
-/* In an upright window the placards are a list, with the newest nearest to the road. */
+/* Upright. The newest placard is nearest to the road. */
 @media (orientation: portrait) {
   .stands { --halo: 2px; grid-template-rows: minmax(3.6rem, 1fr) auto auto; }
 
@@ -212,7 +212,7 @@ mark.coat-green { background: #1b8040; }
   .banner span:last-child::after { content: " ↓" / ""; }
 }
 
-/* A phone on its side, or another small window, has room only for the boards. */
+/* Boards only */
 @media (max-height: 560px) and (orientation: landscape), (max-width: 700px) and (max-height: 620px) and (orientation: landscape) {
   .stands { --halo: 2px; grid-template-rows: minmax(2.8rem, 1fr) auto auto; }
   .placard { padding: 0 0.15rem 0.3rem; }
@@ -229,6 +229,7 @@ mark.coat-green { background: #1b8040; }
   .face { width: 1.5rem; }
 }
 
+/* Shortest, which pares “Boards only” further, and so comes after it */
 @media (max-height: 380px) and (orientation: landscape) {
   .stands { grid-template-rows: minmax(2.3rem, 1fr) auto auto; }
   .placards { padding-inline: 0.15rem; }
@@ -236,7 +237,7 @@ mark.coat-green { background: #1b8040; }
   .banner { border-bottom: none; line-height: 1rem; }
 }
 
-/* The game isn't laid out for a window this small, and there a broken word beats a spilled one. */
+/* Too small. A broken word beats a spilled one. */
 @media (max-width: 567px) and (max-height: 567px) {
   .board { overflow-wrap: break-word; }
 }

@@ -46,21 +46,25 @@ h1 { margin-inline-end: auto; color: var(--gold); font-size: 1.15rem; }
 
 .gavels .used { border: none; background: var(--gold); color: var(--ink); opacity: 1; }
 
+/* Short */
+@media (max-height: 520px) and (orientation: landscape) {
+  .play { --road: 8rem; }
+  header { min-height: 2.5rem; }
+}
+
+/* Upright */
 @media (orientation: portrait) {
   .play { --road: clamp(8.5rem, 20dvh, 16rem); --least-road: 3.6rem; }
   header { gap: 0.5rem; padding-inline: 0.6rem; }
   h1 { position: absolute; width: 1px; overflow: hidden; clip-path: inset(50%); }
 }
 
-/* The player's name needs the title's place here too. */
+/* Short upright */
+@media (max-height: 600px) and (orientation: portrait) {
+  header { min-height: 2.5rem; }
+}
+
+/* Narrow */
 @media (max-width: 700px) {
   h1:has(+ .player) { position: absolute; width: 1px; overflow: hidden; clip-path: inset(50%); }
-}
-
-@media (max-height: 520px) and (orientation: landscape) {
-  .play { --road: 8rem; }
-}
-
-@media (max-height: 520px) and (orientation: landscape), (max-height: 600px) and (orientation: portrait) {
-  header { min-height: 2.5rem; }
 }

@@ -113,6 +113,7 @@ ol { margin: 0; padding: 0; list-style: none; }
   font-size: max(var(--size) * 0.21, 0.75rem);
 }
 
+/* Upright */
 @media (orientation: portrait) {
   .road { --line: 29%; --gap: 20.5; --tag-type: 0.72rem; --tag-room: 3rem; --size: min(18.5cqw, 54cqh, (100cqh - var(--tag-room)) * 0.75); --feet: max(27%, var(--tag-room)); }
   .line svg { bottom: calc(var(--feet) - var(--size) * 0.08); width: calc(var(--size) * 1.4); }

@@ -90,12 +90,7 @@ h1, .chunky span { display: -webkit-box; -webkit-box-orient: vertical; -webkit-l
 .chunky { height: auto; margin-top: 0.5rem; overflow-wrap: anywhere; white-space: normal; }
 .changes { display: flex; flex-wrap: wrap; justify-content: center; gap: 0.5rem 1.5rem; }
 
-@media (orientation: portrait) {
-  .verdict { grid-template-columns: minmax(0, 34rem); padding: 0.8rem 1.1rem 1.3rem 0.8rem; }
-  .scroll { padding: 1rem; }
-  .judge { width: 6.5rem; }
-}
-
+/* Short */
 @media (max-height: 520px) and (orientation: landscape) {
   .verdict { align-items: start; padding: 0.8rem 1.3rem 1.3rem 0.8rem; }
   .scroll { gap: 0.5rem; padding: 1rem; }
@@ -106,7 +101,15 @@ h1, .chunky span { display: -webkit-box; -webkit-box-orient: vertical; -webkit-l
   .honors .chunky { margin-block: 0.4rem 0.6rem; padding-inline: 0.5rem; font-size: 1rem; }
 }
 
+/* Shortest */
 @media (max-height: 380px) and (orientation: landscape) {
   .judge { display: none; }
   .honors { max-height: none; }
+}
+
+/* Upright */
+@media (orientation: portrait) {
+  .verdict { grid-template-columns: minmax(0, 34rem); padding: 0.8rem 1.1rem 1.3rem 0.8rem; }
+  .scroll { padding: 1rem; }
+  .judge { width: 6.5rem; }
 }

@@ -93,12 +93,33 @@ small { color: var(--muted-foreground); font-size: 0.8rem; }
 .standings :global(table) { font-size: 1rem; }
 .standings :global(td) { white-space: normal; overflow-wrap: anywhere; }
 
-/* Here the controls are at the bottom, in one row, and stay there however long the standings are. */
+/* Wide. The controls are in one row at the bottom, and stay there however long the standings are. */
 @media (min-height: 521px) and (orientation: landscape) {
   .sign-up { position: sticky; z-index: 2; bottom: 0; }
   .players { flex: 1 1 10rem; max-width: 27rem; }
 }
 
+/* Short */
+@media (max-height: 520px) and (orientation: landscape) {
+  .welcome { grid-template-rows: auto auto 1fr 8rem; }
+  .welcome.has-party { grid-template-rows: auto auto 1fr; }
+  .has-party header p { display: none; }
+  .has-party .sign-up { column-gap: 0.7rem; }
+  .has-party .players { flex: 1 1 10rem; max-width: 27rem; }
+  .kept { column-gap: 1rem; padding-block: 0.5rem; }
+  .summary { gap: 0.3rem; }
+  .summary h2 { font-size: 1.1rem; }
+  .standings { padding-block: 0; }
+
+  .sign-up {
+    grid-row: 2;
+    padding-block: 0.5rem;
+    border-top: none;
+    border-bottom: 3px solid var(--ink);
+  }
+}
+
+/* Upright */
 @media (orientation: portrait) {
   .welcome.has-party { grid-template-rows: auto auto 1fr; }
   .welcome { grid-template-rows: auto auto 1fr 8.5rem; }
@@ -120,23 +141,4 @@ small { color: var(--muted-foreground); font-size: 0.8rem; }
   .start { flex: 1 1 7rem; grid-template-columns: minmax(0, 1fr); }
   .friends { justify-self: end; width: max-content; max-width: none; }
   .sign-up .chunky { padding-inline: 0.6rem; }
-}
-
-@media (max-height: 520px) and (orientation: landscape) {
-  .welcome { grid-template-rows: auto auto 1fr 8rem; }
-  .welcome.has-party { grid-template-rows: auto auto 1fr; }
-  .has-party header p { display: none; }
-  .has-party .sign-up { column-gap: 0.7rem; }
-  .has-party .players { flex: 1 1 10rem; max-width: 27rem; }
-  .kept { column-gap: 1rem; padding-block: 0.5rem; }
-  .summary { gap: 0.3rem; }
-  .summary h2 { font-size: 1.1rem; }
-  .standings { padding-block: 0; }
-
-  .sign-up {
-    grid-row: 2;
-    padding-block: 0.5rem;
-    border-top: none;
-    border-bottom: 3px solid var(--ink);
-  }
 }
