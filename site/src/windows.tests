@@ -51,7 +51,13 @@ pub fn are_clear_of(boxes: [BoundingBox], others: [BoundingBox]) -> Bool {
 
 // In each window, the target has this many parts, which are in view and apart, and the page doesn't
 // scroll sideways. The tab is left in the last window.
-pub fn expect_to_fit(tab: BrowserTab, target: Str, windows: [(Int, Int)], parts: Int = 1, may_scroll_sideways: Bool = false) {
+pub fn expect_to_fit(
+  tab: BrowserTab,
+  target: Str,
+  windows: [(Int, Int)],
+  parts: Int = 1,
+  may_scroll_sideways: Bool = false,
+) {
   for (width, height) in windows {
     tab.resize(width, height)
     boxes = tab.bounding_boxes(target)
